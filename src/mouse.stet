@@ -1,0 +1,90 @@
+// One mouse. Its turn depends only on the runs and on its own state, so it can't know anything that
+// it hasn't heard.
+import random { Rng }
+import ./grid { Cell }
+import ./meadow { Run }
+
+const rustle_percent = 60
+const footstep_range = 5
+const freeze_turns = 4
+const seed_stop_turns = 1
+const min_rest_turns = 2
+const max_rest_turns = 6
+
+pub type Mouse {
+  pub readonly run: Run,
+  // How far along its run it is.
+  step: Size,
+  pub readonly is_underground: Bool,
+  // Whether the grass gave it away this turn.
+  pub readonly is_rustling: Bool = false,
+  pub readonly frozen_turns: Size = 0,
+  // How much longer it stays at the end of its run.
+  rest_turns: Size,
+  // Each mouse has its own dice, so that nothing else in the meadow can sway its choices.
+  dice: Rng,
+} where step < run.cells.size
+
+// Makes a mouse that's resting in the burrow where `run` ends.
+pub fn Mouse.new(run: Run, take dice: Rng) -> Mouse {
+  require run.leads_to is :burrow
+  claim result.run == run
+
+  rest_turns = dice.between(0, max_rest_turns)
+  Mouse { run, step: run.cells.size - 1, is_underground: true, rest_turns, dice }
+}
+
+pub fn Mouse.cell(self) -> Cell { @run.cells[@step] }
+
+// A mouse that's down its burrow isn't in any cell.
+pub fn Mouse.is_in(self, cell: Cell) -> Bool { not @is_underground and @cell() == cell }
+
+pub fn Mouse.after_turn(self, runs: [Run]) -> Mouse {
+  // It stays on the runs, and never jumps.
+  claim result.run == @run or runs.has(result.run)
+  claim @cell().steps_to(result.cell()) <= 1
+
+  // It rustles only where it has just moved to, and it doesn't move while it's frozen.
+  claim if result.is_rustling { result.is_in(result.cell()) and result.cell() != @cell() }
+  claim if @frozen_turns > 0 { result.cell() == @cell() and not result.is_rustling }
+
+  var next = Mouse { ..self, is_rustling: false }
+  if @frozen_turns > 0 {
+    next.frozen_turns -= 1
+  } else if @step < @run.cells.size - 1 {
+    next.scurry()
+  } else if @rest_turns > 0 {
+    next.rest_turns -= 1
+    next.is_underground = @run.leads_to is :burrow
+  } else {
+    next.set_out(runs)
+  }
+
+  next
+}
+
+fn Mouse.scurry(edit self) {
+  @step += 1
+  @is_underground = false
+  @is_rustling = @dice.below(100) < rustle_percent
+}
+
+fn Mouse.set_out(edit self, runs: [Run]) {
+  here = @cell()
+  run = @dice.choice(runs.filter(each => each.start() == here)) else panic("a run has a way back")
+  @step = 0
+  @run = run
+  @rest_turns = match run.leads_to {
+    :seeds => seed_stop_turns
+    :burrow => @dice.between(min_rest_turns, max_rest_turns)
+  }
+
+  @scurry()
+}
+
+pub fn Mouse.after_footstep(self, paw: Cell) -> Mouse {
+  claim result.run == @run and result.cell() == @cell()
+
+  if @is_underground or @cell().distance(paw) > footstep_range { return self }
+  Mouse { ..self, frozen_turns: freeze_turns }
+}
