@@ -6,6 +6,7 @@ import ./meadow { Ground, Meadow, Run, den }
 import ./mouse { Mouse }
 
 pub const hearing_range = 8
+pub const leap_range = 4
 const mice_per_ground = 3
 
 pub type Hunt {
@@ -13,14 +14,20 @@ pub type Hunt {
   mice: List<Mouse>,
   pub readonly turn: Size = 0,
   pub readonly serval: Cell = den,
+  // While she's in the air, where she will land on the next turn.
+  pub readonly landing: Cell? = none,
+  // The mice in her jaws.
+  pub readonly carried: Size = 0,
 }
   // Mice stay on their runs.
   claim every mouse in @mice { @runs.has(mouse.run) and mouse.run.cells.has(mouse.cell()) }
 
-pub type Action = wait | step(Direction)
+pub type Action = wait | step(Direction) | pounce(Cell)
 
 pub table Refusal | message: Str {
   at_edge         | "The meadow ends here."
+  out_of_reach    | "That's too far to leap."
+  in_the_air      | "She can't turn in the air."
 }
 
 pub fn Hunt.new(meadow: Meadow, edit rng: Rng) -> Hunt {
@@ -36,19 +43,66 @@ pub fn Hunt.new(meadow: Meadow, edit rng: Rng) -> Hunt {
   Hunt { runs: meadow.runs, mice }
 }
 
-// Plays one turn. An action that's refused takes no time.
+// Plays one turn. An action that's refused takes no time. A pounce takes two turns: she springs in
+// the first, and lands in the second, when all she can do is wait.
 pub fn Hunt.act(edit self, action: Action) {
   claim if fails { identical(self, old self) } else { @turn == old @turn + 1 }
 
+  // She can pounce on any cell in reach, and then she's committed.
+  claim if action is :pounce(target) {
+    succeeds == (old @landing is none and (old @serval).distance(target) <= leap_range)
+  }
+
+  claim if succeeds and action is :pounce(target) { @landing == target }
+  claim if old @landing is not none { succeeds == (action is :wait) }
+
+  // She lands where she aimed, and catches exactly the mice that are there once they have moved.
+  claim if succeeds and old @landing is some(target) {
+    @serval == target
+      and @landing is none
+      and @carried
+        == old @carried + (old @mice).count(mouse => mouse.after_turn(@runs).is_in(target))
+  }
+
+  // Nothing else catches a mouse, and no mouse vanishes.
+  claim if old @landing is none { @carried == old @carried }
+  claim @mice.size + @carried == old @mice.size + old @carried
+
+  if @landing is some(target) {
+    if action is not :wait { fail Refusal.in_the_air }
+    @pass_turn()
+    return @land(target)
+  }
+
   match action {
     :wait => {}
-    :step(direction) => {
-      @serval = @serval.toward(direction) else fail Refusal.at_edge
-      @mice = @mice.map(mouse => mouse.after_footstep(@serval))
+    :step(direction) => @set_paws_on(@serval.toward(direction) else fail Refusal.at_edge)
+    :pounce(target) => {
+      if not @can_reach(target) { fail Refusal.out_of_reach }
+      @landing = target
+      @mice = @mice.map(mouse => mouse.after_spring())
     }
   }
 
   @pass_turn()
+}
+
+pub fn Hunt.can_reach(self, cell: Cell) -> Bool { @serval.distance(cell) <= leap_range }
+
+fn Hunt.set_paws_on(edit self, cell: Cell) {
+  @serval = cell
+  @mice = @mice.map(mouse => mouse.after_footstep(cell))
+}
+
+fn Hunt.land(edit self, target: Cell) {
+  // The mice that she takes are the ones in that cell.
+  claim every mouse in @mice { not mouse.is_in(target) }
+
+  caught = @mice.count(mouse => mouse.is_in(target))
+  @mice.retain(mouse => not mouse.is_in(target))
+  @carried += caught
+  @landing = none
+  @set_paws_on(target)
 }
 
 fn Hunt.pass_turn(edit self) {

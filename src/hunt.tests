@@ -59,3 +59,66 @@ test "she can't leave the meadow, and trying takes no time" {
   expect hunt.act(:step(:north)) fails :at_edge
   expect hunt.turn == 9 and hunt.serval == Cell { x: 19, y: 0 }
 }
+
+fn Hunt.after_waiting(self, turns: Int) -> Hunt {
+  var later = copy self
+  for _ in 0..turns { later.act(:wait) }
+  later
+}
+
+fn Hunt.after_pounce(self, target: Cell) -> Hunt {
+  var later = copy self
+  later.act(:pounce(target))
+  later.after_waiting(1)
+}
+
+// Returns a hunt with just one mouse, which will move on each of the next four turns. The serval
+// has been put on the mouse's cell without a sound.
+fn ambush(seed: Int) -> Hunt {
+  var hunt = hunt_for(seed)
+  hunt.mice.truncate(1)
+  while hunt.mice[0].is_underground { hunt.act(:wait) }
+  hunt.serval = hunt.mice[0].cell()
+  hunt
+}
+
+fn Hunt.mouse_in(self, turns: Int) -> Cell { @after_waiting(turns).mice[0].cell() }
+
+test "a pounce catches where the mouse will be in two turns, and nowhere else" (seed: Int) {
+  hunt = ambush(seed)
+  for turns in 0..=4 {
+    target = hunt.mouse_in(turns)
+    landed = hunt.after_pounce(target)
+    expect landed.serval == target and landed.turn == hunt.turn + 2
+    expect (landed.carried, landed.mice.size) == if turns == 2 { (1, 0) } else { (0, 1) }
+  }
+}
+
+test "two mice in the landing cell are both caught" {
+  var hunt = ambush(1)
+  hunt.mice.push(hunt.mice[0])
+  expect hunt.after_pounce(hunt.mouse_in(2)).carried == 2
+}
+
+test "a mouse that's down its burrow is safe" {
+  var hunt = hunt_for(1)
+  mouse = hunt.after_waiting(2).mice.first_where(each => each.is_underground) else panic("none")
+  hunt.serval = mouse.cell()
+  expect hunt.after_pounce(mouse.cell()).carried == 0
+}
+
+test "a frozen mouse runs on when she springs" {
+  var hunt = ambush(1)
+  (now, ahead) = (hunt.mouse_in(0), hunt.mouse_in(2))
+  hunt.act(:step(:east))
+  expect hunt.mouse_in(2) == now
+  expect hunt.after_pounce(now).carried == 0 and hunt.after_pounce(ahead).carried == 1
+}
+
+test "she can leap four cells, and can't change her mind in the air" {
+  var hunt = hunt_for(1)
+  expect hunt.act(:pounce(Cell { x: 24, y: 9 })) fails :out_of_reach
+  hunt.act(:pounce(Cell { x: 23, y: 9 }))
+  expect hunt.act(each(Action.step(:north), Action.pounce(den))) fails :in_the_air
+  expect hunt.after_waiting(1).serval == Cell { x: 23, y: 9 }
+}

@@ -88,3 +88,7 @@ pub fn Mouse.after_footstep(self, paw: Cell) -> Mouse {
   if @is_underground or @cell().distance(paw) > footstep_range { return self }
   Mouse { ..self, frozen_turns: freeze_turns }
 }
+
+// A frozen mouse is listening, so it hears her spring and runs on. Otherwise a step would pin down
+// any mouse that had just rustled.
+pub fn Mouse.after_spring(self) -> Mouse { Mouse { ..self, frozen_turns: 0 } }
