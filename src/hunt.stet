@@ -1,6 +1,7 @@
 // One night's hunt, a turn at a time. The mice are private, so that the screen can show only what
 // the serval senses.
 import random { Rng }
+import ./alarm { Alarm, alarm_range }
 import ./grid { Cell, Direction }
 import ./meadow { Ground, Meadow, Run, den }
 import ./mouse { Mouse }
@@ -18,6 +19,7 @@ pub type Hunt {
   pub readonly landing: Cell? = none,
   // The mice in her jaws.
   pub readonly carried: Size = 0,
+  pub readonly misses: List<Alarm> = [],
 }
   // Mice stay on their runs.
   claim every mouse in @mice { @runs.has(mouse.run) and mouse.run.cells.has(mouse.cell()) }
@@ -61,12 +63,30 @@ pub fn Hunt.act(edit self, action: Action) {
     @serval == target
       and @landing is none
       and @carried
-        == old @carried + (old @mice).count(mouse => mouse.after_turn(@runs).is_in(target))
+        == old @carried + (old @mice).count(mouse => mouse.after_turn(@runs, @turn).is_in(target))
   }
 
   // Nothing else catches a mouse, and no mouse vanishes.
   claim if old @landing is none { @carried == old @carried }
   claim @mice.size + @carried == old @mice.size + old @carried
+
+  // A miss is heard by the mice near it, and no mouse hears any other alarm.
+  claim if succeeds and @carried == old @carried {
+    every i, mouse in @mice {
+      mouse.heard
+        == if old @landing is some(target) and mouse.cell().distance(target) <= alarm_range {
+          (old @mice)[i].heard + [Alarm { cell: target, turn: @turn }]
+        } else {
+          (old @mice)[i].heard
+        }
+    }
+  }
+
+  claim if @carried > old @carried {
+    every mouse in @mice {
+      any earlier in old @mice { mouse.heard == earlier.heard }
+    }
+  }
 
   if @landing is some(target) {
     if action is not :wait { fail Refusal.in_the_air }
@@ -103,11 +123,17 @@ fn Hunt.land(edit self, target: Cell) {
   @carried += caught
   @landing = none
   @set_paws_on(target)
+  if caught == 0 { @raise(Alarm { cell: target, turn: @turn }) }
+}
+
+fn Hunt.raise(edit self, alarm: Alarm) {
+  @misses.push(alarm)
+  @mice = @mice.map(mouse => mouse.after_alarm(alarm))
 }
 
 fn Hunt.pass_turn(edit self) {
   @turn += 1
-  @mice = @mice.map(mouse => mouse.after_turn(@runs))
+  @mice = @mice.map(mouse => mouse.after_turn(@runs, @turn))
 }
 
 pub fn Hunt.can_hear(self, cell: Cell) -> Bool { @serval.distance(cell) <= hearing_range }

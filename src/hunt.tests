@@ -122,3 +122,37 @@ test "she can leap four cells, and can't change her mind in the air" {
   expect hunt.act(each(Action.step(:north), Action.pounce(den))) fails :in_the_air
   expect hunt.after_waiting(1).serval == Cell { x: 23, y: 9 }
 }
+
+test "a miss alarms the mice within six cells, and a catch alarms none" (seed: Int) {
+  var hunt = ambush(seed)
+  (behind, ahead) = (hunt.mouse_in(0), hunt.mouse_in(2))
+  hunt.mice.extend(hunt_for(seed).mice.filter(mouse => mouse.cell().distance(behind) > 2))
+  expect hunt.after_pounce(ahead).mice.all(mouse => mouse.heard.is_empty())
+
+  missed = hunt.after_pounce(behind)
+  expect missed.misses.size == 1 and missed.mice[0].heard == missed.misses
+  for mouse in missed.mice {
+    expect mouse.heard.size == if mouse.cell().distance(behind) <= 6 { 1 } else { 0 }
+  }
+}
+
+// Returns the runs that each mouse takes, in order, while she paces this way for 300 turns.
+fn routes(seed: Int, pacing: [Action]) -> List<List<Run>> {
+  var hunt = hunt_for(seed), taken = List.filled(12, List<Run>())
+  for turn in 0..300 {
+    hunt.act(pacing[turn % pacing.size]) catch :at_edge { hunt.act(:wait) }
+    for i, mouse in hunt.mice {
+      if taken[i].last() != mouse.run { taken[i].push(mouse.run) }
+    }
+  }
+
+  taken
+}
+
+test "where she walks and lurks delays the mice, but never changes which runs they take" {
+  seed = each(0..5)
+  undisturbed = routes(seed, [:wait])
+  direction = each(Direction.all)
+  stalked = routes(seed, [:step(direction), :wait, :wait, :wait, :wait, :wait, :wait, :wait])
+  for i, runs in stalked { expect runs.size > 3 and runs == undisturbed[i][..runs.size] }
+}

@@ -1,6 +1,7 @@
 // One mouse. Its turn depends only on the runs and on its own state, so it can't know anything that
 // it hasn't heard.
 import random { Rng }
+import ./alarm { Alarm, alarm_range, fear, safest }
 import ./grid { Cell }
 import ./meadow { Run }
 
@@ -11,6 +12,9 @@ const seed_stop_turns = 1
 const min_rest_turns = 2
 const max_rest_turns = 6
 
+// A mouse stays down its burrow if it fears every way out this much. One miss is never enough.
+const hiding_fear = 9
+
 pub type Mouse {
   pub readonly run: Run,
   // How far along its run it is.
@@ -19,6 +23,7 @@ pub type Mouse {
   // Whether the grass gave it away this turn.
   pub readonly is_rustling: Bool = false,
   pub readonly frozen_turns: Size = 0,
+  pub readonly heard: List<Alarm> = [],
   // How much longer it stays at the end of its run.
   rest_turns: Size,
   // Each mouse has its own dice, so that nothing else in the meadow can sway its choices.
@@ -39,7 +44,7 @@ pub fn Mouse.cell(self) -> Cell { @run.cells[@step] }
 // A mouse that's down its burrow isn't in any cell.
 pub fn Mouse.is_in(self, cell: Cell) -> Bool { not @is_underground and @cell() == cell }
 
-pub fn Mouse.after_turn(self, runs: [Run]) -> Mouse {
+pub fn Mouse.after_turn(self, runs: [Run], now: Size) -> Mouse {
   // It stays on the runs, and never jumps.
   claim result.run == @run or runs.has(result.run)
   claim @cell().steps_to(result.cell()) <= 1
@@ -47,6 +52,12 @@ pub fn Mouse.after_turn(self, runs: [Run]) -> Mouse {
   // It rustles only where it has just moved to, and it doesn't move while it's frozen.
   claim if result.is_rustling { result.is_in(result.cell()) and result.cell() != @cell() }
   claim if @frozen_turns > 0 { result.cell() == @cell() and not result.is_rustling }
+
+  // When it takes a new run, no other from there is safer, going by the alarms that it has heard.
+  claim result.heard == @heard
+  claim result.run == @run or every other in runs {
+    if other.start() == @cell() { fear(result.run, @heard, now) <= fear(other, @heard, now) }
+  }
 
   var next = Mouse { ..self, is_rustling: false }
   if @frozen_turns > 0 {
@@ -57,7 +68,7 @@ pub fn Mouse.after_turn(self, runs: [Run]) -> Mouse {
     next.rest_turns -= 1
     next.is_underground = @run.leads_to is :burrow
   } else {
-    next.set_out(runs)
+    next.set_out(runs, now)
   }
 
   next
@@ -69,9 +80,12 @@ fn Mouse.scurry(edit self) {
   @is_rustling = @dice.below(100) < rustle_percent
 }
 
-fn Mouse.set_out(edit self, runs: [Run]) {
+fn Mouse.set_out(edit self, runs: [Run], now: Size) {
   here = @cell()
-  run = @dice.choice(runs.filter(each => each.start() == here)) else panic("a run has a way back")
+  best = safest(runs.filter(each => each.start() == here), @heard, now)
+  run = @dice.choice(best) else panic("a run has a way back")
+  if @is_underground and fear(run, @heard, now) >= hiding_fear { return }
+
   @step = 0
   @run = run
   @rest_turns = match run.leads_to {
@@ -92,3 +106,9 @@ pub fn Mouse.after_footstep(self, paw: Cell) -> Mouse {
 // A frozen mouse is listening, so it hears her spring and runs on. Otherwise a step would pin down
 // any mouse that had just rustled.
 pub fn Mouse.after_spring(self) -> Mouse { Mouse { ..self, frozen_turns: 0 } }
+
+// The thump of a miss carries underground too.
+pub fn Mouse.after_alarm(self, alarm: Alarm) -> Mouse {
+  if @cell().distance(alarm.cell) > alarm_range { return self }
+  Mouse { ..self, heard: @heard + [alarm] }
+}

@@ -23,7 +23,7 @@ fn at_home(seed: Int) -> Mouse { Mouse.new(two_runs()[2], random.new(seed)) }
 // Returns a mouse that has just left its burrow.
 fn setting_out(seed: Int) -> Mouse {
   var mouse = at_home(seed)
-  while mouse.is_underground { mouse = mouse.after_turn(two_runs()) }
+  while mouse.is_underground { mouse = mouse.after_turn(two_runs(), 0) }
   mouse
 }
 
@@ -31,8 +31,8 @@ fn setting_out(seed: Int) -> Mouse {
 fn follow(take mouse: Mouse, turns: Int) -> List<Mouse> {
   runs = two_runs()
   var trail = List<Mouse>()
-  for _ in 0..turns {
-    mouse = mouse.after_turn(runs)
+  for turn in 0..turns {
+    mouse = mouse.after_turn(runs, turn)
     trail.push(mouse)
   }
 
@@ -66,4 +66,28 @@ test "a footstep within five cells freezes a mouse for four turns" (seed: Int) {
 
 test "a footstep doesn't freeze a mouse that's underground" {
   expect at_home(1).after_footstep(Cell { x: 1, y: 4 }).frozen_turns == 0
+}
+
+fn miss_at(x: grid.Column, y: grid.Row) -> Alarm { Alarm { cell: Cell { x, y }, turn: 0 } }
+
+test "a mouse keeps off the run where it heard a miss, and still feeds" (seed: Int) {
+  trail =
+    follow(at_home(seed).after_alarm(miss_at(3, 0)), 80).filter(later => not later.is_underground)
+  expect trail.all(later => later.cell().y >= 4)
+  expect trail.any(later => later.is_in(Cell { x: 8, y: 4 }))
+}
+
+test "a miss that a mouse didn't hear changes nothing, even on its own run" (seed: Int) {
+  far_off = at_home(seed).after_alarm(miss_at(5, 0))
+  expect follow(far_off, 80).map(later => later.cell())
+    == follow(at_home(seed), 80).map(later => later.cell())
+}
+
+test "a mouse that fears every way out hides until it forgets" (seed: Int) {
+  trail = follow(at_home(seed).after_alarm(miss_at(0, 2)).after_alarm(miss_at(0, 6)), 81)
+  expect trail[..80].all(later => later.is_underground) and not trail[80].is_underground
+}
+
+test "one miss, even on the burrow, doesn't keep a mouse in" (seed: Int) {
+  expect follow(at_home(seed).after_alarm(miss_at(0, 4)), 8).any(later => not later.is_underground)
 }

@@ -1,0 +1,39 @@
+// The alarm that a miss raises, and how much it makes a mouse fear a run.
+import ./grid { Cell }
+import ./meadow { Run }
+
+pub const alarm_range = 6
+pub const memory_turns = 80
+
+pub data Alarm { cell: Cell, turn: Size }
+
+pub fn Alarm.is_remembered(self, now: Size) -> Bool { now - @turn < memory_turns }
+
+// The closer a run passes to the alarm, the worse it is: 7 for a run through its cell, down to 0
+// for one that stays out of its range.
+fn Alarm.threat_to(self, run: Run) -> Int {
+  var threat = 0
+  for cell in run.cells { threat = max(threat, alarm_range + 1 - cell.distance(@cell)) }
+  threat
+}
+
+pub fn fear(run: Run, heard: [Alarm], now: Size) -> Int {
+  heard.filter(alarm => alarm.is_remembered(now)).sum(alarm => alarm.threat_to(run))
+}
+
+// Returns the runs that a mouse that has heard these alarms fears least.
+pub fn safest(runs: [Run], heard: [Alarm], now: Size) -> List<Run> {
+  claim every run in result {
+    runs.has(run) and every other in runs { fear(run, heard, now) <= fear(other, heard, now) }
+  }
+
+  runs.filter(run => runs.all(other => fear(run, heard, now) <= fear(other, heard, now)))
+}
+
+test "fear is greater near an alarm, adds up, and is forgotten after 80 turns" {
+  run = Run { cells: [Cell { x: 0, y: 0 }, Cell { x: 1, y: 0 }], leads_to: :seeds }
+  alarms = List.filled_by(9, x => Alarm { cell: Cell { x, y: 0 }, turn: 10 })
+  expect alarms.map(alarm => fear(run, [alarm], 10)) == [7, 7, 6, 5, 4, 3, 2, 1, 0]
+  expect fear(run, alarms[1..3], 89) == 13 and fear(run, alarms[1..3], 90) == 0
+  expect fear(run, [], 10) == 0
+}
