@@ -5,6 +5,7 @@ import ./alarm { Alarm, alarm_range }
 import ./grid { Cell, Direction }
 import ./meadow { Ground, Meadow, Run, den }
 import ./mouse { Mouse }
+import ./wind { Wind }
 
 pub const hearing_range = 8
 pub const leap_range = 4
@@ -13,6 +14,7 @@ const mice_per_ground = 3
 pub type Hunt {
   runs: List<Run>,
   mice: List<Mouse>,
+  pub readonly wind: Wind,
   pub readonly turn: Size = 0,
   pub readonly serval: Cell = den,
   // While she's in the air, where she will land on the next turn.
@@ -32,7 +34,7 @@ pub table Refusal | message: Str {
   in_the_air      | "She can't turn in the air."
 }
 
-pub fn Hunt.new(meadow: Meadow, edit rng: Rng) -> Hunt {
+pub fn Hunt.new(meadow: Meadow, gust_percent: Int, edit rng: Rng) -> Hunt {
   var mice = List<Mouse>()
   for ground in Ground.all {
     homeward = meadow.runs.filter(run => run.leads_to is :burrow and ground.has(run.end()))
@@ -42,7 +44,7 @@ pub fn Hunt.new(meadow: Meadow, edit rng: Rng) -> Hunt {
     }
   }
 
-  Hunt { runs: meadow.runs, mice }
+  Hunt { runs: meadow.runs, mice, wind: Wind.new(gust_percent, random.new(rng.next())) }
 }
 
 // Plays one turn. An action that's refused takes no time. A pounce takes two turns: she springs in
@@ -133,6 +135,7 @@ fn Hunt.raise(edit self, alarm: Alarm) {
 
 fn Hunt.pass_turn(edit self) {
   @turn += 1
+  @wind.blow()
   @mice = @mice.map(mouse => mouse.after_turn(@runs, @turn))
 }
 
@@ -142,7 +145,7 @@ pub fn Hunt.can_hear(self, cell: Cell) -> Bool { @serval.distance(cell) <= heari
 pub fn Hunt.rustles(self) -> List<Cell> {
   // No rustle lies.
   claim every cell in result {
-    any mouse in @mice { mouse.is_rustling and mouse.cell() == cell }
+    @wind.covers(cell) or any mouse in @mice { mouse.is_rustling and mouse.cell() == cell }
   }
 
   // She misses no mouse that rustles within her hearing.
@@ -150,8 +153,6 @@ pub fn Hunt.rustles(self) -> List<Cell> {
     if mouse.is_rustling and @can_hear(mouse.cell()) { result.has(mouse.cell()) }
   }
 
-  @mice
-    .filter(mouse => mouse.is_rustling)
-    .map(mouse => mouse.cell())
-    .filter(cell => @can_hear(cell))
+  of_mice = @mice.filter(mouse => mouse.is_rustling).map(mouse => mouse.cell())
+  (of_mice + @wind.rustles()).filter(cell => @can_hear(cell))
 }

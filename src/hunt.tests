@@ -1,7 +1,7 @@
 fn hunt_for(seed: Int) -> Hunt {
   var rng = random.new(seed)
   meadow = Meadow.new(edit rng)
-  Hunt.new(meadow, edit rng)
+  Hunt.new(meadow, 10, edit rng)
 }
 
 // Checks the rules against what can be seen from outside a mouse, over a turn with no pounce.
@@ -15,11 +15,11 @@ fn check_turn(before: Hunt, after: Hunt) {
   }
 
   for cell in after.rustles() {
-    expect moved_to.has(cell) and after.serval.distance(cell) <= 8
+    expect (moved_to.has(cell) or after.wind.covers(cell)) and after.serval.distance(cell) <= 8
   }
 }
 
-test "mice keep to the runs, and each rustle is a mouse on the move" (
+test "mice keep to the runs, and each rustle is a mouse on the move or a gust" (
   seed: Int,
   steps: List<Direction?>,
 ) {
@@ -155,4 +155,16 @@ test "where she walks and lurks delays the mice, but never changes which runs th
   direction = each(Direction.all)
   stalked = routes(seed, [:step(direction), :wait, :wait, :wait, :wait, :wait, :wait, :wait])
   for i, runs in stalked { expect runs.size > 3 and runs == undisturbed[i][..runs.size] }
+}
+
+test "with no mice she hears only gusts, and with no wind either she hears nothing" {
+  gust_percent = each(0, 10)
+  var hunt = Hunt { runs: [], mice: [], wind: Wind.new(gust_percent, random.new(1)) }, count = 0
+  for _ in 0..200 {
+    hunt.act(:wait)
+    expect hunt.rustles().all(cell => hunt.wind.covers(cell))
+    count += hunt.rustles().size
+  }
+
+  expect (count > 0) == (gust_percent > 0)
 }

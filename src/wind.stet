@@ -1,0 +1,77 @@
+// Gusts, which cross the meadow from the west at a mouse's pace, and rustle as a mouse does.
+import random { Rng }
+import ./grid { Cell, Row }
+
+const gust_depth = 5
+const gust_half_height = 2
+const rustle_percent = 70
+
+// A gust rustles only this close to its front, so that it's still over the spot while the rustle
+// fades from the screen.
+const rustle_depth = 3
+
+// A gust is shaped like an arrowhead, whose tip is in column `front` of `row`.
+pub type Gust { front: Size, row: Row, pub readonly rustle: Cell? = none }
+  // It rustles only where it can be seen.
+  claim if @rustle is some(cell) { is_under(cell, @front, @row) }
+
+fn is_under(cell: Cell, front: Size, row: Row) -> Bool {
+  off_center = (cell.y - row).abs()
+  off_center <= gust_half_height and 0 <= front - off_center - cell.x < gust_depth
+}
+
+pub fn Gust.covers(self, cell: Cell) -> Bool { is_under(cell, @front, @row) }
+
+fn Gust.has_passed(self) -> Bool { @front >= grid.width + gust_half_height + gust_depth }
+
+fn Gust.blow(edit self, edit dice: Rng) {
+  @rustle = none
+  @front += 1
+  if dice.below(100) < rustle_percent {
+    dy = dice.between(-gust_half_height, gust_half_height)
+    @rustle = Cell.at(@front - dy.abs() - dice.below(rustle_depth), @row + dy)
+  }
+}
+
+// `gust_percent` is the chance that a gust starts in a turn.
+pub type Wind { pub readonly gusts: List<Gust> = [], gust_percent: Int, dice: Rng }
+
+pub fn Wind.new(gust_percent: Int, take dice: Rng) -> Wind { Wind { gust_percent, dice } }
+
+pub fn Wind.blow(edit self) {
+  for edit gust in @gusts { gust.blow(edit @dice) }
+  @gusts.retain(gust => not gust.has_passed())
+  if @dice.below(100) < @gust_percent {
+    @gusts.push(Gust { front: 0, row: @dice.below(grid.height) })
+  }
+}
+
+pub fn Wind.covers(self, cell: Cell) -> Bool { @gusts.any(gust => gust.covers(cell)) }
+
+pub fn Wind.rustles(self) -> List<Cell> {
+  claim every cell in result { @covers(cell) }
+
+  @gusts.filter_map(gust => gust.rustle)
+}
+
+test "a gust is still over its rustle two turns later" (seed: Int) {
+  var wind = Wind.new(10, random.new(seed)), heard = List<List<Cell>>()
+  for _ in 0..200 {
+    wind.blow()
+    heard.push(wind.rustles())
+    expect heard.last_items(3).all(cells => cells.all(cell => wind.covers(cell)))
+  }
+
+  expect heard.any(cells => not cells.is_empty())
+}
+
+test "a gust crosses the whole meadow, and then it's gone" {
+  var wind = Wind { gusts: [Gust { front: 0, row: 9 }], gust_percent: 0, dice: random.new(1) }
+  for x in 0..grid.width {
+    expect wind.covers(Cell { x, y: 9 })
+    wind.blow()
+  }
+
+  for _ in 0..7 { wind.blow() }
+  expect wind.gusts.is_empty()
+}
