@@ -19,8 +19,7 @@ pub type Hunt {
   pub readonly serval: Cell = den,
   // While she's in the air, where she will land on the next turn.
   pub readonly landing: Cell? = none,
-  // The mice in her jaws.
-  pub readonly carried: Size = 0,
+  pub readonly caught: Size = 0,
   pub readonly misses: List<Alarm> = [],
 }
   // Mice stay on their runs.
@@ -64,16 +63,16 @@ pub fn Hunt.act(edit self, action: Action) {
   claim if succeeds and old @landing is some(target) {
     @serval == target
       and @landing is none
-      and @carried
-        == old @carried + (old @mice).count(mouse => mouse.after_turn(@runs, @turn).is_in(target))
+      and @caught
+        == old @caught + (old @mice).count(mouse => mouse.after_turn(@runs, @turn).is_in(target))
   }
 
   // Nothing else catches a mouse, and no mouse vanishes.
-  claim if old @landing is none { @carried == old @carried }
-  claim @mice.size + @carried == old @mice.size + old @carried
+  claim if old @landing is none { @caught == old @caught }
+  claim @mice.size + @caught == old @mice.size + old @caught
 
   // A miss is heard by the mice near it, and no mouse hears any other alarm.
-  claim if succeeds and @carried == old @carried {
+  claim if succeeds and @caught == old @caught {
     every i, mouse in @mice {
       mouse.heard
         == if old @landing is some(target) and mouse.cell().distance(target) <= alarm_range {
@@ -84,7 +83,7 @@ pub fn Hunt.act(edit self, action: Action) {
     }
   }
 
-  claim if @carried > old @carried {
+  claim if @caught > old @caught {
     every mouse in @mice {
       any earlier in old @mice { mouse.heard == earlier.heard }
     }
@@ -120,12 +119,12 @@ fn Hunt.land(edit self, target: Cell) {
   // The mice that she takes are the ones in that cell.
   claim every mouse in @mice { not mouse.is_in(target) }
 
-  caught = @mice.count(mouse => mouse.is_in(target))
+  in_cell = @mice.count(mouse => mouse.is_in(target))
   @mice.retain(mouse => not mouse.is_in(target))
-  @carried += caught
+  @caught += in_cell
   @landing = none
   @set_paws_on(target)
-  if caught == 0 { @raise(Alarm { cell: target, turn: @turn }) }
+  if in_cell == 0 { @raise(Alarm { cell: target, turn: @turn }) }
 }
 
 fn Hunt.raise(edit self, alarm: Alarm) {

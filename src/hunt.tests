@@ -90,21 +90,21 @@ test "a pounce catches where the mouse will be in two turns, and nowhere else" (
     target = hunt.mouse_in(turns)
     landed = hunt.after_pounce(target)
     expect landed.serval == target and landed.turn == hunt.turn + 2
-    expect (landed.carried, landed.mice.size) == if turns == 2 { (1, 0) } else { (0, 1) }
+    expect (landed.caught, landed.mice.size) == if turns == 2 { (1, 0) } else { (0, 1) }
   }
 }
 
 test "two mice in the landing cell are both caught" {
   var hunt = ambush(1)
   hunt.mice.push(hunt.mice[0])
-  expect hunt.after_pounce(hunt.mouse_in(2)).carried == 2
+  expect hunt.after_pounce(hunt.mouse_in(2)).caught == 2
 }
 
 test "a mouse that's down its burrow is safe" {
   var hunt = hunt_for(1)
   mouse = hunt.after_waiting(2).mice.first_where(each => each.is_underground) else panic("none")
   hunt.serval = mouse.cell()
-  expect hunt.after_pounce(mouse.cell()).carried == 0
+  expect hunt.after_pounce(mouse.cell()).caught == 0
 }
 
 test "a frozen mouse runs on when she springs" {
@@ -112,7 +112,7 @@ test "a frozen mouse runs on when she springs" {
   (now, ahead) = (hunt.mouse_in(0), hunt.mouse_in(2))
   hunt.act(:step(:east))
   expect hunt.mouse_in(2) == now
-  expect hunt.after_pounce(now).carried == 0 and hunt.after_pounce(ahead).carried == 1
+  expect hunt.after_pounce(now).caught == 0 and hunt.after_pounce(ahead).caught == 1
 }
 
 test "she can leap four cells, and can't change her mind in the air" {

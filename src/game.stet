@@ -1,0 +1,86 @@
+// Three nights in one meadow, and the kittens that have to be fed by each dawn.
+import random { Rng }
+import ./hunt { Action, Hunt }
+import ./meadow { Meadow, den }
+
+// `appetite` is how many mice each kitten needs.
+pub table Night | appetite: Int | turns: Int | gust_percent: Int {
+  first         | 1             | 200        | 4
+  second        | 2             | 260        | 7
+  third         | 3             | 320        | 10
+}
+
+pub table Kitten | title: Str {
+  eldest         | "Moja"
+  middle         | "Mbili"
+  youngest       | "Tatu"
+}
+
+pub type Outcome = hunting | fed | hungry
+
+pub type Game {
+  pub readonly meadow: Meadow,
+  pub readonly night: Night = :first,
+  pub readonly hunt: Hunt,
+  // How many of tonight's catches she has brought to the den.
+  pub readonly delivered: Size = 0,
+  // These count all nights so far.
+  pub readonly pounces: Size = 0,
+  pub readonly misses: Size = 0,
+  dice: Rng,
+}
+  // The kittens eat only what she has caught.
+  claim @delivered <= @hunt.caught
+
+pub fn Game.new(seed: Int) -> Game {
+  var dice = random.new(seed)
+  meadow = Meadow.new(edit dice)
+  hunt = Hunt.new(meadow, Night.first.gust_percent, edit dice)
+  Game { meadow, hunt, dice }
+}
+
+// The number of mice in her jaws.
+pub fn Game.carried(self) -> Int { @hunt.caught - @delivered }
+
+// The kittens take turns, eldest first.
+pub fn Game.meals(self, kitten: Kitten) -> Int { (@delivered + 2 - Int(kitten)) / 3 }
+
+// Every mouse that she brings home is eaten, and no kitten gets two more than another.
+pub proof fn meals_are_shared(game: Game, one: Kitten, other: Kitten) {
+  claim game.meals(:eldest) + game.meals(:middle) + game.meals(:youngest) == game.delivered
+  claim game.meals(one) <= game.meals(other) + 1
+}
+
+pub fn Game.outcome(self) -> Outcome {
+  claim (result is :fed) == every kitten: Kitten { @meals(kitten) >= @night.appetite }
+
+  if @meals(:youngest) >= @night.appetite { return :fed }
+
+  // Dawn waits for her to land.
+  if @hunt.turn >= @night.turns and @hunt.landing is none { :hungry } else { :hunting }
+}
+
+pub fn Game.act(edit self, action: Action) {
+  require @outcome() is :hunting
+
+  // No catch is lost. She keeps each one until she's at the den, and there she gives them all up.
+  claim @hunt.caught >= old @hunt.caught
+  claim @delivered == if succeeds and @hunt.serval == den { @hunt.caught } else { old @delivered }
+
+  earlier_misses = @hunt.misses.size
+  @hunt.act(action)
+  if action is :pounce(_) { @pounces += 1 }
+  @misses += @hunt.misses.size - earlier_misses
+  if @hunt.serval == den { @delivered = @hunt.caught }
+}
+
+pub fn Game.next_night(self) -> Night? { Night.all.get(Int(@night) + 1) }
+
+// The runs stay as they were, but there are new mice, which have heard nothing.
+pub fn Game.begin_night(edit self, night: Night) {
+  require @outcome() is :fed and @next_night() == night
+
+  @night = night
+  @delivered = 0
+  @hunt = Hunt.new(@meadow, night.gust_percent, edit @dice)
+}

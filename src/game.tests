@@ -1,0 +1,65 @@
+import ./grid { Cell }
+
+// Waits where she is until a pounce would catch just one mouse, which it learns by trying each.
+fn Game.catch_by_foresight(edit self) {
+  loop {
+    for run in copy @meadow.runs {
+      for cell in run.cells.filter(each => @hunt.can_reach(each)) {
+        var trial = copy self
+        trial.act(:pounce(cell))
+        trial.act(:wait)
+        if trial.carried() == @carried() + 1 {
+          self = trial
+          return
+        }
+      }
+    }
+
+    @act(:wait)
+  }
+}
+
+fn Game.walk_to(edit self, goal: Cell) {
+  while @hunt.serval.x != goal.x {
+    @act(:step(if @hunt.serval.x < goal.x { :east } else { :west }))
+  }
+
+  while @hunt.serval.y != goal.y {
+    @act(:step(if @hunt.serval.y < goal.y { :south } else { :north }))
+  }
+}
+
+test "she carries her catch home, and the night is won when the last kitten has eaten" {
+  var game = Game.new(1)
+  for meals in [[1, 0, 0], [1, 1, 0], [1, 1, 1]] {
+    expect game.outcome() is :hunting
+    game.walk_to(Cell { x: 11, y: 5 })
+    game.catch_by_foresight()
+    expect game.carried() == 1
+    game.walk_to(den)
+    expect game.carried() == 0 and Kitten.all.map(kitten => game.meals(kitten)) == meals
+  }
+
+  expect game.outcome() is :fed and game.pounces == 3 and game.misses == 0
+
+  game.begin_night(:second)
+  expect game.outcome() is :hunting and game.hunt.turn == 0 and game.meals(:eldest) == 0
+  expect game.meadow == Game.new(1).meadow
+}
+
+test "mice that are still in her jaws at dawn feed nobody" {
+  var game = Game.new(1)
+  game.walk_to(Cell { x: 11, y: 5 })
+  while game.carried() < 3 { game.catch_by_foresight() }
+  while game.outcome() is :hunting { game.act(:wait) }
+  expect game.outcome() is :hungry and game.hunt.turn == Night.first.turns
+}
+
+test "a pounce on the last turn still lands" {
+  var game = Game.new(1)
+  for _ in 1..Night.first.turns { game.act(:wait) }
+  game.act(:pounce(Cell { x: 19, y: 7 }))
+  expect game.outcome() is :hunting
+  game.act(:wait)
+  expect game.outcome() is :hungry and game.pounces == 1 and game.misses == 1
+}
