@@ -9,6 +9,8 @@ import ./wind { Wind }
 
 pub const hearing_range = 8
 pub const leap_range = 4
+const standing_sight_range = 1
+const airborne_sight_range = 2
 const mice_per_ground = 3
 
 pub type Hunt {
@@ -154,4 +156,15 @@ pub fn Hunt.rustles(self) -> List<Cell> {
 
   of_mice = @mice.filter(mouse => mouse.is_rustling).map(mouse => mouse.cell())
   (of_mice + @wind.rustles()).filter(cell => @can_hear(cell))
+}
+
+// Returns the cells where she sees a mouse. On the ground, that's only at her paws. From above the
+// seed heads she sees a little more, around where she will land, but by then she's committed.
+pub fn Hunt.glimpses(self) -> List<Cell> {
+  in_open = @mice.filter(mouse => not mouse.is_underground).map(mouse => mouse.cell())
+  if @landing is some(target) {
+    in_open.filter(cell => target.distance(cell) <= airborne_sight_range)
+  } else {
+    in_open.filter(cell => @serval.distance(cell) <= standing_sight_range)
+  }
 }

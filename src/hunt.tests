@@ -168,3 +168,14 @@ test "with no mice she hears only gusts, and with no wind either she hears nothi
 
   expect (count > 0) == (gust_percent > 0)
 }
+
+test "she sees a mouse only beside her, or near her target from the air" {
+  var hunt = ambush(1)
+  mouse = hunt.mouse_in(0)
+  side = if mouse.x < 10 { 1 } else { -1 }
+  for away in 0..=3 {
+    cell = Cell { x: mouse.x + side * away, y: mouse.y }
+    expect Hunt { ..hunt, serval: cell }.glimpses().has(mouse) == (away <= 1)
+    expect Hunt { ..hunt, landing: cell }.glimpses().has(mouse) == (away <= 2)
+  }
+}

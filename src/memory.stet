@@ -1,0 +1,46 @@
+// What the serval remembers: the last few turns' rustles, the player's marks and the burrows that
+// she has come across.
+import ./grid { Cell }
+import ./hunt { Hunt }
+import ./meadow { Meadow }
+
+const rustle_turns = 3
+const burrow_sight_range = 2
+
+pub type Memory {
+  // The rustles of each recent turn, newest first.
+  pub readonly rustles: List<List<Cell>> = [],
+  pub readonly marks: Set<Cell> = Set(),
+  pub readonly burrows: Set<Cell> = Set(),
+}
+
+pub fn Memory.new() -> Memory { Memory {} }
+
+// Call this once after each turn.
+pub fn Memory.observe(edit self, hunt: Hunt, meadow: Meadow) {
+  @rustles.insert(0, hunt.rustles())
+  @rustles.truncate(rustle_turns)
+  for burrow in meadow.sites(:burrow) {
+    if hunt.serval.distance(burrow) <= burrow_sight_range { @burrows.add(burrow) }
+  }
+}
+
+pub fn Memory.forget_rustles(edit self) { @rustles.clear() }
+
+// Returns how many turns ago this cell last rustled, or none if that has faded.
+pub fn Memory.rustle_age(self, cell: Cell) -> Int? { @rustles.find_where(cells => cells.has(cell)) }
+
+// Marks the rustles that haven't faded, apart from those under a gust, which may be only the wind.
+// Returns how many marks are new.
+pub fn Memory.mark_rustles(edit self, hunt: Hunt) -> Int {
+  earlier = @marks.size
+  for cells in @rustles {
+    @marks.extend(cells.filter(cell => not hunt.wind.covers(cell)))
+  }
+
+  @marks.size - earlier
+}
+
+pub fn Memory.toggle_mark(edit self, cell: Cell) {
+  if @marks.has(cell) { @marks.retain(mark => mark != cell) } else { @marks.add(cell) }
+}

@@ -1,0 +1,47 @@
+import random
+
+// Walks eight cells west and four north, and waits there, calling `on_turn` after each turn.
+fn lurk(seed: Int, turns: Int, on_turn: fn(edit Memory, Hunt)) -> (Memory, Meadow) {
+  var rng = random.new(seed), memory = Memory.new()
+  meadow = Meadow.new(edit rng)
+  var hunt = Hunt.new(meadow, 10, edit rng)
+  for turn in 0..turns {
+    hunt.act(if turn < 8 { :step(:west) } else if turn < 12 { :step(:north) } else { :wait })
+    memory.observe(hunt, meadow)
+    on_turn(edit memory, hunt)
+  }
+
+  (memory, meadow)
+}
+
+test "a rustle is remembered for three turns" {
+  var heard = List<List<Cell>>()
+  _ = lurk(1, 60, (edit memory, hunt) => {
+    heard.push(hunt.rustles())
+    expect memory.rustles == heard.last_items(3).reversed()
+    expect hunt.rustles().all(cell => memory.rustle_age(cell) == 0)
+  })
+}
+
+test "marking rustles marks only runs, however windy it is" (seed: Int) {
+  var count = 0
+  (learned, meadow) = lurk(seed, 80, (edit memory, hunt) => { count += memory.mark_rustles(hunt) })
+
+  expect count == learned.marks.size and count > 0
+  expect learned.marks.all(mark => meadow.runs.any(run => run.cells.has(mark)))
+}
+
+test "she finds just the burrows within two cells of her path" (seed: Int) {
+  var path = List<Cell>()
+  (learned, meadow) = lurk(seed, 12, (edit _memory, hunt) => path.push(hunt.serval))
+  near = meadow.sites(:burrow).filter(burrow => path.any(cell => cell.distance(burrow) <= 2))
+  expect learned.burrows == near
+}
+
+test "a mark can be set by hand and taken back" {
+  var memory = Memory.new()
+  memory.toggle_mark(Cell { x: 1, y: 1 })
+  memory.toggle_mark(Cell { x: 2, y: 1 })
+  memory.toggle_mark(Cell { x: 1, y: 1 })
+  expect memory.marks.keys() == [Cell { x: 2, y: 1 }]
+}
