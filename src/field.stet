@@ -1,0 +1,79 @@
+// Draws the meadow as the serval senses it. Everything has its own glyph, so color isn't needed.
+import extra/tui { Color, Frame, Style }
+import ./app { App }
+import ./grid { Cell }
+import ./meadow { den }
+
+pub const columns = 2 * grid.width
+pub const night_sky = Color.numbered(232)
+const earshot_shade = Color.numbered(234)
+
+pub table Sign      | glyph: Str | color: u8 | is_bold: Bool {
+  serval            | "@ "       | 214       | true
+  serval_over_mouse | "@~"       | 214       | true
+  mouse             | "o~"       | 218       | true
+  rustle            | "**"       | 229       | true
+  recent_rustle     | "++"       | 186       | false
+  old_rustle        | "--"       | 144       | false
+  den               | "^^"       | 215       | true
+  seeds             | "YY"       | 178       | false
+  burrow            | "()"       | 173       | false
+  gust              | "//"       | 73        | false
+  mark              | "░░"       | 137       | false
+}
+
+pub fn Sign.style(self) -> Style { Style { color: :numbered(@color), bold: @is_bold } }
+
+const rustles_by_age: [Sign; 3] = [:rustle, :recent_rustle, :old_rustle]
+
+pub fn draw(edit frame: Frame, app: App) {
+  seeds = app.game.meadow.sites(:seeds)
+  glimpses = app.game.hunt.glimpses()
+  for y in 0..grid.height {
+    for x in 0..grid.width {
+      cell = Cell { x, y }
+      draw_cell(edit frame, app, cell, sign_at(app, cell, seeds, glimpses))
+    }
+  }
+}
+
+// Returns the most pressing thing that she knows of in a cell, or none for plain grass.
+fn sign_at(app: App, cell: Cell, seeds: Set<Cell>, glimpses: [Cell]) -> Sign? {
+  hunt = app.game.hunt
+  if cell == hunt.serval {
+    return if glimpses.has(cell) { :serval_over_mouse } else { :serval }
+  }
+
+  if glimpses.has(cell) { return :mouse }
+  if app.memory.rustle_age(cell) is some(age) { return rustles_by_age[age] }
+  if cell == den { return :den }
+  if seeds.has(cell) { return :seeds }
+  if app.memory.burrows.has(cell) { return :burrow }
+  if app.memory.marks.has(cell) { :mark } else { none }
+}
+
+fn draw_cell(edit frame: Frame, app: App, cell: Cell, sign: Sign?) {
+  hunt = app.game.hunt
+  is_heard = hunt.can_hear(cell)
+  background = if is_heard { earshot_shade } else { night_sky }
+  (glyph, style) = if sign is some(known) {
+    (known.glyph, known.style())
+  } else {
+    (grass(cell), Style { color: :numbered(if is_heard { 58 } else { 236 }) })
+  }
+
+  frame.put(2 * cell.x, cell.y, glyph, Style { ..style, background })
+
+  // A gust takes the right half of a cell, whatever is there, so its rustles are never seen alone.
+  if hunt.wind.covers(cell) {
+    gust_style = Style { ..Sign.gust.style(), background, dim: not is_heard }
+    if sign is none { frame.put(2 * cell.x, cell.y, "/", gust_style) }
+    frame.put(2 * cell.x + 1, cell.y, "/", gust_style)
+  }
+}
+
+// The tufts depend only on the cell, so they give nothing away.
+fn grass(cell: Cell) -> Str {
+  tufts = ["' ", " ,", "\" ", "  ", " '", ", ", " \""]
+  tufts[(cell.x * 37 + cell.y * 91 + cell.x * cell.y * 13) % 101 % tufts.size]
+}
