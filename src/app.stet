@@ -1,6 +1,6 @@
 // The state of the interface, and what the player can do to it. It knows nothing of the terminal.
-import ./game { Game }
-import ./grid { Direction }
+import ./game { Game, Kitten }
+import ./grid { Cell, Direction }
 import ./hunt { Action }
 import ./memory { Memory }
 
@@ -8,6 +8,8 @@ pub type App {
   pub readonly seed: u32,
   pub readonly game: Game,
   pub readonly memory: Memory,
+  // The cell that she's aiming at, if she is.
+  pub readonly aim: Cell? = none,
   // A line about what has just happened.
   pub readonly notice: Text,
 }
@@ -17,16 +19,82 @@ pub fn App.new(seed: u32) -> App {
   App { seed, game: Game.new(seed), memory: Memory.new(), notice }
 }
 
-pub fn App.move(edit self, direction: Direction) { @play(:step(direction)) }
+// Moves her aim if she's aiming, which takes no time, and otherwise takes a step.
+pub fn App.move(edit self, direction: Direction) {
+  aim = @aim else return @play(:step(direction))
+  if aim.toward(direction) is some(next) { @aim = next }
+  @notice.clear()
+}
 
+// She keeps her aim, so she can lie in ambush.
 pub fn App.wait(edit self) { @play(:wait) }
 
+// Her aim starts on the nearest of the freshest rustles in reach.
+pub fn App.take_aim(edit self) {
+  hunt = @game.hunt
+  nearest = @memory.rustles.filter_map(cells => {
+    cells.filter(cell => hunt.can_reach(cell)).min_by(cell => hunt.serval.distance(cell))
+  })
+
+  @aim = nearest.first() else hunt.serval
+  @notice = "Aim where a mouse will be in two turns. It runs one cell a turn."
+}
+
+pub fn App.stop_aiming(edit self) {
+  @aim = none
+  @notice.clear()
+}
+
+pub fn App.leap(edit self, target: Cell) {
+  @play(:pounce(target))
+  if @game.hunt.landing is not none { @aim = none }
+}
+
+pub fn App.mark_rustles(edit self) {
+  count = @memory.mark_rustles(@game.hunt)
+  @notice = if count > 0 {
+    "Marked {count.with_noun("rustle", "rustles")}."
+  } else {
+    "There's no new rustle in still grass to mark."
+  }
+}
+
+pub fn App.toggle_mark(edit self, cell: Cell) { @memory.toggle_mark(cell) }
+
 fn App.play(edit self, action: Action) {
+  before = @game
   @game.act(action) catch refusal {
     @notice = refusal.message
     return
   }
 
   @memory.observe(@game.hunt, @game.meadow)
-  @notice.clear()
+  @notice = describe_turn(before, @game)
+}
+
+fn describe_turn(before: Game, after: Game) -> Text {
+  hunt = after.hunt
+  if hunt.landing is not none { return "She soars above the seed heads..." }
+  if after.delivered > before.delivered { return "The kittens tumble out and eat." }
+
+  if after.misses > before.misses {
+    miss = if hunt.glimpses().is_empty() { "Only grass." } else { "Missed by a whisker!" }
+    return "{miss} The mice that heard will favor other runs."
+  }
+
+  catch_count = hunt.caught - before.hunt.caught
+  cheer = if catch_count == 0 {
+    ""
+  } else if catch_count == 1 {
+    "Got it! "
+  } else {
+    "{catch_count} at once! "
+  }
+
+  short = after.night.appetite * Kitten.all.size - hunt.caught
+  if short <= 0 {
+    return "{cheer}That's enough for all three. Get back to the den before dawn."
+  }
+
+  if catch_count > 0 { "{cheer}The kittens need {short} more." } else { "" }
 }

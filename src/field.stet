@@ -7,11 +7,16 @@ import ./meadow { den }
 pub const columns = 2 * grid.width
 pub const night_sky = Color.numbered(232)
 const earshot_shade = Color.numbered(234)
+const reach_shade = Color.numbered(237)
 
 pub table Sign      | glyph: Str | color: u8 | is_bold: Bool {
   serval            | "@ "       | 214       | true
   serval_over_mouse | "@~"       | 214       | true
   mouse             | "o~"       | 218       | true
+  leaping           | "/\\"      | 214       | true
+  landing           | "><"       | 214       | true
+  aim               | "[]"       | 231       | true
+  miss              | "xx"       | 167       | false
   rustle            | "**"       | 229       | true
   recent_rustle     | "++"       | 186       | false
   old_rustle        | "--"       | 144       | false
@@ -40,29 +45,43 @@ pub fn draw(edit frame: Frame, app: App) {
 // Returns the most pressing thing that she knows of in a cell, or none for plain grass.
 fn sign_at(app: App, cell: Cell, seeds: Set<Cell>, glimpses: [Cell]) -> Sign? {
   hunt = app.game.hunt
-  if cell == hunt.serval {
-    return if glimpses.has(cell) { :serval_over_mouse } else { :serval }
+  if hunt.landing is some(target) {
+    if glimpses.has(cell) { return :mouse }
+    if cell == target { return :landing }
+    if cell == halfway(hunt.serval, target) { return :leaping }
+  } else {
+    if cell == hunt.serval {
+      return if glimpses.has(cell) { :serval_over_mouse } else { :serval }
+    }
+
+    if glimpses.has(cell) { return :mouse }
   }
 
-  if glimpses.has(cell) { return :mouse }
   if app.memory.rustle_age(cell) is some(age) { return rustles_by_age[age] }
   if cell == den { return :den }
   if seeds.has(cell) { return :seeds }
   if app.memory.burrows.has(cell) { return :burrow }
-  if app.memory.marks.has(cell) { :mark } else { none }
+  if hunt.misses.any(miss => miss.cell == cell and miss.is_remembered(hunt.turn)) { return :miss }
+  if app.memory.marks.has(cell) { return :mark }
+  if cell == app.aim { :aim } else { none }
 }
+
+fn halfway(from: Cell, to: Cell) -> Cell { Cell { x: (from.x + to.x) / 2, y: (from.y + to.y) / 2 } }
 
 fn draw_cell(edit frame: Frame, app: App, cell: Cell, sign: Sign?) {
   hunt = app.game.hunt
   is_heard = hunt.can_hear(cell)
-  background = if is_heard { earshot_shade } else { night_sky }
+  is_in_reach = app.aim is not none and hunt.can_reach(cell)
+  background = if is_in_reach { reach_shade } else if is_heard { earshot_shade } else { night_sky }
   (glyph, style) = if sign is some(known) {
     (known.glyph, known.style())
+  } else if is_in_reach {
+    ("· ", Style { color: :numbered(101) })
   } else {
     (grass(cell), Style { color: :numbered(if is_heard { 58 } else { 236 }) })
   }
 
-  frame.put(2 * cell.x, cell.y, glyph, Style { ..style, background })
+  frame.put(2 * cell.x, cell.y, glyph, Style { ..style, background, reverse: cell == app.aim })
 
   // A gust takes the right half of a cell, whatever is there, so its rustles are never seen alone.
   if hunt.wind.covers(cell) {

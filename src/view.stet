@@ -11,6 +11,7 @@ const screen_columns = 80
 const screen_rows = 24
 const dawn_bar_columns = 20
 const dawn_warning_turns = 40
+const hang_time = 900ms
 
 const plain = Style { color: :numbered(250), background: field.night_sky }
 const muted = Style { color: :numbered(244) }
@@ -45,18 +46,12 @@ fn hunt_screen(edit app: App) {
   kitten_line(app.game)
   ui.canvas(height: :fixed(grid.height), (edit frame) => field.draw(edit frame, app))
   ui.label(app.notice, style: bright)
-  legend([
-    (:rustle, "rustle"),
-    (:gust, "gust"),
-    (:seeds, "seeds"),
-    (:burrow, "burrow"),
-    (:den, "den"),
-  ])
-  key_line([("arrows", "step"), ("space", "listen"), ("q", "quit")])
-  if app.game.outcome() is :hunting { hunting_keys(edit app) }
+  legend()
+  if app.game.outcome() is not :hunting { return }
+  if app.game.hunt.landing is none { ground_keys(edit app) } else { air_keys(edit app) }
 }
 
-fn hunting_keys(edit app: App) {
+fn ground_keys(edit app: App) {
   for direction in Direction.all {
     for key in keys_for(direction) {
       if ui.is_pressed(key) { app.move(direction) }
@@ -64,7 +59,26 @@ fn hunting_keys(edit app: App) {
   }
 
   if ui.is_pressed(:char(' ')) or ui.is_pressed(:char('.')) { app.wait() }
+  if ui.is_pressed(:char('m')) { app.mark_rustles() }
+
+  if app.aim is some(aim) {
+    key_line("arrows aim, enter LEAP, space listen, m mark, x mark/erase here, esc back")
+    if is_confirmed() { app.leap(aim) }
+    if ui.is_pressed(:char('x')) { app.toggle_mark(aim) }
+    if ui.is_pressed(:escape) { app.stop_aiming() }
+  } else {
+    key_line("arrows step, space listen, m mark rustles, enter aim, q quit")
+    if is_confirmed() { app.take_aim() }
+  }
 }
+
+// She hangs in the air long enough for the player to see what's below.
+fn air_keys(edit app: App) {
+  key_line("space land")
+  if ui.after("land", hang_time) or ui.is_pressed(:char(' ')) { app.wait() }
+}
+
+fn is_confirmed() -> Bool { ui.is_pressed(:enter) or ui.is_pressed(:char('p')) }
 
 fn night_line(game: Game) {
   // A pounce may land just after dawn.
@@ -113,26 +127,33 @@ fn kitten_line(game: Game) {
   })
 }
 
-fn legend(signs: [(Sign, Str)]) {
+fn legend() {
+  signs: [(Sign, Str); 7] = [
+    (:rustle, "rustle"),
+    (:mark, "mark"),
+    (:gust, "gust"),
+    (:seeds, "seeds"),
+    (:burrow, "burrow"),
+    (:miss, "miss"),
+    (:den, "den"),
+  ]
+
   var runs = List<Run>()
-  for (sign, meaning) in signs {
-    runs.extend([
-      Run { text: sign.glyph, style: sign.style() },
-      Run { text: " {meaning}  ", style: muted },
-    ])
+  for (sign, meaning) in signs { runs.extend(labeled(sign.glyph, sign.style(), meaning)) }
+  ui.styled_text(runs, wraps: false)
+}
+
+// Shows a list such as "space listen, q quit", with the keys in bold.
+fn key_line(keys: Str) {
+  var runs = List<Run>()
+  for item in keys.split_text(", ") {
+    (key, some(effect)) = item.cut(' ') else panic("a key is followed by what it does")
+    runs.extend(labeled(key, Style { bold: true }, effect))
   }
 
   ui.styled_text(runs, wraps: false)
 }
 
-fn key_line(keys: [(Str, Str)]) {
-  var runs = List<Run>()
-  for (key, effect) in keys {
-    runs.extend([
-      Run { text: key, style: Style { bold: true } },
-      Run { text: " {effect}  ", style: muted },
-    ])
-  }
-
-  ui.styled_text(runs, wraps: false)
+fn labeled(symbol: Str, style: Style, meaning: Str) -> [Run; 2] {
+  [Run { text: symbol, style }, Run { text: " {meaning}  ", style: muted }]
 }

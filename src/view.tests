@@ -78,3 +78,52 @@ test "a terminal that's too small says so, and no turn is played blind" {
   player.press("q")
   expect player.session.has_quit()
 }
+
+test "aiming takes no time, and Esc goes back to walking" {
+  var player = Player.new(1)
+  player.press("\rll")
+  expect player.glyph_at(Cell { x: 21, y: 9 }) == "[]" and player.app.game.hunt.turn == 0
+  player.press("\x1b")
+  player.press("h")
+  expect player.glyph_at(Cell { x: 18, y: 9 }) == "@ "
+}
+
+test "she keeps her aim while she listens, and when a leap is too far" {
+  var player = Player.new(1)
+  player.press("plllll  p")
+  expect player.screen.contains("too far to leap") and player.app.game.hunt.turn == 2
+  expect player.app.aim == Cell { x: 24, y: 9 }
+}
+
+test "a leap can't be steered, and lands by itself or at a key" {
+  var player = Player.new(1)
+  player.press("pllllp")
+  player.press("kkp")
+  expect player.glyph_at(Cell { x: 21, y: 9 }) == "/\\"
+  expect player.glyph_at(Cell { x: 23, y: 9 }) == "><" and player.app.game.hunt.turn == 1
+
+  is_by_key = each(false, true)
+  if not is_by_key { player.session.advance(1s) }
+  player.press(if is_by_key { " " } else { "" })
+  expect player.glyph_at(Cell { x: 23, y: 9 }) == "@ " and player.app.game.hunt.turn == 2
+  expect player.screen.contains("will favor other runs")
+
+  player.press("h")
+  expect player.glyph_at(Cell { x: 23, y: 9 }) == "xx"
+}
+
+test "m marks the rustles, and the marks outlast them" {
+  var player = Player.new(1)
+  player.press("hhhhhhhhkkkk" + "   m".repeat(10))
+  expect player.app.game.hunt.turn == 42
+  player.press("jjjjllllllll")
+  expect player.screen.count("░░") > 5
+}
+
+test "x marks the cell that she's aiming at, and erases it again" {
+  var player = Player.new(1)
+  player.press("pllxl")
+  expect player.glyph_at(Cell { x: 21, y: 9 }) == "░░"
+  player.press("hx")
+  expect player.app.memory.marks.is_empty()
+}
