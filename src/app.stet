@@ -61,8 +61,21 @@ pub fn App.mark_rustles(edit self) {
 
 pub fn App.toggle_mark(edit self, cell: Cell) { @memory.toggle_mark(cell) }
 
+// After a night has ended, starts the next one, or a new meadow if the game is over.
+pub fn App.carry_on(edit self) {
+  if @game.is_over() {
+    self = App.new(@seed +% 1)
+    return
+  }
+
+  night = @game.next_night() else panic("a game that isn't over has another night")
+  @game.begin_night(night)
+  @memory.forget_rustles()
+  @notice = "Dusk again. The runs are the same, but each kitten now needs {night.appetite} mice."
+}
+
 fn App.play(edit self, action: Action) {
-  before = @game
+  before = Tally.of(@game)
   @game.act(action) catch refusal {
     @notice = refusal.message
     return
@@ -70,10 +83,26 @@ fn App.play(edit self, action: Action) {
 
   @memory.observe(@game.hunt, @game.meadow)
   @notice = describe_turn(before, @game)
+  if @game.outcome() is not :hunting { @aim = none }
 }
 
-fn describe_turn(before: Game, after: Game) -> Text {
+// The counts that tell what a turn has changed.
+type Tally { caught: Size, delivered: Size, misses: Size }
+
+fn Tally.of(game: Game) -> Tally {
+  Tally { caught: game.hunt.caught, delivered: game.delivered, misses: game.misses }
+}
+
+fn describe_turn(before: Tally, after: Game) -> Text {
   hunt = after.hunt
+  match after.outcome() {
+    :hunting => {}
+    :hungry => return "Dawn finds a kitten hungry, and she must lead them to another meadow."
+    :fed if after.is_over() =>
+      return "You win! Three sleek kittens are ready to learn the runs themselves."
+    :fed => return "All three are fed, and fall asleep in a heap."
+  }
+
   if hunt.landing is not none { return "She soars above the seed heads..." }
   if after.delivered > before.delivered { return "The kittens tumble out and eat." }
 
@@ -82,7 +111,7 @@ fn describe_turn(before: Game, after: Game) -> Text {
     return "{miss} The mice that heard will favor other runs."
   }
 
-  catch_count = hunt.caught - before.hunt.caught
+  catch_count = hunt.caught - before.caught
   cheer = if catch_count == 0 {
     ""
   } else if catch_count == 1 {

@@ -25,6 +25,8 @@ pub table Sign      | glyph: Str | color: u8 | is_bold: Bool {
   burrow            | "()"       | 173       | false
   gust              | "//"       | 73        | false
   mark              | "░░"       | 137       | false
+  marked_run        | "▓▓"       | 107       | false
+  unmarked_run      | "::"       | 250       | false
 }
 
 pub fn Sign.style(self) -> Style { Style { color: :numbered(@color), bold: @is_bold } }
@@ -40,6 +42,24 @@ pub fn draw(edit frame: Frame, app: App) {
       draw_cell(edit frame, app, cell, sign_at(app, cell, seeds, glimpses))
     }
   }
+}
+
+// Once the game is over, shows the runs as they really were, against the player's marks.
+pub fn draw_revealed(edit frame: Frame, app: App) {
+  (seeds, burrows) = (app.game.meadow.sites(:seeds), app.game.meadow.sites(:burrow))
+  runs = app.game.meadow.run_cells()
+  for mark in app.memory.marks { put_sign(edit frame, mark, :mark) }
+  for cell in runs {
+    put_sign(edit frame, cell, if app.memory.marks.has(cell) { :marked_run } else { :unmarked_run })
+  }
+
+  for cell in seeds { put_sign(edit frame, cell, :seeds) }
+  for cell in burrows { put_sign(edit frame, cell, :burrow) }
+  put_sign(edit frame, den, :den)
+}
+
+fn put_sign(edit frame: Frame, cell: Cell, sign: Sign) {
+  frame.put(2 * cell.x, cell.y, sign.glyph, Style { ..sign.style(), background: night_sky })
 }
 
 // Returns the most pressing thing that she knows of in a cell, or none for plain grass.

@@ -5,9 +5,9 @@ import ./meadow { Meadow, den }
 
 // `appetite` is how many mice each kitten needs.
 pub table Night | appetite: Int | turns: Int | gust_percent: Int {
-  first         | 1             | 200        | 4
+  first         | 1             | 240        | 4
   second        | 2             | 260        | 7
-  third         | 3             | 320        | 10
+  third         | 3             | 280        | 10
 }
 
 pub table Kitten | title: Str {
@@ -75,6 +75,15 @@ pub fn Game.act(edit self, action: Action) {
 }
 
 pub fn Game.next_night(self) -> Night? { Night.all.get(Int(@night) + 1) }
+
+// The game ends when a kitten goes hungry, or when they've all been fed on the last night.
+pub fn Game.is_over(self) -> Bool {
+  match @outcome() {
+    :hunting => false
+    :fed => @next_night() is none
+    :hungry => true
+  }
+}
 
 // The runs stay as they were, but there are new mice, which have heard nothing.
 pub fn Game.begin_night(edit self, night: Night) {

@@ -11,7 +11,7 @@ pub const hearing_range = 8
 pub const leap_range = 4
 const standing_sight_range = 1
 const airborne_sight_range = 2
-const mice_per_ground = 3
+const mice_per_ground = 4
 
 pub type Hunt {
   runs: List<Run>,

@@ -138,7 +138,7 @@ test "a miss alarms the mice within six cells, and a catch alarms none" (seed: I
 
 // Returns the runs that each mouse takes, in order, while she paces this way for 300 turns.
 fn routes(seed: Int, pacing: [Action]) -> List<List<Run>> {
-  var hunt = hunt_for(seed), taken = List.filled(12, List<Run>())
+  var hunt = hunt_for(seed), taken = List.filled(Ground.all.size * mice_per_ground, List<Run>())
   for turn in 0..300 {
     hunt.act(pacing[turn % pacing.size]) catch :at_edge { hunt.act(:wait) }
     for i, mouse in hunt.mice {

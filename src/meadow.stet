@@ -46,6 +46,8 @@ pub fn Meadow.sites(self, site: Site) -> Set<Cell> {
   Set.of(@runs.filter(run => run.leads_to == site).map(run => run.end()))
 }
 
+pub fn Meadow.run_cells(self) -> Set<Cell> { Set.of(@runs.flat_map(run => run.cells)) }
+
 // Runs bend only at every second row and column, so two of them never lie side by side, and a
 // player's marks show which way each one goes.
 const stride = 2

@@ -35,7 +35,9 @@ pub fn show(edit app: App) {
     }
 
     margins = ((columns - field.columns) / 2, (rows - screen_rows) / 2)
-    ui.column(height: :fill, padding: margins, style: plain, () => hunt_screen(edit app))
+    ui.column(height: :fill, padding: margins, style: plain, () => {
+      if app.game.is_over() { ending_screen(edit app) } else { hunt_screen(edit app) }
+    })
   })
 
   if ui.is_pressed(:char('q')) { ui.quit() }
@@ -46,9 +48,44 @@ fn hunt_screen(edit app: App) {
   kitten_line(app.game)
   ui.canvas(height: :fixed(grid.height), (edit frame) => field.draw(edit frame, app))
   ui.label(app.notice, style: bright)
-  legend()
-  if app.game.outcome() is not :hunting { return }
-  if app.game.hunt.landing is none { ground_keys(edit app) } else { air_keys(edit app) }
+  legend([
+    (:rustle, "rustle"),
+    (:mark, "mark"),
+    (:gust, "gust"),
+    (:seeds, "seeds"),
+    (:burrow, "burrow"),
+    (:miss, "miss"),
+    (:den, "den"),
+  ])
+
+  if app.game.outcome() is :fed {
+    key_line("enter sleep till dusk, q quit")
+    if is_confirmed() { app.carry_on() }
+  } else if app.game.hunt.landing is none {
+    ground_keys(edit app)
+  } else {
+    air_keys(edit app)
+  }
+}
+
+fn ending_screen(edit app: App) {
+  runs = app.game.meadow.run_cells()
+  percent = 100 * runs.count(cell => app.memory.marks.has(cell)) / runs.size
+  pounces = app.game.pounces.with_noun("pounce", "pounces")
+  hits = app.game.pounces - app.game.misses
+  ui.label("Meadow {app.seed}: {hits} of {pounces} struck, and you marked {percent}% of the runs.")
+  kitten_line(app.game)
+  ui.canvas(height: :fixed(grid.height), (edit frame) => field.draw_revealed(edit frame, app))
+  ui.label(app.notice, style: bright)
+  legend([
+    (:marked_run, "run that you marked"),
+    (:unmarked_run, "run that you didn't"),
+    (:mark, "false mark"),
+  ])
+  key_line("n new meadow, q quit")
+
+  // This isn't Enter, so that a leap that's keyed just after dawn doesn't skip the ending.
+  if ui.is_pressed(:char('n')) { app.carry_on() }
 }
 
 fn ground_keys(edit app: App) {
@@ -127,17 +164,7 @@ fn kitten_line(game: Game) {
   })
 }
 
-fn legend() {
-  signs: [(Sign, Str); 7] = [
-    (:rustle, "rustle"),
-    (:mark, "mark"),
-    (:gust, "gust"),
-    (:seeds, "seeds"),
-    (:burrow, "burrow"),
-    (:miss, "miss"),
-    (:den, "den"),
-  ]
-
+fn legend(signs: [(Sign, Str)]) {
   var runs = List<Run>()
   for (sign, meaning) in signs { runs.extend(labeled(sign.glyph, sign.style(), meaning)) }
   ui.styled_text(runs, wraps: false)

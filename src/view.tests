@@ -1,4 +1,5 @@
 // A Session runs the view with no terminal.
+import ./bot
 import ./grid { Cell }
 
 type Player { app: App, session: ui.Session, screen: Text = "" }
@@ -126,4 +127,50 @@ test "x marks the cell that she's aiming at, and erases it again" {
   expect player.glyph_at(Cell { x: 21, y: 9 }) == "░░"
   player.press("hx")
   expect player.app.memory.marks.is_empty()
+}
+
+test "when the kittens are fed, nothing moves until Enter starts the next night" {
+  var player = Player.new(1)
+  bot.play_night(edit player.app, :along_marks)
+  turn = player.app.game.hunt.turn
+  player.press("h ")
+  expect player.screen.count("=^.^=") == 3 and player.app.game.hunt.turn == turn
+  player.press("\r")
+  expect player.screen.contains("Night 2 of 3") and player.screen.contains("Moja ○○")
+}
+
+test "a hungry dawn ends the game and reveals the runs" {
+  var player = Player.new(1)
+  player.press("plx" + " ".repeat(300) + "\r")
+  expect player.screen.contains("Dawn finds a kitten hungry")
+  expect player.screen.contains("Meadow 1: 0 of 0 pounces struck, and you marked 0% of the runs.")
+  expect player.glyph_at(Cell { x: 20, y: 9 }) == "░░"
+  runs = player.app.game.meadow.run_cells()
+  for cell in all_cells() {
+    expect runs.has(cell) == (player.glyph_at(cell) is "::" | "YY" | "()")
+  }
+
+  player.press("n")
+  expect player.screen.contains("Night 1 of 3") and player.app.seed == 2
+}
+
+test "feeding them on the third night wins" {
+  var player = Player.new(1)
+  player.app = bot.play_game(1, :along_marks)
+  player.press("")
+  expect player.screen.contains("You win!") and player.screen.count("▓▓") > 50
+}
+
+type Keystroke = north | east | south | west | space | enter | mark | toggle | escape | new
+
+test "no keys break the game, at any hour" (seed: u32, is_late: Bool, keys: List<Keystroke>) {
+  var player = Player.new(seed)
+  if is_late {
+    for _ in 0..235 { player.app.wait() }
+  }
+
+  for key in keys {
+    player.press(["k", "l", "j", "h", " ", "\r", "m", "x", "\x1b", "n"][Int(key)])
+    expect player.screen.lines().size == 24 and not player.screen.contains("…")
+  }
 }

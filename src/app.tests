@@ -1,0 +1,28 @@
+import ./bot { Tactic }
+
+// How many of 20 games are won this way.
+fn wins(tactic: Tactic) -> Int {
+  List
+    .filled_by(20, seed => u32(seed))
+    .count(seed => bot.play_game(seed, tactic).game.outcome() is :fed)
+}
+
+test "a player who learns the runs usually wins" { expect wins(:along_marks) >= 11 }
+
+test "a player who doesn't learn the runs loses" {
+  expect wins(each(Tactic.at_the_rustle, Tactic.straight_ahead)) == 0
+}
+
+test "marks are kept for the next night, and rustles aren't" {
+  var app = App.new(1)
+  bot.play_night(edit app, :along_marks)
+  marks = app.memory.marks
+  app.carry_on()
+  expect app.game.night is :second and app.memory.marks == marks and app.memory.rustles.is_empty()
+}
+
+test "after the game is over, the next meadow starts from nothing" {
+  var app = bot.play_game(u32.max_value(), :along_marks)
+  app.carry_on()
+  expect app.seed == 0 and app.game.night is :first and app.memory.marks.is_empty()
+}
