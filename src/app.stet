@@ -12,6 +12,7 @@ pub type App {
   pub readonly aim: Cell? = none,
   // A line about what has just happened.
   pub readonly notice: Text,
+  pub is_help_open: Bool = true,
 }
 
 pub fn App.new(seed: u32) -> App {
@@ -64,7 +65,7 @@ pub fn App.toggle_mark(edit self, cell: Cell) { @memory.toggle_mark(cell) }
 // After a night has ended, starts the next one, or a new meadow if the game is over.
 pub fn App.carry_on(edit self) {
   if @game.is_over() {
-    self = App.new(@seed +% 1)
+    self = App { ..App.new(@seed +% 1), is_help_open: false }
     return
   }
 

@@ -36,11 +36,70 @@ pub fn show(edit app: App) {
 
     margins = ((columns - field.columns) / 2, (rows - screen_rows) / 2)
     ui.column(height: :fill, padding: margins, style: plain, () => {
-      if app.game.is_over() { ending_screen(edit app) } else { hunt_screen(edit app) }
+      if app.is_help_open {
+        help_screen(edit app)
+      } else if app.game.is_over() {
+        ending_screen(edit app)
+      } else {
+        hunt_screen(edit app)
+      }
     })
   })
 
   if ui.is_pressed(:char('q')) { ui.quit() }
+}
+
+const story = """
+  You are a serval, and your three kittens must be fed before dawn. Mice follow
+  hidden runs between burrows and seed heads. You can't see them, so listen.
+  """
+
+const advice = """
+  Steps freeze the mice within five cells for a while, and they run on as you
+  spring. Be still, and let them come.
+
+  Each miss teaches the mice nearby to favor other runs. After a few they stay
+  underground, so try another of the four hunting grounds.
+
+  A gust // rustles too. m skips whatever is under one.
+  """
+
+fn help_screen(edit app: App) {
+  ui.label("A B O V E   T H E   S E E D   H E A D S", style: Sign.serval.style(), align: :center)
+  ui.column(gap: 1, padding: (0, 1), () => {
+    ui.text(story)
+    ui.column(() => {
+      legend([
+        (:old_rustle, "two turns ago"),
+        (:recent_rustle, "last turn"),
+        (:rustle, "a rustle now"),
+      ])
+      ui.label("Mark the rustles to map a run. A mouse runs one cell a turn, and a pounce")
+      ui.label("takes two turns, so aim two cells along the run:")
+    })
+
+    ui.column(padding: (24, 0), () => {
+      picture([:mark, :old_rustle, :recent_rustle, :rustle, :mark], 0)
+      picture([:aim, :mark, :mark], 4)
+    })
+
+    ui.text(advice)
+  })
+
+  ui.spacer()
+  key_line("enter hunt, ? this page, hjkl work as arrows, p works as enter, q quit")
+  if is_confirmed()
+      or ui.is_pressed(:escape)
+      or ui.is_pressed(:char('?'))
+      or ui.is_pressed(:char(' ')) {
+    app.is_help_open = false
+  }
+}
+
+// Shows a row of cells, after `indent` empty ones.
+fn picture(signs: [Sign], indent: Size) {
+  cells = signs.map(sign => Run { text: sign.glyph, style: sign.style() })
+  ui.styled_text([Run { text: "  ".repeat(indent) }] + cells, wraps: false)
 }
 
 fn hunt_screen(edit app: App) {
@@ -58,6 +117,7 @@ fn hunt_screen(edit app: App) {
     (:den, "den"),
   ])
 
+  if ui.is_pressed(:char('?')) { app.is_help_open = true }
   if app.game.outcome() is :fed {
     key_line("enter sleep till dusk, q quit")
     if is_confirmed() { app.carry_on() }
@@ -104,7 +164,7 @@ fn ground_keys(edit app: App) {
     if ui.is_pressed(:char('x')) { app.toggle_mark(aim) }
     if ui.is_pressed(:escape) { app.stop_aiming() }
   } else {
-    key_line("arrows step, space listen, m mark rustles, enter aim, q quit")
+    key_line("arrows step, space listen, m mark rustles, enter aim, ? help, q quit")
     if is_confirmed() { app.take_aim() }
   }
 }

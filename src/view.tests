@@ -6,7 +6,7 @@ type Player { app: App, session: ui.Session, screen: Text = "" }
 
 fn Player.new(seed: u32, size: (Int, Int) = (80, 24)) -> Player {
   var player = Player { app: App.new(seed), session: ui.Session.new(size) }
-  player.press("")
+  player.press("\r")
   player
 }
 
@@ -157,11 +157,12 @@ test "a hungry dawn ends the game and reveals the runs" {
 test "feeding them on the third night wins" {
   var player = Player.new(1)
   player.app = bot.play_game(1, :along_marks)
+  player.app.is_help_open = false
   player.press("")
   expect player.screen.contains("You win!") and player.screen.count("▓▓") > 50
 }
 
-type Keystroke = north | east | south | west | space | enter | mark | toggle | escape | new
+type Keystroke = north | east | south | west | space | enter | mark | toggle | escape | new | help
 
 test "no keys break the game, at any hour" (seed: u32, is_late: Bool, keys: List<Keystroke>) {
   var player = Player.new(seed)
@@ -170,7 +171,17 @@ test "no keys break the game, at any hour" (seed: u32, is_late: Bool, keys: List
   }
 
   for key in keys {
-    player.press(["k", "l", "j", "h", " ", "\r", "m", "x", "\x1b", "n"][Int(key)])
+    player.press(["k", "l", "j", "h", " ", "\r", "m", "x", "\x1b", "n", "?"][Int(key)])
     expect player.screen.lines().size == 24 and not player.screen.contains("…")
   }
+}
+
+test "the game opens with its rules, and ? shows them again without taking a turn" {
+  var player = Player { app: App.new(1), session: ui.Session.new((80, 24)) }
+  player.press("")
+  expect player.screen.contains("You are a serval") and player.screen.contains("under one.")
+  player.press("\r?hh")
+  expect player.screen.contains("You are a serval")
+  player.press(" ")
+  expect player.screen.contains("Dawn in 240")
 }

@@ -28,9 +28,15 @@ fn main() {
   :started(child) = exec.start(program, options) else panic("it didn't start")
   terminal = Exec.stream(child, :input) else panic("it has no terminal")
   var screen = tui.Pane.new(80, 24, 0)
+  wait_for(terminal, edit screen, "You are a serval")
+  terminal.add("\r".bytes)
   wait_for(terminal, edit screen, "The den")
   terminal.add("hhk".bytes)
   wait_for(terminal, edit screen, "Fig Tree Flat")
+
+  // She lands by herself, after a moment in the air.
+  terminal.add("pllp".bytes)
+  wait_for(terminal, edit screen, "will favor other runs")
   terminal.add("q".bytes)
 
   // Read to the end, since it can't end while the terminal's buffer is full.
