@@ -8,6 +8,7 @@ pub const columns = 2 * grid.width
 pub const night_sky = Color.numbered(232)
 const earshot_shade = Color.numbered(234)
 const reach_shade = Color.numbered(237)
+const mark_shade = Color.numbered(52)
 
 pub table Sign      | glyph: Str | color: u8 | is_bold: Bool {
   serval            | "@ "       | 214       | true
@@ -92,7 +93,18 @@ fn draw_cell(edit frame: Frame, app: App, cell: Cell, sign: Sign?) {
   hunt = app.game.hunt
   is_heard = hunt.can_hear(cell)
   is_in_reach = app.aim is not none and hunt.can_reach(cell)
-  background = if is_in_reach { reach_shade } else if is_heard { earshot_shade } else { night_sky }
+
+  // A mark shows behind whatever covers it, so that a run can still be followed.
+  background = if sign != :mark and app.memory.marks.has(cell) {
+    mark_shade
+  } else if is_in_reach {
+    reach_shade
+  } else if is_heard {
+    earshot_shade
+  } else {
+    night_sky
+  }
+
   (glyph, style) = if sign is some(known) {
     (known.glyph, known.style())
   } else if is_in_reach {
@@ -101,7 +113,8 @@ fn draw_cell(edit frame: Frame, app: App, cell: Cell, sign: Sign?) {
     (grass(cell), Style { color: :numbered(if is_heard { 58 } else { 236 }) })
   }
 
-  frame.put(2 * cell.x, cell.y, glyph, Style { ..style, background, reverse: cell == app.aim })
+  shown = if cell == app.aim { Style { ..Sign.aim.style(), reverse: true } } else { style }
+  frame.put(2 * cell.x, cell.y, glyph, Style { ..shown, background })
 
   // A gust takes the right half of a cell, whatever is there, so its rustles are never seen alone.
   if hunt.wind.covers(cell) {
