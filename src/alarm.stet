@@ -2,14 +2,14 @@
 import ./grid { Cell }
 import ./meadow { Run }
 
-pub const alarm_range = 6
+pub const alarm_range = 7
 pub const memory_turns = 80
 
 pub data Alarm { cell: Cell, turn: Size }
 
 pub fn Alarm.is_remembered(self, now: Size) -> Bool { now - @turn < memory_turns }
 
-// The closer a run passes to the alarm, the worse it is: 7 for a run through its cell, down to 0
+// The closer a run passes to the alarm, the worse it is: 8 for a run through its cell, down to 0
 // for one that stays out of its range.
 fn Alarm.threat_to(self, run: Run) -> Int {
   var threat = 0
@@ -32,8 +32,8 @@ pub fn safest(runs: [Run], heard: [Alarm], now: Size) -> List<Run> {
 
 test "fear is greater near an alarm, adds up, and is forgotten after 80 turns" {
   run = Run { cells: [Cell { x: 0, y: 0 }, Cell { x: 1, y: 0 }], leads_to: :seeds }
-  alarms = List.filled_by(9, x => Alarm { cell: Cell { x, y: 0 }, turn: 10 })
-  expect alarms.map(alarm => fear(run, [alarm], 10)) == [7, 7, 6, 5, 4, 3, 2, 1, 0]
-  expect fear(run, alarms[1..3], 89) == 13 and fear(run, alarms[1..3], 90) == 0
+  alarms = List.filled_by(10, x => Alarm { cell: Cell { x, y: 0 }, turn: 10 })
+  expect alarms.map(alarm => fear(run, [alarm], 10)) == [8, 8, 7, 6, 5, 4, 3, 2, 1, 0]
+  expect fear(run, alarms[1..3], 89) == 15 and fear(run, alarms[1..3], 90) == 0
   expect fear(run, [], 10) == 0
 }

@@ -4,7 +4,7 @@ import random { Rng }
 import ./alarm { Alarm, alarm_range }
 import ./grid { Cell, Direction }
 import ./meadow { Ground, Meadow, Run, den }
-import ./mouse { Mouse }
+import ./mouse { Mouse, footstep_range }
 import ./wind { Wind }
 
 pub const hearing_range = 8
@@ -36,6 +36,8 @@ pub table Refusal | message: Str {
 }
 
 pub fn Hunt.new(meadow: Meadow, gust_percent: Int, edit rng: Rng) -> Hunt {
+  claim result.runs == meadow.runs
+
   var mice = List<Mouse>()
   for ground in Ground.all {
     homeward = meadow.runs.filter(run => run.leads_to is :burrow and ground.has(run.end()))
@@ -52,6 +54,28 @@ pub fn Hunt.new(meadow: Meadow, gust_percent: Int, edit rng: Rng) -> Hunt {
 // the first, and lands in the second, when all she can do is wait.
 pub fn Hunt.act(edit self, action: Action) {
   claim if fails { identical(self, old self) } else { @turn == old @turn + 1 }
+
+  claim @runs == old @runs
+
+  // No mouse jumps, and one that rustles has just moved.
+  claim if succeeds and @caught == old @caught {
+    every i, mouse in @mice { can_follow((old @mice)[i], mouse) }
+  }
+
+  claim if succeeds {
+    every mouse in @mice {
+      any earlier in old @mice { can_follow(earlier, mouse) }
+    }
+  }
+
+  // A step freezes the mice near it.
+  claim if succeeds and action is :step(_) {
+    every i, mouse in old @mice {
+      if not mouse.is_underground and mouse.cell().distance(@serval) <= footstep_range {
+        @mice[i].cell() == mouse.cell() and @mice[i].frozen_turns > 0
+      }
+    }
+  }
 
   // She can pounce on any cell in reach, and then she's committed.
   claim if action is :pounce(target) {
@@ -108,6 +132,11 @@ pub fn Hunt.act(edit self, action: Action) {
   }
 
   @pass_turn()
+}
+
+spec fn can_follow(earlier: Mouse, later: Mouse) -> Bool {
+  steps = earlier.cell().steps_to(later.cell())
+  steps == 1 or (steps == 0 and not later.is_rustling)
 }
 
 pub fn Hunt.can_reach(self, cell: Cell) -> Bool { @serval.distance(cell) <= leap_range }

@@ -123,7 +123,7 @@ test "she can leap four cells, and can't change her mind in the air" {
   expect hunt.after_waiting(1).serval == Cell { x: 23, y: 9 }
 }
 
-test "a miss alarms the mice within six cells, and a catch alarms none" (seed: Int) {
+test "a miss alarms the mice within seven cells, and a catch alarms none" (seed: Int) {
   var hunt = ambush(seed)
   (behind, ahead) = (hunt.mouse_in(0), hunt.mouse_in(2))
   hunt.mice.extend(hunt_for(seed).mice.filter(mouse => mouse.cell().distance(behind) > 2))
@@ -132,7 +132,7 @@ test "a miss alarms the mice within six cells, and a catch alarms none" (seed: I
   missed = hunt.after_pounce(behind)
   expect missed.misses.size == 1 and missed.mice[0].heard == missed.misses
   for mouse in missed.mice {
-    expect mouse.heard.size == if mouse.cell().distance(behind) <= 6 { 1 } else { 0 }
+    expect mouse.heard.size == if mouse.cell().distance(behind) <= 7 { 1 } else { 0 }
   }
 }
 
@@ -178,4 +178,32 @@ test "she sees a mouse only beside her, or near her target from the air" {
     expect Hunt { ..hunt, serval: cell }.glimpses().has(mouse) == (away <= 1)
     expect Hunt { ..hunt, landing: cell }.glimpses().has(mouse) == (away <= 2)
   }
+}
+
+// How many turns the mice of one ground spend above it, over the next 40.
+fn Hunt.traffic_in(self, ground: Ground) -> Int {
+  var later = copy self, count = 0
+  for _ in 0..40 {
+    later.act(:wait)
+    count += later.mice.count(mouse => not mouse.is_underground and ground.has(mouse.cell()))
+  }
+
+  count
+}
+
+test "a few misses spoil a hunting ground for a time, and leave a far one as it was" {
+  var calm = 0, spoiled = 0, recovered = 0
+  for seed in 0..20 {
+    var hunt = hunt_for(seed)
+    hunt.serval = Cell { x: 9, y: 4 }
+    for (x, y) in [(6, 3), (9, 5), (12, 3), (9, 3)] { hunt = hunt.after_pounce(Cell { x, y }) }
+
+    undisturbed = hunt_for(seed).after_waiting(28)
+    expect hunt.after_waiting(20).traffic_in(:dry_creek) == undisturbed.traffic_in(:dry_creek)
+    calm += undisturbed.traffic_in(:fig_tree)
+    spoiled += hunt.after_waiting(20).traffic_in(:fig_tree)
+    recovered += hunt.after_waiting(90).traffic_in(:fig_tree)
+  }
+
+  expect spoiled < calm / 2 and recovered > calm * 3 / 4
 }

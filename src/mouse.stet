@@ -6,7 +6,7 @@ import ./grid { Cell }
 import ./meadow { Run }
 
 const rustle_percent = 60
-const footstep_range = 5
+pub const footstep_range = 5
 const freeze_turns = 4
 const seed_stop_turns = 1
 const min_rest_turns = 2

@@ -78,7 +78,7 @@ test "a mouse keeps off the run where it heard a miss, and still feeds" (seed: I
 }
 
 test "a miss that a mouse didn't hear changes nothing, even on its own run" (seed: Int) {
-  far_off = at_home(seed).after_alarm(miss_at(5, 0))
+  far_off = at_home(seed).after_alarm(miss_at(6, 0))
   expect follow(far_off, 80).map(later => later.cell())
     == follow(at_home(seed), 80).map(later => later.cell())
 }
