@@ -13,3 +13,17 @@
 5. **Footsteps freeze** the mice near them.
 6. **No catch is lost.** Every mouse that I catch is in my jaws until I bring it to the kittens.
 7. **The grass hides the mice and their runs,** yet a player who only listens and marks can feed the kittens.
+
+## Other rules
+- She hears rustles within 8 cells and leaps up to 4, where a diagonal counts as one and a half. Steps have no diagonals.
+- Aiming, marking and a refused move take no time.
+- She sees a mouse within 1 cell, or from the air within 2 of her target. She always sees gusts and seed heads, and remembers a burrow once she has been within 2 cells of it.
+- A step or a landing freezes the mice above ground within 5 cells, for 4 turns.
+- Each hunting ground has two burrows, two seed patches and five runs, and starts each night with four mice that have heard nothing.
+- A mouse rustles on about 3 steps in 5. It stops for one turn at the seeds, and for 2 to 6 turns down a burrow, where it can't be caught.
+- A miss is heard within 7 cells, even underground, and is remembered for 80 turns, for which it shows as `xx`. A catch raises no alarm.
+- A mouse fears a run more the closer it passes to an alarm, and it chooses only at the end of a run. It stays down its burrow if it fears every way out, which takes at least two misses.
+- A pounce may catch several mice at once, and she can carry any number.
+- The nights last 240, 260 and 280 turns, and each is windier. A night ends as soon as the kittens are fed, and spare mice don't keep. A pounce that starts before dawn still lands.
+- She lands by herself after a moment in the air, or at once on Space.
+- Nothing is saved. After a game, `n` starts the meadow with the next number.
