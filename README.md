@@ -36,6 +36,6 @@ These cover the turns that finish. That the game never panics is only tested.
 - Distances, the shape of the networks, how long a freeze lasts, and when mice hide and forget. That a run has no gaps is checked as it's made.
 - That her steps and waiting never change which runs the mice take.
 - The keys and the screen, including that a gust shows wherever it covers a cell, and that the runs stay hidden.
-- That it can be won by ear. A bot that learns the runs from its marks wins most games, and bots that guess lose. Not every meadow is known to be winnable.
+- That it can be won by ear. A bot that learns the runs from its marks wins most games, and bots that guess almost always lose. Not every meadow is known to be winnable.
 
 The rules are in src/hunt.stet, src/mouse.stet and src/game.stet, and NOTES.md has the numbers.

@@ -58,7 +58,7 @@ const advice = """
   Steps freeze the mice within five cells for a while, and they run on as you
   spring. Be still, and let them come.
 
-  Each miss teaches the mice nearby to favor other runs. After a few they stay
+  Each miss teaches the mice nearby to favor other runs. After a few, most stay
   underground, so try another of the four hunting grounds.
 
   A gust // rustles too. m skips whatever is under one.

@@ -72,6 +72,21 @@ test "apart from their seed heads, two meadows look the same at first" {
   }
 }
 
+test "a cell where she senses nothing keeps its grass, whatever runs through it" {
+  var player = Player.new(u32(each(1..4)))
+  at_dusk = all_cells().map(cell => player.glyph_at(cell))
+  player.press("hhhhhhhhkkkk")
+  for _ in 0..40 {
+    player.press(" ")
+    (hunt, memory) = (player.app.game.hunt, player.app.memory)
+    for i, cell in all_cells() {
+      is_seen = cell.distance(hunt.serval) <= 1 or cell == den or hunt.wind.covers(cell)
+      if is_seen or memory.burrows.has(cell) or memory.rustle_age(cell) is not none { continue }
+      expect player.glyph_at(cell) == at_dusk[i]
+    }
+  }
+}
+
 test "a terminal that's too small says so, and no turn is played blind" {
   var player = Player.new(1, each((79, 24), (80, 23)))
   player.press("h ")
