@@ -37,6 +37,7 @@ pub table Refusal | message: Str {
 
 pub fn Hunt.new(meadow: Meadow, gust_percent: Int, edit rng: Rng) -> Hunt {
   claim result.runs == meadow.runs
+  claim every mouse in result.mice { mouse.heard.is_empty() }
 
   var mice = List<Mouse>()
   for ground in Ground.all {
@@ -56,6 +57,25 @@ pub fn Hunt.act(edit self, action: Action) {
   claim if fails { identical(self, old self) } else { @turn == old @turn + 1 }
 
   claim @runs == old @runs
+
+  // Mice don't cheat. Each takes its own turn, with all of the meadow's runs to choose from, and
+  // learns nothing of what she does but the sound of it.
+  claim if succeeds and old @landing is none {
+    every i, mouse in old @mice {
+      identical(@mice[i], after_sound(mouse, action, @serval).after_turn(@runs, @turn))
+    }
+  }
+
+  // They do so under her as well. Those that she doesn't catch then hear her land.
+  claim if succeeds and old @landing is some(target) {
+    identical(
+      @mice,
+      (old @mice)
+        .map(mouse => mouse.after_turn(@runs, @turn))
+        .filter(mouse => not mouse.is_in(target))
+        .map(mouse => after_landing(mouse, target, @turn, @caught == old @caught)),
+    )
+  }
 
   // No mouse jumps, and one that rustles has just moved.
   claim if succeeds and @caught == old @caught {
@@ -132,6 +152,30 @@ pub fn Hunt.act(edit self, action: Action) {
   }
 
   @pass_turn()
+}
+
+spec fn after_sound(mouse: Mouse, action: Action, serval: Cell) -> Mouse {
+  match action {
+    :wait => mouse
+    :step(_) => mouse.after_footstep(serval)
+    :pounce(_) => mouse.after_spring()
+  }
+}
+
+spec fn after_landing(mouse: Mouse, target: Cell, turn: Size, is_miss: Bool) -> Mouse {
+  frozen = mouse.after_footstep(target)
+  if is_miss { frozen.after_alarm(Alarm { cell: target, turn }) } else { frozen }
+}
+
+// No mouse dodges. Wherever she aims, the mice do just the same as she springs.
+pub fn aim_is_secret(hunt: Hunt, target: Cell, other_target: Cell) -> ProofOnly<Bool>
+    fails nothing {
+  claim result
+
+  var one = copy hunt, other = copy hunt
+  one.act(:pounce(target)) catch _ { return proof_only(true) }
+  other.act(:pounce(other_target)) catch _ { return proof_only(true) }
+  proof_only(identical(one.mice, other.mice))
 }
 
 spec fn can_follow(earlier: Mouse, later: Mouse) -> Bool {

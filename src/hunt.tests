@@ -157,6 +157,29 @@ test "where she walks and lurks delays the mice, but never changes which runs th
   for i, runs in stalked { expect runs.size > 3 and runs == undisturbed[i][..runs.size] }
 }
 
+test "no mouse dodges a pounce, even as it sets out toward her target" {
+  var hunt = hunt_for(each(0..3)), chances = 0
+  for _ in 0..40 {
+    (next, last) = (hunt.after_waiting(1), hunt.after_waiting(2))
+    for prey in last.mice.filter(mouse => not mouse.is_underground) {
+      target = prey.cell()
+      var lurking = Hunt { ..hunt, serval: target }
+      lurking.act(:pounce(target))
+      expect lurking.mice.map(mouse => mouse.cell()) == next.mice.map(mouse => mouse.cell())
+
+      lurking.act(:wait)
+      spared = last.mice.filter(mouse => not mouse.is_in(target))
+      expect lurking.mice.map(mouse => mouse.cell()) == spared.map(mouse => mouse.cell())
+      expect lurking.caught == last.mice.size - spared.size
+      if prey.run.cells[1..3].has(target) { chances += 1 }
+    }
+
+    hunt = next
+  }
+
+  expect chances > 0
+}
+
 test "with no mice she hears only gusts, and with no wind either she hears nothing" {
   gust_percent = each(0, 10)
   var hunt = Hunt { runs: [], mice: [], wind: Wind.new(gust_percent, random.new(1)) }, count = 0

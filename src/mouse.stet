@@ -33,7 +33,7 @@ pub type Mouse {
 // Makes a mouse that's resting in the burrow where `run` ends.
 pub fn Mouse.new(run: Run, take dice: Rng) -> Mouse {
   require run.leads_to is :burrow
-  claim result.run == run
+  claim result.run == run and result.heard.is_empty()
 
   rest_turns = dice.between(0, max_rest_turns)
   Mouse { run, step: run.cells.size - 1, is_underground: true, rest_turns, dice }
@@ -97,7 +97,8 @@ fn Mouse.set_out(edit self, runs: [Run], now: Size) {
 }
 
 pub fn Mouse.after_footstep(self, paw: Cell) -> Mouse {
-  claim result.run == @run and result.cell() == @cell()
+  // A footstep tells it nothing, and doesn't roll its dice.
+  claim identical(result, Mouse { ..self, frozen_turns: result.frozen_turns })
 
   if @is_underground or @cell().distance(paw) > footstep_range { return self }
   Mouse { ..self, frozen_turns: freeze_turns }
@@ -105,10 +106,17 @@ pub fn Mouse.after_footstep(self, paw: Cell) -> Mouse {
 
 // A frozen mouse is listening, so it hears her spring and runs on. Otherwise a step would pin down
 // any mouse that had just rustled.
-pub fn Mouse.after_spring(self) -> Mouse { Mouse { ..self, frozen_turns: 0 } }
+pub fn Mouse.after_spring(self) -> Mouse {
+  claim result.frozen_turns == 0
+  claim identical(self, Mouse { ..result, frozen_turns: @frozen_turns })
+
+  Mouse { ..self, frozen_turns: 0 }
+}
 
 // The thump of a miss carries underground too.
 pub fn Mouse.after_alarm(self, alarm: Alarm) -> Mouse {
+  claim identical(result, Mouse { ..self, heard: result.heard })
+
   if @cell().distance(alarm.cell) > alarm_range { return self }
   Mouse { ..self, heard: @heard + [alarm] }
 }
