@@ -4,7 +4,7 @@ import random { Rng }
 import ./alarm { Alarm, alarm_range }
 import ./grid { Cell, Direction }
 import ./meadow { Ground, Meadow, Run, den }
-import ./mouse { Mouse, footstep_range }
+import ./mouse { Mouse, feels_footstep }
 import ./wind { Wind }
 
 pub const hearing_range = 8
@@ -91,9 +91,24 @@ pub fn Hunt.act(edit self, action: Action) {
   // A step freezes the mice near it.
   claim if succeeds and action is :step(_) {
     every i, mouse in old @mice {
-      if not mouse.is_underground and mouse.cell().distance(@serval) <= footstep_range {
-        @mice[i].cell() == mouse.cell() and @mice[i].frozen_turns > 0
+      if feels_footstep(mouse, @serval) {
+        @mice[i].cell() == mouse.cell() and @mice[i].frozen_turns == 3
       }
+    }
+  }
+
+  // So does a landing. They have already moved this turn, so all four turns are still to come.
+  claim if succeeds and old @landing is not none {
+    every mouse in @mice { (mouse.frozen_turns == 4) == feels_footstep(mouse, @serval) }
+  }
+
+  // On the ground she moves only by a step, which is refused only at the meadow's edge.
+  claim if old @landing is none {
+    match action {
+      :wait => succeeds and @serval == old @serval and @landing is none
+      :pounce(_) => @serval == old @serval
+      :step(direction) => @landing is none
+        and (old @serval).toward(direction) == if fails { none } else { @serval }
     }
   }
 
@@ -208,6 +223,8 @@ fn Hunt.raise(edit self, alarm: Alarm) {
 }
 
 fn Hunt.pass_turn(edit self) {
+  claim every mouse in @mice { mouse.frozen_turns < 4 }
+
   @turn += 1
   @wind.blow()
   @mice = @mice.map(mouse => mouse.after_turn(@runs, @turn))

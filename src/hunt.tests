@@ -115,6 +115,33 @@ test "a frozen mouse runs on when she springs" {
   expect hunt.after_pounce(now).caught == 0 and hunt.after_pounce(ahead).caught == 1
 }
 
+test "a landing freezes the mice within five cells for four turns, whether or not she catches one" {
+  var near_count = 0, far_moves = 0, catches = 0, misses = 0
+  for seed in 0..5 {
+    hunt = hunt_for(seed).after_waiting(10)
+    for prey in hunt.after_waiting(2).mice {
+      for target in [prey.cell(), prey.run.start()] {
+        landed = Hunt { ..hunt, serval: target }.after_pounce(target)
+        trail = List.filled_by(5, turn => landed.after_waiting(turn + 1))
+        for i, mouse in landed.mice {
+          still_turns = trail.find_where(later => later.mice[i].cell() != mouse.cell()) else 5
+          if not mouse.is_underground and mouse.cell().distance(target) <= 5 {
+            expect if mouse.cell() == mouse.run.end() { still_turns >= 4 } else { still_turns == 4 }
+            near_count += 1
+          } else if mouse.cell() != mouse.run.end() {
+            expect still_turns == 0
+            far_moves += 1
+          }
+        }
+
+        if landed.caught > 0 { catches += 1 } else { misses += 1 }
+      }
+    }
+  }
+
+  expect near_count > 0 and far_moves > 0 and catches > 0 and misses > 0
+}
+
 test "she can leap four cells, and can't change her mind in the air" {
   var hunt = hunt_for(1)
   expect hunt.act(:pounce(Cell { x: 24, y: 9 })) fails :out_of_reach

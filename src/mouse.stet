@@ -6,7 +6,7 @@ import ./grid { Cell }
 import ./meadow { Run }
 
 const rustle_percent = 60
-pub const footstep_range = 5
+const footstep_range = 5
 const freeze_turns = 4
 const seed_stop_turns = 1
 const min_rest_turns = 2
@@ -29,6 +29,9 @@ pub type Mouse {
   // Each mouse has its own dice, so that nothing else in the meadow can sway its choices.
   dice: Rng,
 } where step < run.cells.size
+  claim @frozen_turns <= 4
+  // It can be out of her reach only down a burrow.
+  claim if @is_underground { @run.leads_to is :burrow and @step == @run.cells.size - 1 }
 
 // Makes a mouse that's resting in the burrow where `run` ends.
 pub fn Mouse.new(run: Run, take dice: Rng) -> Mouse {
@@ -53,6 +56,17 @@ pub fn Mouse.after_turn(self, runs: [Run], now: Size) -> Mouse {
   claim if result.is_rustling { result.is_in(result.cell()) and result.cell() != @cell() }
   claim if @frozen_turns > 0 { result.cell() == @cell() and not result.is_rustling }
 
+  // A freeze wears off a turn at a time, and only delays it.
+  claim result.frozen_turns == max(@frozen_turns - 1, 0)
+  claim if @frozen_turns > 0 {
+    identical(result, Mouse { ..self, is_rustling: false, frozen_turns: result.frozen_turns })
+  }
+
+  // Nothing else stops it partway along a run, or turns it back.
+  claim if @frozen_turns == 0 and @step < @run.cells.size - 1 {
+    result.run == @run and result.step == @step + 1
+  }
+
   // When it takes a new run, no other from there is safer, going by the alarms that it has heard.
   claim result.heard == @heard
   claim result.run == @run or every other in runs {
@@ -76,7 +90,6 @@ pub fn Mouse.after_turn(self, runs: [Run], now: Size) -> Mouse {
 
 fn Mouse.scurry(edit self) {
   @step += 1
-  @is_underground = false
   @is_rustling = @dice.below(100) < rustle_percent
 }
 
@@ -86,6 +99,7 @@ fn Mouse.set_out(edit self, runs: [Run], now: Size) {
   run = @dice.choice(best) else panic("a run has a way back")
   if @is_underground and fear(run, @heard, now) >= hiding_fear { return }
 
+  @is_underground = false
   @step = 0
   @run = run
   @rest_turns = match run.leads_to {
@@ -99,9 +113,15 @@ fn Mouse.set_out(edit self, runs: [Run], now: Size) {
 pub fn Mouse.after_footstep(self, paw: Cell) -> Mouse {
   // A footstep tells it nothing, and doesn't roll its dice.
   claim identical(result, Mouse { ..self, frozen_turns: result.frozen_turns })
+  claim result.frozen_turns == if feels_footstep(self, paw) { 4 } else { @frozen_turns }
 
   if @is_underground or @cell().distance(paw) > footstep_range { return self }
   Mouse { ..self, frozen_turns: freeze_turns }
+}
+
+// The claims spell out the numbers in NOTES.md, so that a slip in a constant can't change both.
+pub spec fn feels_footstep(mouse: Mouse, paw: Cell) -> Bool {
+  not mouse.is_underground and mouse.cell().distance(paw) <= 5
 }
 
 // A frozen mouse is listening, so it hears her spring and runs on. Otherwise a step would pin down
