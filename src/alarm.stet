@@ -12,12 +12,19 @@ pub fn Alarm.is_remembered(self, now: Size) -> Bool { now - @turn < memory_turns
 // The closer a run passes to the alarm, the worse it is: 8 for a run through its cell, down to 0
 // for one that stays out of its range.
 fn Alarm.threat_to(self, run: Run) -> Int {
+  claim 0 <= result <= 8
+  claim every cell in run.cells { result >= 8 - cell.distance(@cell) }
+  claim result == 0 or any cell in run.cells { result == 8 - cell.distance(@cell) }
+
   var threat = 0
   for cell in run.cells { threat = max(threat, alarm_range + 1 - cell.distance(@cell)) }
   threat
 }
 
 pub fn fear(run: Run, heard: [Alarm], now: Size) -> Int {
+  claim result == heard.sum(alarm => if now < alarm.turn + 80 { alarm.threat_to(run) } else { 0 })
+  claim result <= 8 * heard.size
+
   heard.filter(alarm => alarm.is_remembered(now)).sum(alarm => alarm.threat_to(run))
 }
 

@@ -38,3 +38,17 @@ expect Cell { x: 3, y: 3 }.toward(:north) == Cell { x: 3, y: 2 }
 expect Cell { x: 1, y: 5 }.steps_to(Cell { x: 4, y: 2 }) == 6
 expect Cell { x: 1, y: 5 }.distance(Cell { x: 4, y: 2 }) == 4
 expect Cell { x: 1, y: 5 }.distance(Cell { x: 6, y: 5 }) == 5
+
+test "a range is round, and the same in every direction" {
+  center = Cell { x: 10, y: 10 }
+  (east, south) = (each(-1, 1), each(-1, 1))
+  for y, row in ["01234567", "11234567", "22345678", "33445678", "44556789"] {
+    for x, digit in row.bytes {
+      cell = Cell { x: 10 + east * x, y: 10 + south * y }
+      turned = Cell { x: 10 + east * y, y: 10 + south * x }
+      distance = Int(digit - '0')
+      expect center.distance(cell) == distance and cell.distance(center) == distance
+      expect center.distance(turned) == distance
+    }
+  }
+}

@@ -1,7 +1,7 @@
 // One night's hunt, a turn at a time. The mice are private, so that the screen can show only what
 // the serval senses.
 import random { Rng }
-import ./alarm { Alarm, alarm_range }
+import ./alarm { Alarm }
 import ./grid { Cell, Direction }
 import ./meadow { Ground, Meadow, Run, den }
 import ./mouse { Mouse, feels_footstep }
@@ -114,7 +114,7 @@ pub fn Hunt.act(edit self, action: Action) {
 
   // She can pounce on any cell in reach, and then she's committed.
   claim if action is :pounce(target) {
-    succeeds == (old @landing is none and (old @serval).distance(target) <= leap_range)
+    succeeds == (old @landing is none and (old @serval).distance(target) <= 4)
   }
 
   claim if succeeds and action is :pounce(target) { @landing == target }
@@ -136,7 +136,7 @@ pub fn Hunt.act(edit self, action: Action) {
   claim if succeeds and @caught == old @caught {
     every i, mouse in @mice {
       mouse.heard
-        == if old @landing is some(target) and mouse.cell().distance(target) <= alarm_range {
+        == if old @landing is some(target) and mouse.cell().distance(target) <= 7 {
           (old @mice)[i].heard + [Alarm { cell: target, turn: @turn }]
         } else {
           (old @mice)[i].heard
@@ -149,6 +149,14 @@ pub fn Hunt.act(edit self, action: Action) {
       any earlier in old @mice { mouse.heard == earlier.heard }
     }
   }
+
+  // The misses that the screen shows are the real ones.
+  claim @misses
+    == if succeeds and old @landing is some(target) and @caught == old @caught {
+      old @misses + [Alarm { cell: target, turn: @turn }]
+    } else {
+      old @misses
+    }
 
   if @landing is some(target) {
     if action is not :wait { fail Refusal.in_the_air }

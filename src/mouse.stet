@@ -73,6 +73,18 @@ pub fn Mouse.after_turn(self, runs: [Run], now: Size) -> Mouse {
     if other.start() == @cell() { fear(result.run, @heard, now) <= fear(other, @heard, now) }
   }
 
+  // Once it has rested it sets out, unless it's down its burrow and fears every way out.
+  spec is_ready = @frozen_turns == 0 and @step == @run.cells.size - 1 and @rest_turns == 0
+  claim if is_ready {
+    (result.cell() == @cell())
+      == (@is_underground and every way in runs {
+        if way.start() == @cell() { fear(way, @heard, now) >= 9 }
+      })
+  }
+
+  // So a single miss can't empty a hunting ground.
+  claim if is_ready and @heard.size <= 1 { result.cell() != @cell() }
+
   var next = Mouse { ..self, is_rustling: false }
   if @frozen_turns > 0 {
     next.frozen_turns -= 1
