@@ -10,6 +10,11 @@ pub table Night | appetite: Int | turns: Int | gust_percent: Int {
   third         | 3             | 280        | 10
 }
 
+// Each night is windier than the one before.
+claim every night: Night, later: Night {
+  if Int(night) < Int(later) { night.gust_percent < later.gust_percent }
+}
+
 pub table Kitten | title: Str {
   eldest         | "Moja"
   middle         | "Mbili"
@@ -31,6 +36,10 @@ pub type Game {
 }
   // The kittens eat only what she has caught.
   claim @delivered <= @hunt.caught
+  // Every night's mice use the meadow's runs, and each night has its own wind.
+  claim @hunt.is_in(@meadow) and @hunt.wind.gust_percent == @night.gust_percent
+  // The runs that she has learned never change.
+  claim every method { @meadow == old @meadow }
 
 pub fn Game.new(seed: Int) -> Game {
   var dice = random.new(seed)
@@ -53,6 +62,8 @@ pub proof fn meals_are_shared(game: Game, one: Kitten, other: Kitten) {
 
 pub fn Game.outcome(self) -> Outcome {
   claim (result is :fed) == every kitten: Kitten { @meals(kitten) >= @night.appetite }
+  claim (result is :hungry)
+    == (result is not :fed and @hunt.turn >= @night.turns and @hunt.landing is none)
 
   if @meals(:youngest) >= @night.appetite { return :fed }
 
@@ -66,6 +77,10 @@ pub fn Game.act(edit self, action: Action) {
   // No catch is lost. She keeps each one until she's at the den, and there she gives them all up.
   claim @hunt.caught >= old @hunt.caught
   claim @delivered == if succeeds and @hunt.serval == den { @hunt.caught } else { old @delivered }
+
+  // The hunt goes on by one turn, and by this action alone.
+  claim if fails { identical(self, old self) } else { @hunt.turn == old @hunt.turn + 1 }
+  claim before Hunt.act(_, played) { played == action }
 
   earlier_misses = @hunt.misses.size
   @hunt.act(action)
@@ -88,6 +103,7 @@ pub fn Game.is_over(self) -> Bool {
 // The runs stay as they were, but there are new mice, which have heard nothing.
 pub fn Game.begin_night(edit self, night: Night) {
   require @outcome() is :fed and @next_night() == night
+  claim @night == night and @hunt.turn == 0 and @hunt.caught == 0
 
   @night = night
   @delivered = 0

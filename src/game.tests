@@ -63,3 +63,54 @@ test "a pounce on the last turn still lands" {
   game.act(:wait)
   expect game.outcome() is :hungry and game.pounces == 1 and game.misses == 1
 }
+
+// Catches mice until she has this many tonight, three to a hunting ground, and takes them home.
+fn Game.bring_home(edit self, count: Int) {
+  lookouts = [Cell { x: 11, y: 5 }, Cell { x: 27, y: 5 }, Cell { x: 27, y: 13 }]
+  while @hunt.caught < count {
+    @walk_to(lookouts[@hunt.caught / 3])
+    @catch_by_foresight()
+  }
+
+  @walk_to(den)
+}
+
+// Returns a game at the dusk of this night.
+fn game_on(night: Night, seed: Int) -> Game {
+  var game = Game.new(seed)
+  while game.night != night {
+    game.bring_home(3 * game.night.appetite)
+    game.begin_night(game.next_night() else panic("there's no such night"))
+  }
+
+  game
+}
+
+test "the nights last 240, 260 and 280 turns, and each is windier" {
+  var gust_turns = [0, 0, 0]
+  for seed in 0..30 {
+    for i, night in Night.all {
+      var game = game_on(night, seed)
+      while game.outcome() is :hunting {
+        game.act(:wait)
+        if game.hunt.turn <= 240 { gust_turns[i] += game.hunt.wind.gusts.size }
+      }
+
+      expect game.hunt.turn == [240, 260, 280][i] and game.is_over()
+    }
+  }
+
+  // The chances are 4, 7 and 10 in 100. The margins keep luck from passing for a windier night.
+  expect gust_turns[0] > 0 and 4 * gust_turns[1] > 5 * gust_turns[0]
+  expect 4 * gust_turns[2] > 5 * gust_turns[1]
+}
+
+test "the kittens need 3, 6 and 9 mice, and only the third night's meal ends the game" {
+  night = each(Night.all)
+  var game = game_on(night, 1)
+  needed = [3, 6, 9][Int(night)]
+  game.bring_home(needed - 1)
+  expect game.outcome() is :hunting
+  game.bring_home(needed)
+  expect game.outcome() is :fed and game.is_over() == (night is :third)
+}

@@ -36,7 +36,8 @@ pub table Refusal | message: Str {
 }
 
 pub fn Hunt.new(meadow: Meadow, gust_percent: Int, edit rng: Rng) -> Hunt {
-  claim result.runs == meadow.runs
+  claim result.is_in(meadow) and result.wind.gust_percent == gust_percent
+  claim result.turn == 0 and result.serval == den and result.landing is none and result.caught == 0
   claim every mouse in result.mice { mouse.heard.is_empty() }
 
   var mice = List<Mouse>()
@@ -51,12 +52,14 @@ pub fn Hunt.new(meadow: Meadow, gust_percent: Int, edit rng: Rng) -> Hunt {
   Hunt { runs: meadow.runs, mice, wind: Wind.new(gust_percent, random.new(rng.next())) }
 }
 
+pub spec fn Hunt.is_in(self, meadow: Meadow) -> Bool { @runs == meadow.runs }
+
 // Plays one turn. An action that's refused takes no time. A pounce takes two turns: she springs in
 // the first, and lands in the second, when all she can do is wait.
 pub fn Hunt.act(edit self, action: Action) {
   claim if fails { identical(self, old self) } else { @turn == old @turn + 1 }
 
-  claim @runs == old @runs
+  claim @runs == old @runs and @wind.gust_percent == old @wind.gust_percent
 
   // Mice don't cheat. Each takes its own turn, with all of the meadow's runs to choose from, and
   // learns nothing of what she does but the sound of it.

@@ -34,7 +34,7 @@ fn Gust.blow(edit self, edit dice: Rng) {
 }
 
 // `gust_percent` is the chance that a gust starts in a turn.
-pub type Wind { pub readonly gusts: List<Gust> = [], gust_percent: Int, dice: Rng }
+pub type Wind { pub readonly gusts: List<Gust> = [], pub readonly gust_percent: Int, dice: Rng }
 
 pub fn Wind.new(gust_percent: Int, take dice: Rng) -> Wind { Wind { gust_percent, dice } }
 
