@@ -82,7 +82,7 @@ fn App.play(edit self, action: Action) {
     return
   }
 
-  @memory.observe(@game.hunt, @game.meadow)
+  @memory.observe(@game.hunt, @game.sites(:burrow))
   @notice = describe_turn(before, @game)
   if @game.outcome() is not :hunting { @aim = none }
 }

@@ -35,7 +35,7 @@ pub fn Sign.style(self) -> Style { Style { color: :numbered(@color), bold: @is_b
 const rustles_by_age: [Sign; 3] = [:rustle, :recent_rustle, :old_rustle]
 
 pub fn draw(edit frame: Frame, app: App) {
-  seeds = app.game.meadow.sites(:seeds)
+  seeds = app.game.sites(:seeds)
   glimpses = app.game.hunt.glimpses()
   for y in 0..grid.height {
     for x in 0..grid.width {
@@ -47,8 +47,10 @@ pub fn draw(edit frame: Frame, app: App) {
 
 // Once the game is over, shows the runs as they really were, against the player's marks.
 pub fn draw_revealed(edit frame: Frame, app: App) {
-  (seeds, burrows) = (app.game.meadow.sites(:seeds), app.game.meadow.sites(:burrow))
-  runs = app.game.meadow.run_cells()
+  proved require app.game.is_over()
+
+  (seeds, burrows) = (app.game.sites(:seeds), app.game.sites(:burrow))
+  runs = app.game.revealed_runs()
   for mark in app.memory.marks { put_sign(edit frame, mark, :mark) }
   for cell in runs {
     put_sign(edit frame, cell, if app.memory.marks.has(cell) { :marked_run } else { :unmarked_run })

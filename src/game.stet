@@ -1,7 +1,8 @@
 // Three nights in one meadow, and the kittens that have to be fed by each dawn.
 import random { Rng }
+import ./grid { Cell }
 import ./hunt { Action, Hunt }
-import ./meadow { Meadow, den }
+import ./meadow { Meadow, Site, den }
 
 // `appetite` is how many mice each kitten needs.
 pub table Night | appetite: Int | turns: Int | gust_percent: Int {
@@ -24,7 +25,8 @@ pub table Kitten | title: Str {
 pub type Outcome = hunting | fed | hungry
 
 pub type Game {
-  pub readonly meadow: Meadow,
+  // This is private, so that the screen can't show a run until the game is over.
+  meadow: Meadow,
   pub readonly night: Night = :first,
   pub readonly hunt: Hunt,
   // How many of tonight's catches she has brought to the den.
@@ -46,6 +48,15 @@ pub fn Game.new(seed: Int) -> Game {
   meadow = Meadow.new(edit dice)
   hunt = Hunt.new(meadow, Night.first.gust_percent, edit dice)
   Game { meadow, hunt, dice }
+}
+
+pub fn Game.sites(self, site: Site) -> Set<Cell> { @meadow.sites(site) }
+
+// The cells of all the runs, for the ending.
+pub fn Game.revealed_runs(self) -> Set<Cell> {
+  proved require @is_over()
+
+  @meadow.run_cells()
 }
 
 // The number of mice in her jaws.

@@ -2,7 +2,6 @@
 // she has come across.
 import ./grid { Cell }
 import ./hunt { Hunt }
-import ./meadow { Meadow }
 
 const rustle_turns = 3
 const burrow_sight_range = 2
@@ -17,10 +16,10 @@ pub type Memory {
 pub fn Memory.new() -> Memory { Memory {} }
 
 // Call this once after each turn.
-pub fn Memory.observe(edit self, hunt: Hunt, meadow: Meadow) {
+pub fn Memory.observe(edit self, hunt: Hunt, burrows: Set<Cell>) {
   @rustles.insert(0, hunt.rustles())
   @rustles.truncate(rustle_turns)
-  for burrow in meadow.sites(:burrow) {
+  for burrow in burrows {
     if hunt.serval.distance(burrow) <= burrow_sight_range { @burrows.add(burrow) }
   }
 }

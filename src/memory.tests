@@ -1,4 +1,5 @@
 import random
+import ./meadow { Meadow }
 
 // Walks eight cells west and four north, and waits there, calling `on_turn` after each turn.
 fn lurk(seed: Int, turns: Int, on_turn: fn(edit Memory, Hunt)) -> (Memory, Meadow) {
@@ -7,7 +8,7 @@ fn lurk(seed: Int, turns: Int, on_turn: fn(edit Memory, Hunt)) -> (Memory, Meado
   var hunt = Hunt.new(meadow, 10, edit rng)
   for turn in 0..turns {
     hunt.act(if turn < 8 { :step(:west) } else if turn < 12 { :step(:north) } else { :wait })
-    memory.observe(hunt, meadow)
+    memory.observe(hunt, meadow.sites(:burrow))
     on_turn(edit memory, hunt)
   }
 

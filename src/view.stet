@@ -129,7 +129,9 @@ fn hunt_screen(edit app: App) {
 }
 
 fn ending_screen(edit app: App) {
-  runs = app.game.meadow.run_cells()
+  proved require app.game.is_over()
+
+  runs = app.game.revealed_runs()
   percent = 100 * runs.count(cell => app.memory.marks.has(cell)) / runs.size
   pounces = app.game.pounces.with_noun("pounce", "pounces")
   hits = app.game.pounces - app.game.misses

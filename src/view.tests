@@ -160,7 +160,7 @@ test "a hungry dawn ends the game and reveals the runs" {
   expect player.screen.contains("Dawn finds a kitten hungry")
   expect player.screen.contains("Meadow 1: 0 of 0 pounces struck, and you marked 0% of the runs.")
   expect player.glyph_at(Cell { x: 20, y: 9 }) == "░░"
-  runs = player.app.game.meadow.run_cells()
+  runs = player.app.game.revealed_runs()
   for cell in all_cells() {
     expect runs.has(cell) == (player.glyph_at(cell) is "::" | "YY" | "()")
   }
