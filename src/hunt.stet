@@ -250,9 +250,14 @@ pub fn Hunt.rustles(self) -> List<Cell> {
     @wind.covers(cell) or any mouse in @mice { mouse.is_rustling and mouse.cell() == cell }
   }
 
-  // She misses no mouse that rustles within her hearing.
+  // She hears nothing beyond 8 cells, and misses no mouse or gust that rustles within them.
+  claim every cell in result { @serval.distance(cell) <= 8 }
   claim every mouse in @mice {
-    if mouse.is_rustling and @can_hear(mouse.cell()) { result.has(mouse.cell()) }
+    if mouse.is_rustling and @serval.distance(mouse.cell()) <= 8 { result.has(mouse.cell()) }
+  }
+
+  claim every cell in @wind.rustles() {
+    if @serval.distance(cell) <= 8 { result.has(cell) }
   }
 
   of_mice = @mice.filter(mouse => mouse.is_rustling).map(mouse => mouse.cell())
@@ -262,6 +267,16 @@ pub fn Hunt.rustles(self) -> List<Cell> {
 // Returns the cells where she sees a mouse. On the ground, that's only at her paws. From above the
 // seed heads she sees a little more, around where she will land, but by then she's committed.
 pub fn Hunt.glimpses(self) -> List<Cell> {
+  claim every cell: Cell {
+    is_in_sight = if @landing is some(target) {
+      target.distance(cell) <= 2
+    } else {
+      @serval.distance(cell) <= 1
+    }
+
+    result.has(cell) == (is_in_sight and any mouse in @mice { mouse.is_in(cell) })
+  }
+
   in_open = @mice.filter(mouse => not mouse.is_underground).map(mouse => mouse.cell())
   if @landing is some(target) {
     in_open.filter(cell => target.distance(cell) <= airborne_sight_range)

@@ -17,6 +17,15 @@ pub fn Memory.new() -> Memory { Memory {} }
 
 // Call this once after each turn.
 pub fn Memory.observe(edit self, hunt: Hunt, burrows: Set<Cell>) {
+  // She remembers this turn's rustles and the two turns' before, and finds only the burrows nearby.
+  claim @rustles == [hunt.rustles()] + (old @rustles).first_items(2)
+  claim every cell: Cell {
+    @burrows.has(cell)
+      == ((old @burrows).has(cell) or (burrows.has(cell) and hunt.serval.distance(cell) <= 2))
+  }
+
+  claim @marks == old @marks
+
   @rustles.insert(0, hunt.rustles())
   @rustles.truncate(rustle_turns)
   for burrow in burrows {
@@ -32,6 +41,11 @@ pub fn Memory.rustle_age(self, cell: Cell) -> Int? { @rustles.find_where(cells =
 // Marks the rustles that haven't faded, apart from those under a gust, which may be only the wind.
 // Returns how many marks are new.
 pub fn Memory.mark_rustles(edit self, hunt: Hunt) -> Int {
+  claim every cell: Cell {
+    @marks.has(cell)
+      == ((old @marks).has(cell) or (@rustle_age(cell) is not none and not hunt.wind.covers(cell)))
+  }
+
   earlier = @marks.size
   for cells in @rustles {
     @marks.extend(cells.filter(cell => not hunt.wind.covers(cell)))
