@@ -51,7 +51,7 @@ pub fn play_game(seed: u32, tactic: Tactic) -> App {
 
 fn middle_of(ground: Ground) -> Cell { Cell { x: ground.left + 8, y: ground.top + 4 } }
 
-fn heading(from: Cell, to: Cell) -> Direction {
+pub fn heading(from: Cell, to: Cell) -> Direction {
   if (to.x - from.x).abs() > (to.y - from.y).abs() {
     if to.x > from.x { :east } else { :west }
   } else {

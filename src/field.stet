@@ -67,6 +67,15 @@ fn put_sign(edit frame: Frame, cell: Cell, sign: Sign) {
 
 // Returns the most pressing thing that she knows of in a cell, or none for plain grass.
 fn sign_at(app: App, cell: Cell, seeds: Set<Cell>, glimpses: [Cell]) -> Sign? {
+  // Every mouse that she sees is shown, from the ground or the air, and no other.
+  claim (result is :mouse | :serval_over_mouse) == glimpses.has(cell)
+
+  // A rustle's sign tells its true age, which is how a player knows which way a mouse is running.
+  claim if result is :rustle { app.memory.rustle_age(cell) == 0 }
+  claim if result is :recent_rustle { app.memory.rustle_age(cell) == 1 }
+  claim if result is :old_rustle { app.memory.rustle_age(cell) == 2 }
+  claim if result is :burrow { app.memory.burrows.has(cell) }
+
   hunt = app.game.hunt
   if hunt.landing is some(target) {
     if glimpses.has(cell) { return :mouse }

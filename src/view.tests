@@ -1,8 +1,9 @@
 // A Session runs the view with no terminal.
+import random
 import ./bot
 import ./grid { Cell }
 
-type Player { app: App, session: ui.Session, screen: Text = "" }
+type Player { app: App, session: ui.Session, screen: Text = "", runs: List<List<Run>> = [] }
 
 fn Player.new(seed: u32, size: (Int, Int) = (80, 24)) -> Player {
   var player = Player { app: App.new(seed), session: ui.Session.new(size) }
@@ -13,7 +14,7 @@ fn Player.new(seed: u32, size: (Int, Int) = (80, 24)) -> Player {
 fn Player.press(edit self, keys: Str) {
   @session.send_keys(keys)
   frame = @session.render((edit provider) => with ui.View = edit provider { show(edit @app) })
-  @screen = frame.text()
+  (@screen, @runs) = (frame.text(), frame.runs())
 }
 
 // The two characters that show a cell on a screen of 80 by 24.
@@ -179,15 +180,23 @@ test "feeding them on the third night wins" {
 
 type Keystroke = north | east | south | west | space | enter | mark | toggle | escape | new | help
 
-test "no keys break the game, at any hour" (seed: u32, is_late: Bool, keys: List<Keystroke>) {
-  var player = Player.new(seed)
+test "no keys break the game or show too much, at any hour" (
+  seed: u32,
+  is_late: Bool,
+  keys: List<Keystroke>,
+) {
+  var witness = Witness { player: Player.new(seed) }
   if is_late {
-    for _ in 0..235 { player.app.wait() }
+    for _ in 0..235 {
+      witness.player.app.wait()
+      witness.heard.push(witness.player.app.game.hunt.rustles())
+    }
   }
 
   for key in keys {
-    player.press(["k", "l", "j", "h", " ", "\r", "m", "x", "\x1b", "n", "?"][Int(key)])
-    expect player.screen.lines().size == 24 and not player.screen.contains("…")
+    witness.press(["k", "l", "j", "h", " ", "\r", "m", "x", "\x1b", "n", "?"][Int(key)])
+    screen = witness.player.screen
+    expect screen.lines().size == 24 and not screen.contains("…")
   }
 }
 
@@ -199,4 +208,148 @@ test "the game opens with its rules, and ? shows them again without taking a tur
   expect player.screen.contains("You are a serval")
   player.press(" ")
   expect player.screen.contains("Dawn in 240")
+}
+
+// All that may affect a cell's colors.
+data Senses {
+  glyph: Text?,
+  is_heard: Bool,
+  is_in_reach: Bool,
+  is_aim: Bool,
+  is_marked: Bool,
+  is_windy: Bool,
+}
+
+// Checks the whole field after each key, against what README.md says that she senses.
+type Witness {
+  player: Player,
+  // The rustles of each turn tonight.
+  heard: List<List<Cell>> = [],
+  grass: Map<Cell, Text> = Map(),
+  colors: Map<Senses, (Style, Style)> = Map(),
+  // The signs that have been on the screen, so that a test can tell what it has covered.
+  shown: Set<Text> = Set(),
+}
+
+fn Witness.press(edit self, key: Str) {
+  @player.press(key)
+  app = @player.app
+  hunt = app.game.hunt
+  if hunt.turn < @heard.size { @heard.clear() }
+  if hunt.turn > @heard.size { @heard.push(hunt.rustles()) }
+  if app.is_help_open or app.game.is_over() { return }
+
+  signs = expected_signs(app, @heard)
+  for y in 0..grid.height {
+    chars = @player.screen.lines()[2 + y].pad_end(80).char_list()
+    styles = @player.runs[2 + y].flat_map(run => List.filled(run.text.char_count(), run.style))
+    for x in 0..grid.width {
+      cell = Cell { x, y }
+      senses = Senses {
+        glyph: signs.get(cell),
+        is_heard: hunt.serval.distance(cell) <= 8,
+        is_in_reach: app.aim is not none and hunt.serval.distance(cell) <= 4,
+        is_aim: app.aim == cell,
+        is_marked: app.memory.marks.has(cell),
+        is_windy: hunt.wind.covers(cell),
+      }
+
+      @check_glyph(cell, senses, "{chars[1 + 2 * x]}{chars[2 + 2 * x]}")
+
+      // Cells that she senses alike have the same colors, whatever is hidden in them.
+      colors = (styles[1 + 2 * x], styles[2 + 2 * x])
+      expect @colors.get_or_insert(senses, colors) == colors
+    }
+  }
+}
+
+fn Witness.check_glyph(edit self, cell: Cell, senses: Senses, glyph: Str) {
+  if senses.glyph is some(sign) {
+    expect glyph == if senses.is_windy { "{sign.char_list()[0]}/" } else { sign }
+    @shown.add(sign)
+  } else if senses.is_windy {
+    expect glyph == "//"
+  } else if senses.is_in_reach {
+    expect glyph == "· "
+  } else {
+    expect glyph.chars.all(char => char is ' ' | ',' | '\'' | '"')
+    expect glyph == @grass.get_or_insert(cell, glyph)
+  }
+}
+
+// Paints the signs from the least pressing to the most. The glyphs are spelled out, and not taken
+// from `Sign`, so that a slip there is caught.
+fn expected_signs(app: App, heard: [List<Cell>]) -> Map<Cell, Text> {
+  hunt = app.game.hunt
+  var signs = Map<Cell, Text>()
+  if app.aim is some(aim) { signs[aim] = "[]" }
+  for cell in app.memory.marks { signs[cell] = "░░" }
+  for miss in hunt.misses.filter(each => hunt.turn < each.turn + 80) { signs[miss.cell] = "xx" }
+  for cell in app.memory.burrows { signs[cell] = "()" }
+  for cell in app.game.sites(:seeds) { signs[cell] = "YY" }
+  signs[den] = "^^"
+  for age, cells in reverse heard.last_items(3).reversed() {
+    for cell in cells { signs[cell] = ["**", "++", "--"][age] }
+  }
+
+  if hunt.landing is some(target) {
+    from = hunt.serval
+    signs[Cell { x: (from.x + target.x) / 2, y: (from.y + target.y) / 2 }] = "/\\"
+    signs[target] = "><"
+  } else {
+    signs[hunt.serval] = "@ "
+  }
+
+  for cell in hunt.glimpses() {
+    signs[cell] = if hunt.landing is none and cell == hunt.serval { "@~" } else { "o~" }
+  }
+
+  signs
+}
+
+fn Witness.press_each(edit self, keys: Str) {
+  for key in keys.chars { @press("{key}") }
+}
+
+test "the field shows all that she senses and nothing else, as she walks, aims and leaps" {
+  var witness = Witness { player: Player.new(0) }, rng = random.new(1), seen_from_air = 0
+  for seed, walk in ["hhhhhhhhhhkkkkk", "lllllllllljjjjj"] {
+    witness.player = Player.new(u32(seed))
+    witness.press_each(walk)
+    for _ in 0..8 {
+      witness.press_each("    mp   ")
+      for _ in 0..2 { witness.press(["h", "j", "k", "l", "x"][rng.below(5)]) }
+      witness.press("p")
+      hunt = witness.player.app.game.hunt
+      if hunt.landing is not none { seen_from_air += hunt.glimpses().size }
+      witness.press(if hunt.landing is none { "\x1b" } else { " " })
+    }
+  }
+
+  expect seen_from_air > 0
+  for sign in ["**", "++", "--", "o~", "><", "/\\", "[]", "xx", "░░"] {
+    expect witness.shown.has(sign)
+  }
+}
+
+// Walks to the mouse that she last saw or heard, and steps on and off it, which keeps it frozen.
+fn Witness.stalk(edit self, turns: Int) {
+  var goal = Cell { x: 9, y: 4 }
+  for _ in 0..turns {
+    hunt = @player.app.game.hunt
+    clues = hunt.glimpses() + hunt.rustles().filter(cell => not hunt.wind.covers(cell))
+    goal = clues.min_by(cell => hunt.serval.steps_to(cell)) else goal
+    is_quiet = hunt.serval == goal and clues.is_empty()
+    @press(if is_quiet { " " } else { ["k", "l", "j", "h"][Int(bot.heading(hunt.serval, goal))] })
+  }
+}
+
+test "the field shows a mouse under her paws, and a burrow that she has passed" {
+  var witness = Witness { player: Player.new(0) }
+  for seed in 1..4 {
+    witness.player = Player.new(u32(seed))
+    witness.stalk(30)
+  }
+
+  expect witness.shown.has("@~") and witness.shown.has("()")
 }
