@@ -131,6 +131,12 @@ fn draw_cell(edit frame: Frame, app: App, cell: Cell, sign: Sign?) {
   if hunt.wind.covers(cell) {
     gust_style = Style { ..Sign.gust.style(), background, dim: not is_heard }
     if sign is none { frame.put(2 * cell.x, cell.y, "/", gust_style) }
+
+    // The gust hides the tail of a mouse that's under her, so her own half has to show it.
+    if sign is :serval_over_mouse {
+      frame.put(2 * cell.x, cell.y, "&", Style { ..shown, background })
+    }
+
     frame.put(2 * cell.x + 1, cell.y, "/", gust_style)
   }
 }

@@ -265,7 +265,8 @@ fn Witness.press(edit self, key: Str) {
 
 fn Witness.check_glyph(edit self, cell: Cell, senses: Senses, glyph: Str) {
   if senses.glyph is some(sign) {
-    expect glyph == if senses.is_windy { "{sign.char_list()[0]}/" } else { sign }
+    in_gust = if sign == "@~" { "&/" } else { "{sign.char_list()[0]}/" }
+    expect glyph == if senses.is_windy { in_gust } else { sign }
     @shown.add(sign)
   } else if senses.is_windy {
     expect glyph == "//"
@@ -352,4 +353,21 @@ test "the field shows a mouse under her paws, and a burrow that she has passed" 
   }
 
   expect witness.shown.has("@~") and witness.shown.has("()")
+}
+
+test "a gust doesn't hide a mouse that's under her paws" {
+  var witness = Witness { player: Player.new(0) }, seed: u32 = 0
+  loop {
+    hunt = witness.player.app.game.hunt
+    if hunt.glimpses().has(hunt.serval) and hunt.wind.covers(hunt.serval) { break }
+    if hunt.turn == 100 {
+      seed += 1
+      witness.player = Player.new(seed)
+    }
+
+    expect seed < 10
+    witness.stalk(1)
+  }
+
+  expect witness.player.glyph_at(witness.player.app.game.hunt.serval) == "&/"
 }
