@@ -23,6 +23,8 @@ fn Player.glyph_at(self, cell: Cell) -> Text {
   "{row[1 + 2 * cell.x]}{row[2 + 2 * cell.x]}"
 }
 
+fn key_toward(from: Cell, to: Cell) -> Str { ["k", "l", "j", "h"][Int(bot.heading(from, to))] }
+
 fn all_cells() -> List<Cell> {
   List.filled_by(grid.width * grid.height, i => Cell { x: i % grid.width, y: i / grid.width })
 }
@@ -210,6 +212,103 @@ test "the game opens with its rules, and ? shows them again without taking a tur
   expect player.screen.contains("Dawn in 240")
 }
 
+test "the rules show a mouse's trail as the field does" {
+  var player = Player.new(1)
+  player.press("?")
+  expect player.screen.contains("-- two turns ago  ++ last turn  ** a rustle now")
+  expect player.screen.contains("░░--++**░░\n{" ".repeat(33)}[]░░░░")
+}
+
+// The lines above and below the field.
+fn Player.captions(self) -> List<Text> {
+  lines = @screen.lines()
+  [0, 1, 21, 22, 23].map(row => "{lines[row]}")
+}
+
+test "nothing around the field hints at what she's aiming at" {
+  var player = Player.new(u32(each(1..3)))
+  player.press("hhhhhhhhhhkkkkk     p" + "h".repeat(12) + "k".repeat(12))
+  captions = player.captions()
+  for key in ["l".repeat(17), "j", "h".repeat(17), "j"].join("").repeat(5).chars {
+    player.press("{key}")
+    expect player.captions() == captions
+  }
+}
+
+test "her aim starts on the nearest of the freshest rustles in reach, or else on herself" {
+  var player = Player.new(u32(each(1..4))), on_rustle = 0
+  player.press("hhhhhhhhhhkkkkk")
+  for _ in 0..40 {
+    player.press(" p")
+    (here, memory) = (player.app.game.hunt.serval, player.app.memory)
+    aim = player.app.aim else panic("she isn't aiming")
+    in_reach = memory.rustles.join([]).filter(cell => here.distance(cell) <= 4)
+    expect if in_reach.is_empty() { aim == here } else { in_reach.has(aim) }
+    for cell in in_reach {
+      expect (memory.rustle_age(aim) else 3, here.distance(aim))
+        <= (memory.rustle_age(cell) else 3, here.distance(cell))
+      on_rustle += 1
+    }
+
+    player.press("\x1b")
+  }
+
+  expect on_rustle > 0
+}
+
+// Returns a cell in reach where a pounce would catch just one mouse, which it learns by trying
+// each.
+fn sure_catch(app: App) -> Cell? {
+  all_cells().filter(cell => app.game.hunt.can_reach(cell)).first_where(cell => {
+    var trial = copy app
+    trial.leap(cell)
+    trial.wait()
+    trial.game.carried() == app.game.carried() + 1
+  })
+}
+
+test "a catch shows in her jaws, and then as the eldest kitten's meal" {
+  var player = Player.new(1)
+  player.press("hhhhhhhhkkkk")
+  while sure_catch(player.app) is none { player.press(" ") }
+  player.app.leap(sure_catch(player.app) else panic("it was there"))
+  player.press(" ")
+  expect player.screen.contains("Got it! The kittens need 2 more.")
+  expect player.screen.contains("In her jaws: 1") and not player.screen.contains("●")
+
+  while player.app.game.hunt.serval != den {
+    player.press(key_toward(player.app.game.hunt.serval, den))
+  }
+
+  expect player.screen.contains("The kittens tumble out and eat.")
+  expect player.screen.contains("=^.^= Moja ●  =o.o= Mbili ○  =o.o= Tatu ○")
+  expect player.screen.contains("In her jaws: 0")
+  expect player.screen.contains("Dawn in {240 - player.app.game.hunt.turn} ")
+}
+
+test "the ending counts her misses, and tells the runs that she marked from the rest" {
+  var player = Player.new(1)
+  player.press("pp pp hhhhhhhhkkkk" + "  m".repeat(20) + " ".repeat(240))
+  (runs, marks) = (player.app.game.revealed_runs(), player.app.memory.marks)
+  percent = 100 * runs.intersection(marks).size / runs.size
+  expect percent > 0
+  expect player.screen.contains("0 of 2 pounces struck, and you marked {percent}% of the runs.")
+
+  (seeds, burrows) = (player.app.game.sites(:seeds), player.app.game.sites(:burrow))
+  for cell in runs.keys() {
+    expect player.glyph_at(cell)
+      == if seeds.has(cell) {
+        "YY"
+      } else if burrows.has(cell) {
+        "()"
+      } else if marks.has(cell) {
+        "▓▓"
+      } else {
+        "::"
+      }
+  }
+}
+
 // All that may affect a cell's colors.
 data Senses {
   glyph: Text?,
@@ -341,7 +440,7 @@ fn Witness.stalk(edit self, turns: Int) {
     clues = hunt.glimpses() + hunt.rustles().filter(cell => not hunt.wind.covers(cell))
     goal = clues.min_by(cell => hunt.serval.steps_to(cell)) else goal
     is_quiet = hunt.serval == goal and clues.is_empty()
-    @press(if is_quiet { " " } else { ["k", "l", "j", "h"][Int(bot.heading(hunt.serval, goal))] })
+    @press(if is_quiet { " " } else { key_toward(hunt.serval, goal) })
   }
 }
 
