@@ -36,6 +36,6 @@ These cover the turns that finish. That the game never panics is only tested.
 - Distances, the shape of the networks, how long a freeze lasts, and when mice hide and forget. That a run has no gaps is checked as it's made.
 - That her steps and waiting never change which runs the mice take.
 - The keys and the screen, including that a gust shows wherever it covers a cell, and that the runs stay hidden.
-- That it can be won by ear. A bot that learns the runs from its marks wins most games, and bots that guess almost always lose. Not every meadow is known to be winnable.
+- That it can be won by ear. Of meadows 0 to 19, a bot that learns the runs from its marks wins at least 11. One that leaps at the sound, and one that leaps straight ahead of it, win none. No other way to play is tested, so this doesn't show that you have to learn the runs. Not every meadow is known to be winnable.
 
 The rules are in src/hunt.stet, src/mouse.stet and src/game.stet, and NOTES.md has the numbers.

@@ -9,7 +9,8 @@ fn wins(tactic: Tactic) -> Int {
 
 test "a player who learns the runs usually wins" { expect wins(:along_marks) >= 11 }
 
-test "a player who doesn't learn the runs loses" {
+// This isn't true of every way to guess. See the first question in NOTES.md.
+test "a player who leaps at the sound, or straight ahead of it, loses" {
   expect wins(each(Tactic.at_the_rustle, Tactic.straight_ahead)) == 0
 }
 
