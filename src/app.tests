@@ -14,6 +14,14 @@ test "a player who leaps at the sound, or straight ahead of it, loses" {
   expect wins(each(Tactic.at_the_rustle, Tactic.straight_ahead)) == 0
 }
 
+test "a refused move doesn't age the rustles that she remembers" {
+  var app = App.new(1)
+  app.wait()
+  (turn, memory) = (app.game.hunt.turn, app.memory)
+  app.leap(Cell { x: 0, y: 0 })
+  expect app.game.hunt.turn == turn and app.memory == memory
+}
+
 test "marks are kept for the next night, and rustles aren't" {
   var app = App.new(1)
   bot.play_night(edit app, :along_marks)

@@ -4,6 +4,12 @@ fn hunt_for(seed: Int) -> Hunt {
   Hunt.new(meadow, 10, edit rng)
 }
 
+test "each ground starts the night with four mice, all underground" (seed: Int) {
+  mice = hunt_for(seed).mice
+  expect Ground.all.all(ground => mice.count(mouse => ground.has(mouse.cell())) == 4)
+  expect mice.all(mouse => mouse.is_underground and not mouse.is_rustling)
+}
+
 // Checks the rules against what can be seen from outside a mouse, over a turn with no pounce.
 fn check_turn(before: Hunt, after: Hunt) {
   expect after.mice.size == before.mice.size

@@ -3,11 +3,12 @@ fn meadow_for(seed: Int) -> Meadow {
   Meadow.new(edit rng)
 }
 
-test "each ground has two burrows and two seed patches, and the den is in none" (seed: Int) {
+test "each ground has two burrows, two seed patches and five runs, and not the den" (seed: Int) {
   meadow = meadow_for(seed)
   for ground in Ground.all {
     expect meadow.sites(:burrow).count(cell => ground.has(cell)) == 2
     expect meadow.sites(:seeds).count(cell => ground.has(cell)) == 2
+    expect meadow.runs.count(run => run.leads_to is :seeds and ground.has(run.start())) == 5
     expect not ground.has(den)
   }
 }

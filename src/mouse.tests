@@ -55,6 +55,12 @@ test "an untroubled mouse uses every run, and rustles on some steps but not all"
   expect 250 < trail.count(later => later.is_rustling) < 380
 }
 
+test "a mouse rests for 2 to 6 turns down its burrow" {
+  spells = follow(setting_out(1), 3000).chunks_by(later => later.is_underground)
+  rests = spells[..spells.size - 1].filter(spell => spell[0].is_underground)
+  expect Set.of(rests.map(rest => rest.size)) == Set.of([2, 3, 4, 5, 6])
+}
+
 test "a footstep within five cells freezes a mouse for four turns" (seed: Int) {
   mouse = setting_out(seed)
   here = mouse.cell()

@@ -131,6 +131,14 @@ test "a leap can't be steered, and lands by itself or at a key" {
   expect player.glyph_at(Cell { x: 23, y: 9 }) == "xx"
 }
 
+test "a miss shows for as long as the mice remember it" {
+  var player = Player.new(1)
+  player.press("pllp h" + " ".repeat(78))
+  expect player.glyph_at(Cell { x: 21, y: 9 }).starts_with("x")
+  player.press(" ")
+  expect not player.glyph_at(Cell { x: 21, y: 9 }).starts_with("x")
+}
+
 test "m marks the rustles, and the marks outlast them" {
   var player = Player.new(1)
   player.press("hhhhhhhhkkkk" + "   m".repeat(10))
@@ -284,6 +292,24 @@ test "a catch shows in her jaws, and then as the eldest kitten's meal" {
   expect player.screen.contains("=^.^= Moja ●  =o.o= Mbili ○  =o.o= Tatu ○")
   expect player.screen.contains("In her jaws: 0")
   expect player.screen.contains("Dawn in {240 - player.app.game.hunt.turn} ")
+}
+
+test "a miss is by a whisker only if she sees a mouse as she lands" {
+  var player = Player.new(1), notices = Set<Text>()
+  player.press("hhhhhhhhkkkk" + " ".repeat(10))
+  hunt = player.app.game.hunt
+  for cell in all_cells().filter(each => hunt.can_reach(each)) {
+    var trial = copy player.app
+    trial.leap(cell)
+    trial.wait()
+    if trial.game.carried() > 0 { continue }
+    expect trial.notice.starts_with(
+      if trial.game.hunt.glimpses().is_empty() { "Only grass." } else { "Missed by a whisker!" }
+    )
+    notices.add(trial.notice)
+  }
+
+  expect notices.size == 2
 }
 
 test "the ending counts her misses, and tells the runs that she marked from the rest" {
