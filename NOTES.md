@@ -3,7 +3,7 @@
 ## Open questions about the spec
 - Should she have to learn the runs to win? Today she needn't. A player who follows no run, and leaps at a seed patch whenever a mouse is heard a step or two from it, is reported to have won 128 of meadows 0 to 199. The bot that learns the runs wins 134. We were asked to leave the balance as it is.
 - It doesn't say how the game is won or lost. We chose three nights in one meadow, in which each kitten needs one mouse, then two, then three. A dawn that finds a kitten hungry ends the game.
-- Mice choose runs "using only alarms they have heard", which leaves ties open. A mouse picks among equally safe runs by chance, with dice of its own that nothing the serval does can roll.
+- Mice choose runs "using only alarms they have heard", which leaves ties open. A mouse picks among equally safe runs by chance, with dice of its own. Nothing that the serval does can sway them, apart from a miss that it hears.
 - Should a mouse that's frozen by a footstep stay put under a pounce? Then a step and a leap would catch any mouse that had just rustled, and nobody would need to learn a run. So a frozen mouse, which is listening, hears her spring and runs on.
 
 ## Rules that must always hold

@@ -38,7 +38,7 @@ pub table Refusal | message: Str {
 pub fn Hunt.new(meadow: Meadow, gust_percent: Int, edit rng: Rng) -> Hunt {
   claim result.is_in(meadow) and result.wind.gust_percent == gust_percent
   claim result.turn == 0 and result.serval == den and result.landing is none and result.caught == 0
-  claim every mouse in result.mice { mouse.heard.is_empty() }
+  claim every mouse in result.mice { mouse.heard.is_empty() and not mouse.is_rustling }
 
   var mice = List<Mouse>()
   for ground in Ground.all {

@@ -36,7 +36,7 @@ pub type Mouse {
 // Makes a mouse that's resting in the burrow where `run` ends.
 pub fn Mouse.new(run: Run, take dice: Rng) -> Mouse {
   require run.leads_to is :burrow
-  claim result.run == run and result.heard.is_empty()
+  claim result.run == run and result.heard.is_empty() and not result.is_rustling
 
   rest_turns = dice.between(0, max_rest_turns)
   Mouse { run, step: run.cells.size - 1, is_underground: true, rest_turns, dice }
