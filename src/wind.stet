@@ -50,6 +50,9 @@ pub fn Wind.covers(self, cell: Cell) -> Bool { @gusts.any(gust => gust.covers(ce
 
 pub fn Wind.rustles(self) -> List<Cell> {
   claim every cell in result { @covers(cell) }
+  claim every gust in @gusts {
+    if gust.rustle is some(cell) { result.has(cell) }
+  }
 
   @gusts.filter_map(gust => gust.rustle)
 }
