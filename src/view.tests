@@ -75,6 +75,15 @@ test "apart from their seed heads, two meadows look the same at first" {
   }
 }
 
+test "she sees a burrow beside the den at dusk, and remembers it when she walks the other way" {
+  var player = Player.new(41)
+  burrow = Cell { x: 21, y: 10 }
+  expect player.app.game.sites(:burrow).has(burrow) and den.distance(burrow) == 2
+  expect player.glyph_at(burrow) == "()"
+  player.press("hh")
+  expect player.glyph_at(burrow) == "()"
+}
+
 test "a cell where she senses nothing keeps its grass, whatever runs through it" {
   var player = Player.new(u32(each(1..4)))
   at_dusk = all_cells().map(cell => player.glyph_at(cell))
