@@ -14,6 +14,10 @@ pub type App {
   pub readonly notice: Text,
   pub is_help_open: Bool = true,
 }
+  // However she got where she is, she knows of each burrow within two cells.
+  claim every burrow in @game.sites(:burrow) {
+    if @game.hunt.serval.distance(burrow) <= 2 { @memory.burrows.has(burrow) }
+  }
 
 pub fn App.new(seed: u32) -> App {
   notice = "Dusk. Walk toward some seed heads, then keep still and listen."
