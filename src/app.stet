@@ -21,7 +21,10 @@ pub type App {
 
 pub fn App.new(seed: u32) -> App {
   notice = "Dusk. Walk toward some seed heads, then keep still and listen."
-  App { seed, game: Game.new(seed), memory: Memory.new(), notice }
+  game = Game.new(seed)
+  var memory = Memory.new()
+  memory.wake(game.hunt, game.sites(:burrow))
+  App { seed, game, memory, notice }
 }
 
 // Moves her aim if she's aiming, which takes no time, and otherwise takes a step.
@@ -75,7 +78,7 @@ pub fn App.carry_on(edit self) {
 
   night = @game.next_night() else panic("a game that isn't over has another night")
   @game.begin_night(night)
-  @memory.forget_rustles()
+  @memory.wake(@game.hunt, @game.sites(:burrow))
   @notice = "Dusk again. The runs are the same, but each kitten now needs {night.appetite} mice."
 }
 

@@ -19,21 +19,37 @@ pub fn Memory.new() -> Memory { Memory {} }
 pub fn Memory.observe(edit self, hunt: Hunt, burrows: Set<Cell>) {
   // She remembers this turn's rustles and the two turns' before, and finds only the burrows nearby.
   claim @rustles == [hunt.rustles()] + (old @rustles).first_items(2)
-  claim every cell: Cell {
-    @burrows.has(cell)
-      == ((old @burrows).has(cell) or (burrows.has(cell) and hunt.serval.distance(cell) <= 2))
-  }
-
+  claim has_found(old @burrows, @burrows, hunt.serval, burrows)
   claim @marks == old @marks
 
   @rustles.insert(0, hunt.rustles())
   @rustles.truncate(rustle_turns)
+  @find_burrows(hunt.serval, burrows)
+}
+
+// Call this as each night begins.
+pub fn Memory.wake(edit self, hunt: Hunt, burrows: Set<Cell>) {
+  claim @rustles.is_empty()
+  claim has_found(old @burrows, @burrows, hunt.serval, burrows)
+  claim @marks == old @marks
+
+  @rustles.clear()
+  @find_burrows(hunt.serval, burrows)
+}
+
+fn Memory.find_burrows(edit self, serval: Cell, burrows: Set<Cell>) {
+  claim has_found(old @burrows, @burrows, serval, burrows)
+
   for burrow in burrows {
-    if hunt.serval.distance(burrow) <= burrow_sight_range { @burrows.add(burrow) }
+    if serval.distance(burrow) <= burrow_sight_range { @burrows.add(burrow) }
   }
 }
 
-pub fn Memory.forget_rustles(edit self) { @rustles.clear() }
+spec fn has_found(earlier: Set<Cell>, known: Set<Cell>, serval: Cell, burrows: Set<Cell>) -> Bool {
+  every cell: Cell {
+    known.has(cell) == (earlier.has(cell) or (burrows.has(cell) and serval.distance(cell) <= 2))
+  }
+}
 
 // Returns how many turns ago this cell last rustled, or none if that has faded.
 pub fn Memory.rustle_age(self, cell: Cell) -> Int? { @rustles.find_where(cells => cells.has(cell)) }
