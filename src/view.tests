@@ -505,3 +505,13 @@ test "a gust doesn't hide a mouse that's under her paws" {
 
   expect witness.player.glyph_at(witness.player.app.game.hunt.serval) == "&/"
 }
+
+test "a gust doesn't hide her in mid-leap" {
+  var witness = Witness { player: Player.new(1) }
+  halfway = Cell { x: 21, y: 9 }
+  while not witness.player.app.game.hunt.wind.covers(halfway) { witness.press(" ") }
+  witness.player.app.leap(Cell { x: 23, y: 9 })
+  witness.press("")
+  expect witness.player.app.game.hunt.wind.covers(halfway)
+  expect witness.player.glyph_at(halfway) == "\\/"
+}
