@@ -19,7 +19,7 @@
 - She hears rustles within 8 cells and leaps up to 4, where a diagonal counts as one and a half. Steps have no diagonals.
 - Aiming, marking and a refused move take no time.
 - She sees a mouse within 1 cell, or from the air within 2 of her target. She always sees gusts and seed heads, and remembers a burrow once she has been within 2 cells of it.
-- A gust takes the right half of a cell. A mouse shows as `o~`, and one under her paws as `@~`, or in a gust as `&/`.
+- A gust takes the right half of a cell. A mouse shows as `o~`, and one under her paws as `@~`, or in a gust as `&/`. In mid-leap she shows as `/\`, or in a gust as `\/`.
 - A step or a landing freezes the mice above ground within 5 cells, for 4 turns.
 - Each hunting ground has two burrows, two seed patches and five runs, and starts each night with four mice that have heard nothing.
 - A mouse rustles on about 3 steps in 5. It stops for one turn at the seeds, and for 2 to 6 turns down a burrow, where it can't be caught.

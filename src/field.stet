@@ -32,6 +32,15 @@ pub table Sign      | glyph: Str | color: u8 | is_bold: Bool {
 
 pub fn Sign.style(self) -> Style { Style { color: :numbered(@color), bold: @is_bold } }
 
+// A gust takes the right half of a cell, so the left half has to tell the signs apart by itself.
+fn Sign.beside_gust(self) -> Text {
+  match self {
+    :serval_over_mouse => "&"
+    :leaping => "\\"
+    else => "{@glyph.char_list()[0]}"
+  }
+}
+
 const rustles_by_age: [Sign; 3] = [:rustle, :recent_rustle, :old_rustle]
 
 pub fn draw(edit frame: Frame, app: App) {
@@ -130,11 +139,10 @@ fn draw_cell(edit frame: Frame, app: App, cell: Cell, sign: Sign?) {
   // A gust takes the right half of a cell, whatever is there, so its rustles are never seen alone.
   if hunt.wind.covers(cell) {
     gust_style = Style { ..Sign.gust.style(), background, dim: not is_heard }
-    if sign is none { frame.put(2 * cell.x, cell.y, "/", gust_style) }
-
-    // The gust hides the tail of a mouse that's under her, so her own half has to show it.
-    if sign is :serval_over_mouse {
-      frame.put(2 * cell.x, cell.y, "&", Style { ..shown, background })
+    if sign is some(known) {
+      frame.put(2 * cell.x, cell.y, known.beside_gust(), Style { ..shown, background })
+    } else {
+      frame.put(2 * cell.x, cell.y, "/", gust_style)
     }
 
     frame.put(2 * cell.x + 1, cell.y, "/", gust_style)

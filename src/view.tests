@@ -399,7 +399,12 @@ fn Witness.press(edit self, key: Str) {
 
 fn Witness.check_glyph(edit self, cell: Cell, senses: Senses, glyph: Str) {
   if senses.glyph is some(sign) {
-    in_gust = if sign == "@~" { "&/" } else { "{sign.char_list()[0]}/" }
+    in_gust = match sign {
+      "@~" => "&/"
+      "/\\" => "\\/"
+      else => "{sign.char_list()[0]}/"
+    }
+
     expect glyph == if senses.is_windy { in_gust } else { sign }
     @shown.add(sign)
   } else if senses.is_windy {
