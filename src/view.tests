@@ -520,3 +520,11 @@ test "a gust doesn't hide her in mid-leap" {
   expect witness.player.app.game.hunt.wind.covers(halfway)
   expect witness.player.glyph_at(halfway) == "\\/"
 }
+
+test "? shows the rules after the game is over, and then the ending again" {
+  var player = Player.new(1)
+  player.press(" ".repeat(240) + "?")
+  expect player.screen.contains("You are a serval")
+  player.press("\r")
+  expect player.screen.contains("Dawn finds a kitten hungry")
+}
