@@ -528,3 +528,34 @@ test "? shows the rules after the game is over, and then the ending again" {
   player.press("\r")
   expect player.screen.contains("Dawn finds a kitten hungry")
 }
+
+type Scene = walking | aiming | leaping | fed | lost | won
+
+fn Player.in_scene(scene: Scene) -> Player {
+  var player = Player.new(1)
+  match scene {
+    :walking => player.press("hh")
+    :aiming => player.press("pll")
+    :leaping => player.press("pllp")
+    :fed => bot.play_night(edit player.app, :along_marks)
+    :lost => player.press(" ".repeat(240))
+    :won => player.app = bot.play_game(1, :along_marks)
+  }
+
+  player.app.is_help_open = false
+  player.press("")
+  player
+}
+
+test "on every screen, ? shows the rules while the game waits, and q quits" {
+  var player = Player.in_scene(each(Scene.all))
+  screen = player.screen
+  player.press("?")
+  player.session.advance(5s)
+  player.press("")
+  expect player.screen.contains("You are a serval")
+  player.press(each("?", "\r", " ", "p"))
+  expect player.screen == screen
+  player.press("q")
+  expect player.session.has_quit()
+}
