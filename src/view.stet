@@ -43,6 +43,8 @@ pub fn show(edit app: App) {
       } else {
         hunt_screen(edit app)
       }
+
+      if ui.is_pressed(:char('?')) { app.is_help_open = not app.is_help_open }
     })
   })
 
@@ -88,10 +90,7 @@ fn help_screen(edit app: App) {
 
   ui.spacer()
   key_line("enter hunt, ? this page, hjkl work as arrows, p works as enter, q quit")
-  if is_confirmed()
-      or ui.is_pressed(:escape)
-      or ui.is_pressed(:char('?'))
-      or ui.is_pressed(:char(' ')) {
+  if is_confirmed() or ui.is_pressed(:escape) or ui.is_pressed(:char(' ')) {
     app.is_help_open = false
   }
 }
@@ -117,7 +116,6 @@ fn hunt_screen(edit app: App) {
     (:den, "den"),
   ])
 
-  if ui.is_pressed(:char('?')) { app.is_help_open = true }
   if app.game.outcome() is :fed {
     key_line("enter sleep till dusk, q quit")
     if is_confirmed() { app.carry_on() }
@@ -144,7 +142,7 @@ fn ending_screen(edit app: App) {
     (:unmarked_run, "run that you didn't"),
     (:mark, "false mark"),
   ])
-  key_line("n new meadow, q quit")
+  key_line("n new meadow, ? help, q quit")
 
   // This isn't Enter, so that a leap that's keyed just after dawn doesn't skip the ending.
   if ui.is_pressed(:char('n')) { app.carry_on() }
