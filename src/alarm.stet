@@ -34,6 +34,11 @@ pub fn safest(runs: [Run], heard: [Alarm], now: Size) -> List<Run> {
     runs.has(run) and every other in runs { fear(run, heard, now) <= fear(other, heard, now) }
   }
 
+  // None is left out, so that a tie goes to the mouse's dice.
+  claim every run in runs {
+    result.has(run) or any other in runs { fear(other, heard, now) < fear(run, heard, now) }
+  }
+
   runs.filter(run => runs.all(other => fear(run, heard, now) <= fear(other, heard, now)))
 }
 

@@ -73,8 +73,14 @@ pub fn Mouse.after_turn(self, runs: [Run], now: Size) -> Mouse {
     if other.start() == @cell() { fear(result.run, @heard, now) <= fear(other, @heard, now) }
   }
 
+  // A rest wears off a turn at a time, and it stays where it is until then.
+  spec is_at_end = @frozen_turns == 0 and @step == @run.cells.size - 1
+  claim if is_at_end and @rest_turns > 0 {
+    result.run == @run and result.step == @step and result.rest_turns == @rest_turns - 1
+  }
+
   // Once it has rested it sets out, unless it's down its burrow and fears every way out.
-  spec is_ready = @frozen_turns == 0 and @step == @run.cells.size - 1 and @rest_turns == 0
+  spec is_ready = is_at_end and @rest_turns == 0
   claim if is_ready {
     (result.cell() == @cell())
       == (@is_underground and every way in runs {
@@ -84,6 +90,11 @@ pub fn Mouse.after_turn(self, runs: [Run], now: Size) -> Mouse {
 
   // So a single miss can't empty a hunting ground.
   claim if is_ready and @heard.size <= 1 { result.cell() != @cell() }
+
+  // It leaves by the start of a run, so it can't back up along one that it fears.
+  claim if is_ready and result.cell() != @cell() {
+    result.run.start() == @cell() and result.step == 1
+  }
 
   var next = Mouse { ..self, is_rustling: false }
   if @frozen_turns > 0 {
@@ -148,6 +159,7 @@ pub fn Mouse.after_spring(self) -> Mouse {
 // The thump of a miss carries underground too.
 pub fn Mouse.after_alarm(self, alarm: Alarm) -> Mouse {
   claim identical(result, Mouse { ..self, heard: result.heard })
+  claim result.heard == if @cell().distance(alarm.cell) <= 7 { @heard + [alarm] } else { @heard }
 
   if @cell().distance(alarm.cell) > alarm_range { return self }
   Mouse { ..self, heard: @heard + [alarm] }
