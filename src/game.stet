@@ -93,6 +93,14 @@ pub fn Game.act(edit self, action: Action) {
   claim if fails { identical(self, old self) } else { @hunt.turn == old @hunt.turn + 1 }
   claim before Hunt.act(_, played) { played == action }
 
+  // She's refused only what the hunt refuses, at any hour of any night.
+  claim succeeds == match action {
+    :wait => true
+    :step(direction) =>
+      old @hunt.landing is none and (old @hunt.serval).toward(direction) is not none
+    :pounce(target) => old @hunt.landing is none and (old @hunt.serval).distance(target) <= 4
+  }
+
   earlier_misses = @hunt.misses.size
   @hunt.act(action)
   if action is :pounce(_) { @pounces += 1 }
@@ -104,6 +112,9 @@ pub fn Game.next_night(self) -> Night? { Night.all.get(Int(@night) + 1) }
 
 // The game ends when a kitten goes hungry, or when they've all been fed on the last night.
 pub fn Game.is_over(self) -> Bool {
+  // This is what reveals the runs, so it's never true while there's hunting left to do.
+  claim result == (@outcome() is :hungry or (@outcome() is :fed and @night is :third))
+
   match @outcome() {
     :hunting => false
     :fed => @next_night() is none
