@@ -1,10 +1,10 @@
 # Notes
 
 ## Open questions about the spec
-- Should she have to learn the runs to win? Today she needn't. A player who follows no run, and leaps at a seed patch whenever a mouse is heard a step or two from it, is reported to have won 128 of meadows 0 to 199. The bot that learns the runs wins 134. We were asked to leave the balance as it is.
+- Should she have to learn the runs to win? Today she needn't. A player who follows no run, and leaps at a seed patch whenever a mouse is heard a step or two from it, won 116 of meadows 0 to 199 when we tried it, and is reported to have won 128. The bot that learns the runs wins 134. We were asked to leave the balance as it is. The ambush works because a mouse stops for a turn at the seeds, which she can always see, so either of those could change.
 - It doesn't say how the game is won or lost. We chose three nights in one meadow, in which each kitten needs one mouse, then two, then three. A dawn that finds a kitten hungry ends the game.
 - Mice choose runs "using only alarms they have heard", which leaves ties open. A mouse picks among equally safe runs by chance, with dice of its own. Nothing that the serval does can sway them, apart from a miss that it hears.
-- Should a mouse that's frozen by a footstep stay put under a pounce? Then a step and a leap would catch any mouse that had just rustled, and nobody would need to learn a run. So a frozen mouse, which is listening, hears her spring and runs on.
+- Should a mouse that's frozen by a footstep stay put under a pounce? Then a step and a leap would catch any mouse that had just rustled, and nobody would need to learn a run. A player who does just that would win 191 of meadows 0 to 199. So a frozen mouse, which is listening, hears her spring and runs on, and that player wins none.
 
 ## Rules that must always hold
 1. **No rustle lies.** Each comes from a mouse that has just moved into that cell, or from a gust that I can see there.
@@ -20,10 +20,11 @@
 - Aiming, marking and a refused move take no time.
 - She sees a mouse within 1 cell, or from the air within 2 of her target. She always sees gusts and seed heads, and remembers a burrow once she has been within 2 cells of it.
 - A gust takes the right half of a cell. A mouse shows as `o~`, and one under her paws as `@~`, or in a gust as `&/`. In mid-leap she shows as `/\`, or in a gust as `\/`.
+- A cell shows one sign, the first of: a mouse, where she will land, herself, a rustle, the den, seed heads, a burrow, a miss, a mark. So a miss on the seeds leaves no `xx`, and a very short leap may show only its `><`.
 - A step or a landing freezes the mice above ground within 5 cells, for 4 turns.
 - Each hunting ground has two burrows, two seed patches and five runs, and starts each night with four mice that have heard nothing.
 - A mouse rustles on about 3 steps in 5. It stops for one turn at the seeds, and for 2 to 6 turns down a burrow, where it can't be caught.
-- A miss is heard within 7 cells, even underground, and is remembered for 80 turns, for which it shows as `xx`. A catch raises no alarm.
+- A miss is heard within 7 cells, even underground, and is remembered for 80 turns, for which it shows as `xx`. A catch raises no alarm. Any other landing is a miss, even one on the den.
 - A mouse fears a run more the closer it passes to an alarm, and it chooses only at the end of a run. It stays down its burrow if it fears every way out, which takes at least two misses.
 - A pounce may catch several mice at once, and she can carry any number.
 - The nights last 240, 260 and 280 turns, and each is windier. A night ends as soon as the kittens are fed, and spare mice don't keep. A pounce that starts before dawn still lands.

@@ -26,12 +26,12 @@ A rustle shows as `**`, then `++`, then `--`. A mouse runs one cell a turn. A gu
 - **Rustles.** Each one that she hears is in a cell that a gust covers, or that a mouse has just moved into. She hears every rustle within 8 cells, and no other.
 - **Runs.** A mouse is always on one of the meadow's runs, which are the same every night, and moves one cell in a turn at most. Only a freeze stops it partway along a run, and it goes underground only at the end of a run to a burrow.
 - **Mice don't cheat.** In every turn of the hunt, each mouse moves by its own state, the time and all of the meadow's runs. Wherever she aims, the mice do just the same as she springs, and they move once more before they hear her land.
-- **Alarms.** A miss is heard by the mice within 7 cells, and no mouse hears any other alarm. When a mouse changes runs, no other run from there is less feared, going by how near each passes to the alarms that it has heard in the last 80 turns. A mouse that has rested stays in only if it fears every way out, which one miss can't cause.
+- **Alarms.** A miss is heard by the mice within 7 cells, and no mouse hears any other alarm. A mouse leaves the end of a run only by the start of one. When it changes runs, no other run from there is less feared, going by how near each passes to the alarms that it has heard in the last 80 turns. A rest wears off a turn at a time. A mouse that has rested stays in only if it fears every way out, which one miss can't cause.
 - **Pounces.** From the ground she can pounce on any cell within 4, and nothing changes her course. She lands there on the second turn, and her catch is the number of mice in that cell once they have moved. None is left in it, and the catch and the mice at large always add up.
 - **Footsteps.** A step or a landing freezes the mice that are above ground within 5 cells, and no others. That lasts four turns, unless she steps or springs again.
-- **Kittens.** She keeps each catch until she's at the den, or the night ends. The kittens share all that she brings evenly. A night is won exactly when each has had enough, and otherwise lost once it's dawn and she's on the ground. Each night has a higher chance of gusts than the last.
-- **What she knows.** She sees just the mice that are above ground within 1 cell, or from the air within 2 of her target. She finds a burrow only within 2 cells, and `m` marks just the remembered rustles that no gust covers.
-- **The screen.** Its code has no access to the mice, and asks for the runs only once the game is over. Given what she sees and remembers, the sign that's chosen for a cell is a mouse exactly where she sees one, and never gives a rustle the wrong age. Passing those in and drawing the sign are only tested.
+- **Kittens.** She keeps each catch until she's at the den, or the night ends. The kittens share all that she brings evenly. A night is won exactly when each has had enough, and otherwise lost once it's dawn and she's on the ground. The game is over exactly when a night is lost or the third is won. Each night has a higher chance of gusts than the last.
+- **What she knows.** She sees just the mice that are above ground within 1 cell, or from the air within 2 of her target. She knows of every burrow within 2 cells of her, even at dusk, and finds none farther off. `m` marks just the remembered rustles that no gust covers.
+- **The screen.** Its code can't read the mice, and asks for a game's runs only once that game is over. It could still play a copy of the game ahead, and it's only tested that nothing like that shows. Given what she sees and remembers, the sign that's chosen for a cell is a mouse exactly where she sees one, and never gives a rustle the wrong age. Passing those in and drawing the sign are only tested.
 
 These cover the turns that finish. That the game never panics is only tested.
 
@@ -40,11 +40,11 @@ These cover the turns that finish. That the game never panics is only tested.
 - That no turn is played after a night has ended, and that the next night begins only once the kittens are fed.
 
 ## What's only tested
-- Distances and directions, which the proofs take as they're written.
+- Distances, directions, which cells a gust covers, and that a mouse down its burrow is in no cell. The proofs take these as they're written.
 - The shape of the networks, the number of mice, how long they rest and how often they rustle.
 - How gusts move, that a gust stays over its rustle until that fades, and that the later nights really have more of them.
 - That over a whole night, her steps and waiting never change which runs the mice take.
-- The keys and the screen. As she walks, aims and leaps, each cell is compared with a model of what she senses: it has the right glyph, a gust shows wherever it covers one, and no color gives away anything hidden.
+- The keys and the screen. As she walks, aims and leaps, each cell is compared with a model of what she senses: it has the right glyph, a gust shows wherever it covers one, and no color gives away anything hidden. No two signs look alike without color, even in a gust.
 - That it can be won by ear. Of meadows 0 to 19, a bot that learns the runs from its marks wins at least 11. One that leaps at the sound, and one that leaps straight ahead of it, win none. No other way to play is tested, so this doesn't show that you have to learn the runs. Not every meadow is known to be winnable.
 
 The rules are in src/hunt.stet, src/mouse.stet and src/game.stet, and NOTES.md has the numbers.

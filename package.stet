@@ -4,7 +4,8 @@ stet 55 sha384:26ddffcae810c9e652173bd82c143449b901fbec22662ef3d37be99e9c436ea6b
 limits src/main.stet
   may run nothing
 
-  // Otherwise the screen could dig the same meadow again, or play a copy of the hunt ahead.
+  // The screen can't dig the same meadow again, and plays a turn only through App. Nothing here
+  // stops it from playing a copy of App ahead, so the Witness in src/view.tests checks what it shows.
   only src/game may use src/meadow.Meadow.new
   only src/game may use src/hunt.Hunt.act
   only src/app may use src/game.Game.act
