@@ -1,10 +1,7 @@
 # Notes
 
 ## Open questions about the spec
-- Should she have to learn the runs to win? Today she needn't. A player who follows no run, and leaps at a seed patch whenever a mouse is heard a step or two from it, won 116 of meadows 0 to 199 when we tried it, and is reported to have won 128. The bot that learns the runs wins 134. We were asked to leave the balance as it is. The ambush works because a mouse stops for a turn at the seeds, which she can always see, so either of those could change.
-- It doesn't say how the game is won or lost. We chose three nights in one meadow, in which each kitten needs one mouse, then two, then three. A dawn that finds a kitten hungry ends the game.
-- Mice choose runs "using only alarms they have heard", which leaves ties open. A mouse picks among equally safe runs by chance, with dice of its own. Nothing that the serval does can sway them, apart from a miss that it hears.
-- Should a mouse that's frozen by a footstep stay put under a pounce? Then a step and a leap would catch any mouse that had just rustled, and nobody would need to learn a run. A player who does just that would win 191 of meadows 0 to 199. So a frozen mouse, which is listening, hears her spring and runs on, and that player wins none.
+None.
 
 ## Rules that must always hold
 1. **No rustle lies.** Each comes from a mouse that has just moved into that cell, or from a gust that I can see there.
@@ -14,6 +11,8 @@
 5. **Footsteps freeze** the mice near them.
 6. **No catch is lost.** Every mouse that I catch is in my jaws until I bring it to the kittens.
 7. **The grass hides the mice and their runs,** yet a player who only listens and marks can feed the kittens.
+8. **Mice keep moving.** One that's above ground and isn't frozen moves exactly one cell on every turn, unless it's going down its burrow.
+9. **She has to learn the runs.** A player who learns them usually wins, and one who only lies in wait at the seeds seldom does.
 
 ## Other rules
 - She hears rustles within 8 cells and leaps up to 4, where a diagonal counts as one and a half. Steps have no diagonals.
@@ -21,12 +20,14 @@
 - She sees a mouse within 1 cell, or from the air within 2 of her target. She always sees gusts and seed heads, and remembers a burrow once she has been within 2 cells of it.
 - A gust takes the right half of a cell. A mouse shows as `o~`, and one under her paws as `@~`, or in a gust as `&/`. In mid-leap she shows as `/\`, or in a gust as `\/`.
 - A cell shows one sign, the first of: a mouse, where she will land, herself, a rustle, the den, seed heads, a burrow, a miss, a mark. So a miss on the seeds leaves no `xx`, and a very short leap may show only its `><`.
-- A step or a landing freezes the mice above ground within 5 cells, for 4 turns.
+- A step or a landing freezes the mice above ground within 5 cells, for 4 turns. A frozen mouse hears her spring and runs on, or else a step and a leap would catch any mouse that had just rustled.
 - Each hunting ground has two burrows, two seed patches and five runs, and starts each night with four mice that have heard nothing.
-- A mouse rustles on about 3 steps in 5. It stops for one turn at the seeds, and for 2 to 6 turns down a burrow, where it can't be caught.
+- A mouse rustles on about 3 steps in 5. It can be caught on the turn that it enters a burrow's cell, and then rests for 2 to 6 turns down the burrow, where it can't.
+- On the turn after a mouse enters a seed patch, it moves to the first cell of its next run, which may be the one that it came by. That step may rustle like any other. Only a freeze keeps it on a patch, however much it fears the runs from there.
 - A miss is heard within 7 cells, even underground, and is remembered for 80 turns, for which it shows as `xx`. A catch raises no alarm. Any other landing is a miss, even one on the den.
 - A mouse fears a run more the closer it passes to an alarm, and it chooses only at the end of a run. It stays down its burrow if it fears every way out, which takes at least two misses.
+- A mouse picks among equally safe runs by chance, with dice of its own. Nothing that the serval does can sway them, apart from a miss that it hears.
 - A pounce may catch several mice at once, and she can carry any number.
-- The nights last 240, 260 and 280 turns, and each is windier. A night ends as soon as the kittens are fed, and spare mice don't keep. A pounce that starts before dawn still lands.
+- The three nights last 240, 260 and 280 turns, and each is windier. A night ends as soon as the kittens are fed, and spare mice don't keep. A pounce that starts before dawn still lands.
 - She lands by herself after a moment in the air, or at once on Space.
 - Nothing is saved. After a game, `n` starts the meadow with the next number.
