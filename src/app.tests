@@ -9,9 +9,29 @@ fn wins(tactic: Tactic) -> Int {
 
 test "a player who learns the runs usually wins" { expect wins(:along_marks) >= 11 }
 
-// This isn't true of every way to guess. See the first question in NOTES.md.
 test "a player who leaps at the sound, or straight ahead of it, loses" {
   expect wins(each(Tactic.at_the_rustle, Tactic.straight_ahead)) == 0
+}
+
+// This is the gap: rule 9 in NOTES.md allows 4 wins at most.
+test "while mice stop at the seeds, a player who only lies in wait there usually wins" {
+  expect wins(:ambush) == 13 and wins(:patient_ambush) <= 4
+}
+
+// An ambusher that never leaped would seldom win either.
+test "the ambushers mark nothing, miss only on the seeds, and do catch mice" {
+  tactic = each(Tactic.ambush, Tactic.patient_ambush)
+  var fed_nights = 0, misses = 0
+  for seed in 0..10 {
+    var app = App.new(u32(seed))
+    bot.play_night(edit app, tactic)
+    expect app.memory.marks.is_empty()
+    expect app.game.hunt.misses.all(miss => app.game.sites(:seeds).has(miss.cell))
+    misses += app.game.misses
+    if app.game.outcome() is :fed { fed_nights += 1 }
+  }
+
+  expect fed_nights > 0 and misses > 0
 }
 
 test "a refused move doesn't age the rustles that she remembers" {

@@ -1,4 +1,5 @@
-// A player for tests. It knows only what the screen shows: seed heads, rustles, gusts and marks.
+// A player for tests. It knows only what the screen shows: seed heads, rustles, gusts, marks and
+// the mice that she sees.
 import ./app { App }
 import ./game { Kitten }
 import ./grid { Cell, Direction }
@@ -8,34 +9,53 @@ pub type Tactic =
   | at_the_rustle   // leap at the sound itself
   | straight_ahead  // suppose that the mouse keeps going straight
   | along_marks     // mark every rustle, and leap only where the marks lead
+  | ambush          // mark nothing, and leap at a seed patch when a mouse is 1 or 2 steps from it
+  | patient_ambush  // the same, but only at exactly 2 steps
 
-// It gives up on a hunting ground after this many turns with no chance to leap.
-const patience = 35
+// Where it listens: at each of the `posts` in turn, from within `range` cells. It moves on after
+// `patience` turns with no chance to leap.
+type Round { posts: List<Cell>, range: Int, patience: Int }
+
+const clockwise: [Ground; 4] = [:fig_tree, :termite_hill, :dry_creek, :reed_bed]
+
+fn Tactic.is_ambush(self) -> Bool { self is :ambush | :patient_ambush }
+
+fn round_for(app: App, tactic: Tactic) -> Round {
+  if tactic.is_ambush() {
+    Round { posts: clockwise.map(ground => nearest_patch(app, ground)), range: 3, patience: 25 }
+  } else {
+    Round { posts: Ground.all.map(middle_of), range: 2, patience: 36 }
+  }
+}
 
 // Plays until the night is won or lost.
 pub fn play_night(edit app: App, tactic: Tactic) {
-  var visits = 0, idle_turns = 0
+  round = round_for(app, tactic)
+  var visits = 0, idle_turns = 0, last_sensed = List<Cell>()
   while app.game.outcome() is :hunting {
     hunt = app.game.hunt
     goal = if hunt.caught >= app.game.night.appetite * Kitten.all.size {
       den
     } else {
-      middle_of(Ground.all[visits % Ground.all.size])
+      round.posts[visits % round.posts.size]
     }
 
-    app.mark_rustles()
+    sensed = sensed_mice(app)
+    if not tactic.is_ambush() { app.mark_rustles() }
     if hunt.landing is not none {
       app.wait()
-    } else if hunt.serval.distance(goal) > if goal == den { 0 } else { 2 } {
+    } else if hunt.serval.distance(goal) > if goal == den { 0 } else { round.range } {
       app.move(heading(hunt.serval, goal))
-    } else if targets(app, tactic).first_where(cell => hunt.can_reach(cell)) is some(target) {
+    } else if choose_target(app, tactic, last_sensed) is some(target) {
       app.leap(target)
       idle_turns = 0
     } else {
       app.wait()
       idle_turns += 1
-      if idle_turns > patience { (visits, idle_turns) = (visits + 1, 0) }
+      if idle_turns == round.patience { (visits, idle_turns) = (visits + 1, 0) }
     }
+
+    last_sensed = sensed
   }
 }
 
@@ -51,12 +71,44 @@ pub fn play_game(seed: u32, tactic: Tactic) -> App {
 
 fn middle_of(ground: Ground) -> Cell { Cell { x: ground.left + 8, y: ground.top + 4 } }
 
+// Returns the ground's seed patch that's fewest steps from the den, or the western one in a tie.
+fn nearest_patch(app: App, ground: Ground) -> Cell {
+  patches = app.game.sites(:seeds).keys().filter(cell => ground.has(cell))
+  patches.min_by(cell => (cell.steps_to(den), cell.x, cell.y)) else panic("each ground has seeds")
+}
+
 pub fn heading(from: Cell, to: Cell) -> Direction {
   if (to.x - from.x).abs() > (to.y - from.y).abs() {
     if to.x > from.x { :east } else { :west }
   } else {
     if to.y > from.y { :south } else { :north }
   }
+}
+
+// Returns the cells where she hears a mouse in still grass this turn, or sees one.
+fn sensed_mice(app: App) -> List<Cell> {
+  hunt = app.game.hunt
+  hunt.rustles().filter(cell => not hunt.wind.covers(cell)) + hunt.glimpses()
+}
+
+fn choose_target(app: App, tactic: Tactic, last_sensed: [Cell]) -> Cell? {
+  cells = match tactic {
+    :ambush => approached_patches(app, [1, 2], last_sensed)
+    :patient_ambush => approached_patches(app, [2], last_sensed)
+    :at_the_rustle | :straight_ahead | :along_marks => targets(app, tactic)
+  }
+
+  cells.first_where(cell => app.game.hunt.can_reach(cell))
+}
+
+// Returns the seed patches that a mouse is one of these `gaps` from, in steps. A mouse doesn't
+// count if one was nearer last turn, since it's probably leaving.
+fn approached_patches(app: App, gaps: [Int], last_sensed: [Cell]) -> List<Cell> {
+  sensed = sensed_mice(app)
+  app.game.sites(:seeds).keys().filter(patch => sensed.any(mouse => {
+    gap = mouse.steps_to(patch)
+    gaps.has(gap) and last_sensed.all(earlier => earlier.steps_to(patch) >= gap)
+  }))
 }
 
 // Returns where it expects each mouse that has just rustled to be in two turns.
