@@ -13,9 +13,8 @@ test "a player who leaps at the sound, or straight ahead of it, loses" {
   expect wins(each(Tactic.at_the_rustle, Tactic.straight_ahead)) == 0
 }
 
-// This is the gap: rule 9 in NOTES.md allows 4 wins at most.
-test "while mice stop at the seeds, a player who only lies in wait there usually wins" {
-  expect wins(:ambush) == 13 and wins(:patient_ambush) <= 4
+test "a player who only lies in wait at the seeds seldom wins" {
+  expect wins(each(Tactic.ambush, Tactic.patient_ambush)) <= 4
 }
 
 // An ambusher that never leaped would seldom win either.

@@ -125,7 +125,7 @@ fn targets(app: App, tactic: Tactic) -> List<Cell> {
   })
 }
 
-// Returns the next marked cell, unless the mouse may stop here or there's a choice.
+// Returns the next marked cell, unless the mouse's run ends here or there's a choice.
 fn only_way_on(app: App, from: Cell, here: Cell) -> Cell? {
   if app.game.sites(:seeds).has(here) or app.memory.burrows.has(here) { return none }
   ways = Direction.all.filter_map(direction => here.toward(direction))

@@ -1,3 +1,5 @@
+import ./meadow { Site }
+
 fn hunt_for(seed: Int) -> Hunt {
   var rng = random.new(seed)
   meadow = Meadow.new(edit rng)
@@ -8,6 +10,10 @@ test "each ground starts the night with four mice, all underground" (seed: Int) 
   mice = hunt_for(seed).mice
   expect Ground.all.all(ground => mice.count(mouse => ground.has(mouse.cell())) == 4)
   expect mice.all(mouse => mouse.is_underground and not mouse.is_rustling)
+}
+
+fn is_at_burrow(mouse: Mouse) -> Bool {
+  mouse.run.leads_to is :burrow and mouse.cell() == mouse.run.end()
 }
 
 // Checks the rules against what can be seen from outside a mouse, over a turn with no pounce.
@@ -113,6 +119,82 @@ test "a mouse that's down its burrow is safe" {
   expect hunt.after_pounce(mouse.cell()).caught == 0
 }
 
+// Returns a hunt whose one mouse is `gap` cells before this kind of site, and the site's cell. The
+// serval has been put there without a sound.
+fn nearing(site: Site, gap: Int, seed: Int) -> (Hunt, Cell) {
+  var hunt = ambush(seed)
+  loop {
+    run = hunt.mice[0].run
+    if run.leads_to == site and hunt.mice[0].is_in(run.cells[run.cells.size - 1 - gap]) {
+      return (Hunt { ..hunt, serval: run.end() }, run.end())
+    }
+
+    hunt.act(:wait)
+  }
+}
+
+// Returns the run that the mouse is on after this many turns.
+fn Hunt.run_in(self, turns: Int) -> Run { @after_waiting(turns).mice[0].run }
+
+test "a leap at the seeds catches a mouse that's two cells before them" (seed: Int) {
+  (hunt, patch) = nearing(:seeds, 2, seed)
+  expect hunt.after_pounce(patch).caught == 1
+}
+
+test "a leap at the seeds misses a mouse that's one cell before them, and alarms it" (seed: Int) {
+  (start, patch) = nearing(:seeds, 1, seed)
+  var hunt = start
+  hunt.act(:pounce(patch))
+  expect hunt.mice[0].is_in(patch)
+  hunt.act(:wait)
+  expect hunt.caught == 0 and hunt.mice[0].cell().steps_to(patch) == 1
+  expect hunt.glimpses() == [hunt.mice[0].cell()]
+  expect hunt.mice[0].heard == [Alarm { cell: patch, turn: hunt.turn }]
+}
+
+test "a leap at the first cell of its next run catches that mouse" (seed: Int) {
+  (hunt, patch) = nearing(:seeds, 1, seed)
+  onward = hunt.run_in(3)
+  expect onward.start() == patch and hunt.after_pounce(onward.cells[1]).caught == 1
+}
+
+test "a mouse that has just entered the seeds runs on, a cell a turn" (seed: Int) {
+  (hunt, patch) = nearing(:seeds, 0, seed)
+  onward = hunt.run_in(1)
+  expect onward.start() == patch
+  expect hunt.mouse_in(1) == onward.cells[1] and hunt.mouse_in(2) == onward.cells[2]
+}
+
+test "a step keeps a mouse on the seeds for four turns, and no longer" (seed: Int) {
+  (start, patch) = nearing(:seeds, 0, seed)
+  var hunt = start
+  for action in [Action.step(:east), :wait, :wait, :wait] {
+    hunt.act(action)
+    expect hunt.mice[0].is_in(patch) and not hunt.mice[0].is_rustling
+  }
+
+  expect hunt.mouse_in(1).steps_to(patch) == 1
+}
+
+test "a mouse leaves the seeds at once, even after two misses on them" (seed: Int) {
+  (start, patch) = nearing(:seeds, 1, seed)
+  var hunt = start
+  for _ in 0..2 { hunt.raise(Alarm { cell: patch, turn: hunt.turn }) }
+  expect hunt.mice[0].heard.size == 2
+  expect hunt.mouse_in(1) == patch and hunt.mouse_in(2).steps_to(patch) == 1
+}
+
+test "a mouse can be caught as it enters a burrow, and then it's down for 2 to 6 turns" (
+  seed: Int,
+) {
+  (hunt, burrow) = nearing(:burrow, 2, seed)
+  expect hunt.after_pounce(burrow).caught == 1
+  expect hunt.after_waiting(1).after_pounce(burrow).caught == 0
+
+  is_down = List.filled_by(7, turn => hunt.after_waiting(3 + turn).mice[0].is_underground)
+  expect is_down.find(false) is some(rest_turns) and 2 <= rest_turns <= 6
+}
+
 test "a frozen mouse runs on when she springs" {
   var hunt = ambush(1)
   (now, ahead) = (hunt.mouse_in(0), hunt.mouse_in(2))
@@ -132,9 +214,9 @@ test "a landing freezes the mice within five cells for four turns, whether or no
         for i, mouse in landed.mice {
           still_turns = trail.find_where(later => later.mice[i].cell() != mouse.cell()) else 5
           if not mouse.is_underground and mouse.cell().distance(target) <= 5 {
-            expect if mouse.cell() == mouse.run.end() { still_turns >= 4 } else { still_turns == 4 }
+            expect if is_at_burrow(mouse) { still_turns >= 4 } else { still_turns == 4 }
             near_count += 1
-          } else if mouse.cell() != mouse.run.end() {
+          } else if not is_at_burrow(mouse) {
             expect still_turns == 0
             far_moves += 1
           }

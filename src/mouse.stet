@@ -8,7 +8,6 @@ import ./meadow { Run }
 const rustle_percent = 60
 const footstep_range = 5
 const freeze_turns = 4
-const seed_stop_turns = 1
 const min_rest_turns = 2
 const max_rest_turns = 6
 
@@ -24,7 +23,7 @@ pub type Mouse {
   pub readonly is_rustling: Bool = false,
   pub readonly frozen_turns: Size = 0,
   pub readonly heard: List<Alarm> = [],
-  // How much longer it stays at the end of its run.
+  // How much longer it stays down the burrow at the end of its run.
   rest_turns: Size,
   // Each mouse has its own dice, so that nothing else in the meadow can sway its choices.
   dice: Rng,
@@ -126,7 +125,7 @@ fn Mouse.set_out(edit self, runs: [Run], now: Size) {
   @step = 0
   @run = run
   @rest_turns = match run.leads_to {
-    :seeds => seed_stop_turns
+    :seeds => 0  // It snatches its seed on the run, or she could just lie in wait there.
     :burrow => @dice.between(min_rest_turns, max_rest_turns)
   }
 

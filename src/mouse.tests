@@ -39,14 +39,26 @@ fn follow(take mouse: Mouse, turns: Int) -> List<Mouse> {
   trail
 }
 
-test "a mouse runs a cell a turn, stops once at the seeds, and goes back underground" (seed: Int) {
+test "a mouse runs a cell a turn, even past the seeds, and goes back underground" (seed: Int) {
   mouse = setting_out(seed)
-  trail = follow(mouse, 33)
+  trail = follow(mouse, 32)
   expect trail[..15].map(later => later.cell()) == mouse.run.cells[2..]
-  expect trail[15].is_in(Cell { x: 8, y: 4 }) and not trail[15].is_rustling
-  expect trail[16].cell().steps_to(Cell { x: 8, y: 4 }) == 1
-  expect trail[31].is_in(Cell { x: 0, y: 4 })
-  expect trail[32].is_underground and not trail[32].is_in(Cell { x: 0, y: 4 })
+  expect trail[14].is_in(Cell { x: 8, y: 4 })
+  expect trail[14..31].map(later => later.cell()) == trail[15].run.cells
+  expect trail[30].is_in(Cell { x: 0, y: 4 })
+  expect trail[31].is_underground and not trail[31].is_in(Cell { x: 0, y: 4 })
+}
+
+test "a mouse leaves the seeds by either run, and that step rustles like any other" {
+  var turned_back = 0, rustled = 0
+  for seed in 0..200 {
+    mouse = setting_out(seed)
+    leaving = follow(mouse, 16)[15]
+    if leaving.run.cells == mouse.run.cells.reversed() { turned_back += 1 }
+    if leaving.is_rustling { rustled += 1 }
+  }
+
+  expect 75 < turned_back < 125 and 95 < rustled < 145
 }
 
 test "an untroubled mouse uses every run, and rustles on some steps but not all" {

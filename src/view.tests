@@ -321,6 +321,28 @@ test "a miss is by a whisker only if she sees a mouse as she lands" {
   expect notices.size == 2
 }
 
+test "a mouse that she sees on the seeds from the air is missed by a whisker" {
+  var player = Player.new(1)
+  player.press("hhhhhhhhkkkk")
+  patch = player.app.game.sites(:seeds)
+      .keys()
+      .first_where(cell => { player.app.game.hunt.can_reach(cell) })
+    else panic("no seeds are in reach")
+
+  loop {
+    var trial = copy player.app
+    trial.leap(patch)
+    if trial.game.hunt.glimpses() == [patch] { break }
+    player.app.wait()
+  }
+
+  player.app.leap(patch)
+  player.press("")
+  expect player.glyph_at(patch).starts_with("o")
+  player.press(" ")
+  expect player.screen.contains("Missed by a whisker!") and player.screen.contains("In her jaws: 0")
+}
+
 test "the ending counts her misses, and tells the runs that she marked from the rest" {
   var player = Player.new(1)
   player.press("pp pp hhhhhhhhkkkk" + "  m".repeat(20) + " ".repeat(240))
