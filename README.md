@@ -20,7 +20,7 @@ Bring one mouse for each kitten to the den before the first dawn, two before the
 | `x`, Esc | While aiming: mark or erase that cell, and stop aiming |
 | `?`, `q` | Show the rules, and quit |
 
-A rustle shows as `**`, then `++`, then `--`. A mouse runs one cell a turn. A gust (`//`) rustles too. Each miss teaches the mice nearby to favor other runs, and after a few most of them stay underground, so move between the four hunting grounds.
+A rustle shows as `**`, then `++`, then `--`. A mouse runs one cell a turn. Mice don't stop at the seeds: they snatch one and run on, by any run from there, even the one that they came by. A gust (`//`) rustles too. Each miss teaches the mice nearby to favor other runs, and after a few most of them stay underground, so move between the four hunting grounds.
 
 ## What's proved
 - **Rustles.** Each one that she hears is in a cell that a gust covers, or that a mouse has just moved into. She hears every rustle within 8 cells, and no other.

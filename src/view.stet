@@ -57,6 +57,9 @@ const story = """
   """
 
 const advice = """
+  Mice don't stop at the seeds. They snatch one and run on, by any run from
+  there, even the one that they came by.
+
   Steps freeze the mice within five cells for a while, and they run on as you
   spring. Be still, and let them come.
 

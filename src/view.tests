@@ -229,6 +229,15 @@ test "the game opens with its rules, and ? shows them again without taking a tur
   expect player.screen.contains("Dawn in 240")
 }
 
+test "the rules say that mice don't stop at the seeds, and all of them fit 80 by 24" {
+  var player = Player.new(1)
+  player.press("?")
+  expect player.screen.contains("Mice don't stop at the seeds.")
+  for line in (story + "\n" + advice).lines() { expect player.screen.contains(line) }
+  lines = player.screen.lines()
+  expect lines.size == 24 and lines[0].contains("A B O V E") and lines[23].contains("q quit")
+}
+
 test "the rules show a mouse's trail as the field does" {
   var player = Player.new(1)
   player.press("?")
