@@ -31,6 +31,8 @@ pub type Mouse {
   claim @frozen_turns <= 4
   // It can be out of her reach only down a burrow.
   claim if @is_underground { @run.leads_to is :burrow and @step == @run.cells.size - 1 }
+  // Above ground, it has a rest to come just when it's heading for a burrow.
+  claim if not @is_underground { (@rest_turns > 0) == (@run.leads_to is :burrow) }
 
 // Makes a mouse that's resting in the burrow where `run` ends.
 pub fn Mouse.new(run: Run, take dice: Rng) -> Mouse {
@@ -64,6 +66,15 @@ pub fn Mouse.after_turn(self, runs: [Run], now: Size) -> Mouse {
   // Nothing else stops it partway along a run, or turns it back.
   claim if @frozen_turns == 0 and @step < @run.cells.size - 1 {
     result.run == @run and result.step == @step + 1
+  }
+
+  // She can't find it sitting in the open. Unless it's frozen, it moves or goes down its burrow.
+  claim if @frozen_turns == 0 and not @is_underground {
+    if @run.leads_to is :burrow and @step == @run.cells.size - 1 {
+      result.is_underground and result.cell() == @cell()
+    } else {
+      not result.is_underground and @cell().steps_to(result.cell()) == 1
+    }
   }
 
   // When it takes a new run, no other from there is safer, going by the alarms that it has heard.
