@@ -24,7 +24,7 @@ A rustle shows as `**`, then `++`, then `--`. A mouse runs one cell a turn. Mice
 
 ## What's proved
 - **Rustles.** Each one that she hears is in a cell that a gust covers, or that a mouse has just moved into. She hears every rustle within 8 cells, and no other.
-- **Runs.** A mouse is always on one of the meadow's runs, which are the same every night, and moves one cell in a turn at most. Only a freeze stops it partway along a run, and it goes underground only at the end of a run to a burrow.
+- **Runs.** A mouse is always on one of the meadow's runs, which are the same every night, and moves one cell in a turn at most. One that's above ground and isn't frozen moves exactly one cell on every turn, even on the seeds and whatever it fears, unless it's going down its burrow. It goes underground only at the end of a run to a burrow.
 - **Mice don't cheat.** In every turn of the hunt, each mouse moves by its own state, the time and all of the meadow's runs. Wherever she aims, the mice do just the same as she springs, and they move once more before they hear her land.
 - **Alarms.** A miss is heard by the mice within 7 cells, and no mouse hears any other alarm. A mouse leaves the end of a run only by the start of one. When it changes runs, no other run from there is less feared, going by how near each passes to the alarms that it has heard in the last 80 turns. A rest wears off a turn at a time. A mouse that has rested stays in only if it fears every way out, which one miss can't cause.
 - **Pounces.** From the ground she can pounce on any cell within 4, and nothing changes her course. She lands there on the second turn, and her catch is the number of mice in that cell once they have moved. None is left in it, and the catch and the mice at large always add up.
@@ -45,6 +45,7 @@ These cover the turns that finish. That the game never panics is only tested.
 - How gusts move, that a gust stays over its rustle until that fades, and that the later nights really have more of them.
 - That over a whole night, her steps and waiting never change which runs the mice take.
 - The keys and the screen. As she walks, aims and leaps, each cell is compared with a model of what she senses: it has the right glyph, a gust shows wherever it covers one, and no color gives away anything hidden. No two signs look alike without color, even in a gust.
-- That it can be won by ear. Of meadows 0 to 19, a bot that learns the runs from its marks wins at least 11. One that leaps at the sound, and one that leaps straight ahead of it, win none. No other way to play is tested, so this doesn't show that you have to learn the runs. Not every meadow is known to be winnable.
+- That it can be won by ear. Of meadows 0 to 19, a bot that learns the runs from its marks wins at least 11. Not every meadow is known to be winnable.
+- That four ways of playing without learning the runs do badly on those meadows. A bot that leaps at the sound, and one that leaps straight ahead of it, win none. Two lie in wait at the seeds and mark nothing, and each wins 4 at most: one leaps at a patch when a mouse is 1 or 2 steps from it, and the other only at 2. No other way to play is tested.
 
 The rules are in src/hunt.stet, src/mouse.stet and src/game.stet, and NOTES.md has the numbers.
