@@ -114,3 +114,41 @@ test "the kittens need 3, 6 and 9 mice, and only the third night's meal ends the
   game.bring_home(needed)
   expect game.outcome() is :fed and game.is_over() == (night is :third)
 }
+
+fn would_catch(hunt: Hunt, target: Cell) -> Bool {
+  var trial = copy hunt
+  trial.act(:pounce(target))
+  trial.act(:wait)
+  trial.caught != hunt.caught
+}
+
+// Walks into Fig Tree Flat, and listens until dawn. She leaps at a random cell in reach if that
+// would catch something, and on every 50th turn. Returns her catch, and a checksum of each turn's
+// gusts, rustles and catches.
+fn replay(night: Night, seed: Int) -> (Int, u32) {
+  var game = game_on(night, seed), rng = random.new(seed), checksum: u32 = 0
+  game.walk_to(Cell { x: 9, y: 4 })
+  while game.outcome() is :hunting {
+    target = Cell { x: rng.between(7, 10), y: rng.between(3, 5) }
+    is_leaping =
+      game.hunt.landing is none and (game.hunt.turn % 50 == 0 or would_catch(game.hunt, target))
+    game.act(if is_leaping { :pounce(target) } else { :wait })
+
+    hunt = game.hunt
+    gusts = List.filled_by(19, y => hunt.wind.covers(Cell { x: 9, y }))
+    line = "{gusts} {hunt.rustles().map(cell => (cell.x, cell.y))} {game.carried()}"
+    for byte in line.bytes { checksum = checksum *% 31 +% u32(byte) }
+  }
+
+  (game.carried(), checksum)
+}
+
+// These were recorded before there were cane rats.
+test replay {
+  :first, 0  => (3, 1427811040)
+  :first, 1  => (2, 2710913462)
+  :first, 2  => (3, 952943793)
+  :second, 0 => (3, 3484637413)
+  :second, 1 => (0, 1006656390)
+  :second, 2 => (4, 1351394467)
+}
