@@ -48,4 +48,4 @@ These cover the turns that finish. That the game never panics is only tested.
 - That it can be won by ear. Of meadows 0 to 19, a bot that learns the runs from its marks wins at least 11. Not every meadow is known to be winnable.
 - That four ways of playing without learning the runs do badly on those meadows. A bot that leaps at the sound, and one that leaps straight ahead of it, win none. Two lie in wait at the seeds and mark nothing, and each wins 4 at most: one leaps at a patch when a mouse is 1 or 2 steps from it, and the other only at 2. No other way to play is tested.
 
-The rules are in src/hunt.stet, src/mouse.stet and src/game.stet, and NOTES.md has the numbers.
+The rules are in src/hunt.stet, src/animal.stet and src/game.stet, and NOTES.md has the numbers.

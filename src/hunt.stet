@@ -1,10 +1,10 @@
-// One night's hunt, a turn at a time. The mice are private, so that the screen can show only what
-// the serval senses.
+// One night's hunt, a turn at a time. The animals are private, so that the screen can show only
+// what the serval senses.
 import random { Rng }
 import ./alarm { Alarm }
 import ./grid { Cell, Direction }
 import ./meadow { Ground, Meadow, Run, den }
-import ./mouse { Mouse, feels_footstep }
+import ./animal { Animal, feels_footstep }
 import ./wind { Wind }
 
 pub const hearing_range = 8
@@ -15,7 +15,7 @@ const mice_per_ground = 4
 
 pub type Hunt {
   runs: List<Run>,
-  mice: List<Mouse>,
+  animals: List<Animal>,
   pub readonly wind: Wind,
   pub readonly turn: Size = 0,
   pub readonly serval: Cell = den,
@@ -24,8 +24,10 @@ pub type Hunt {
   pub readonly caught: Size = 0,
   pub readonly misses: List<Alarm> = [],
 }
-  // Mice stay on their runs.
-  claim every mouse in @mice { @runs.has(mouse.run) and mouse.run.cells.has(mouse.cell()) }
+  // Animals stay on their runs.
+  claim every animal in @animals {
+    @runs.has(animal.run) and animal.run.cells.has(animal.cell())
+  }
 
 pub type Action = wait | step(Direction) | pounce(Cell)
 
@@ -38,18 +40,18 @@ pub table Refusal | message: Str {
 pub fn Hunt.new(meadow: Meadow, gust_percent: Int, edit rng: Rng) -> Hunt {
   claim result.is_in(meadow) and result.wind.gust_percent == gust_percent
   claim result.turn == 0 and result.serval == den and result.landing is none and result.caught == 0
-  claim every mouse in result.mice { mouse.heard.is_empty() and not mouse.is_rustling }
+  claim every animal in result.animals { animal.heard.is_empty() and not animal.is_rustling }
 
-  var mice = List<Mouse>()
+  var animals = List<Animal>()
   for ground in Ground.all {
     homeward = meadow.runs.filter(run => run.leads_to is :burrow and ground.has(run.end()))
     for _ in 0..mice_per_ground {
       run = rng.choice(homeward) else panic("each ground has a burrow")
-      mice.push(Mouse.new(run, random.new(rng.next())))
+      animals.push(Animal.new(run, random.new(rng.next())))
     }
   }
 
-  Hunt { runs: meadow.runs, mice, wind: Wind.new(gust_percent, random.new(rng.next())) }
+  Hunt { runs: meadow.runs, animals: animals, wind: Wind.new(gust_percent, random.new(rng.next())) }
 }
 
 pub spec fn Hunt.is_in(self, meadow: Meadow) -> Bool { @runs == meadow.runs }
@@ -61,48 +63,50 @@ pub fn Hunt.act(edit self, action: Action) {
 
   claim @runs == old @runs and @wind.gust_percent == old @wind.gust_percent
 
-  // Mice don't cheat. Each takes its own turn, with all of the meadow's runs to choose from, and
+  // Animals don't cheat. Each takes its own turn, with all of the meadow's runs to choose from, and
   // learns nothing of what she does but the sound of it.
   claim if succeeds and old @landing is none {
-    every i, mouse in old @mice {
-      identical(@mice[i], after_sound(mouse, action, @serval).after_turn(@runs, @turn))
+    every i, animal in old @animals {
+      identical(@animals[i], after_sound(animal, action, @serval).after_turn(@runs, @turn))
     }
   }
 
   // They do so under her as well. Those that she doesn't catch then hear her land.
   claim if succeeds and old @landing is some(target) {
     identical(
-      @mice,
-      (old @mice)
-        .map(mouse => mouse.after_turn(@runs, @turn))
-        .filter(mouse => not mouse.is_in(target))
-        .map(mouse => after_landing(mouse, target, @turn, @caught == old @caught)),
+      @animals,
+      (old @animals)
+        .map(animal => animal.after_turn(@runs, @turn))
+        .filter(animal => not animal.is_in(target))
+        .map(animal => after_landing(animal, target, @turn, @caught == old @caught)),
     )
   }
 
-  // No mouse jumps, and one that rustles has just moved.
+  // No animal jumps, and one that rustles has just moved.
   claim if succeeds and @caught == old @caught {
-    every i, mouse in @mice { can_follow((old @mice)[i], mouse) }
+    every i, animal in @animals { can_follow((old @animals)[i], animal) }
   }
 
   claim if succeeds {
-    every mouse in @mice {
-      any earlier in old @mice { can_follow(earlier, mouse) }
+    every animal in @animals {
+      any earlier in old @animals { can_follow(earlier, animal) }
     }
   }
 
-  // A step freezes the mice near it.
+  // A step freezes the animals near it.
   claim if succeeds and action is :step(_) {
-    every i, mouse in old @mice {
-      if feels_footstep(mouse, @serval) {
-        @mice[i].cell() == mouse.cell() and @mice[i].frozen_turns == 3
+    every i, animal in old @animals {
+      if feels_footstep(animal, @serval) {
+        @animals[i].cell() == animal.cell() and @animals[i].frozen_turns == 3
       }
     }
   }
 
   // So does a landing. They have already moved this turn, so all four turns are still to come.
   claim if succeeds and old @landing is not none {
-    every mouse in @mice { (mouse.frozen_turns == 4) == feels_footstep(mouse, @serval) }
+    every animal in @animals {
+      (animal.frozen_turns == 4) == feels_footstep(animal, @serval)
+    }
   }
 
   // On the ground she moves only by a step, which is refused only at the meadow's edge.
@@ -123,33 +127,34 @@ pub fn Hunt.act(edit self, action: Action) {
   claim if succeeds and action is :pounce(target) { @landing == target }
   claim if old @landing is not none { succeeds == (action is :wait) }
 
-  // She lands where she aimed, and catches exactly the mice that are there once they have moved.
+  // She lands where she aimed, and catches exactly the animals that are there once they have moved.
   claim if succeeds and old @landing is some(target) {
     @serval == target
       and @landing is none
       and @caught
-        == old @caught + (old @mice).count(mouse => mouse.after_turn(@runs, @turn).is_in(target))
+        == old @caught
+          + (old @animals).count(animal => animal.after_turn(@runs, @turn).is_in(target))
   }
 
-  // Nothing else catches a mouse, and no mouse vanishes.
+  // Nothing else catches an animal, and no animal vanishes.
   claim if old @landing is none { @caught == old @caught }
-  claim @mice.size + @caught == old @mice.size + old @caught
+  claim @animals.size + @caught == old @animals.size + old @caught
 
-  // A miss is heard by the mice near it, and no mouse hears any other alarm.
+  // A miss is heard by the animals near it, and no animal hears any other alarm.
   claim if succeeds and @caught == old @caught {
-    every i, mouse in @mice {
-      mouse.heard
-        == if old @landing is some(target) and mouse.cell().distance(target) <= 7 {
-          (old @mice)[i].heard + [Alarm { cell: target, turn: @turn }]
+    every i, animal in @animals {
+      animal.heard
+        == if old @landing is some(target) and animal.cell().distance(target) <= 7 {
+          (old @animals)[i].heard + [Alarm { cell: target, turn: @turn }]
         } else {
-          (old @mice)[i].heard
+          (old @animals)[i].heard
         }
     }
   }
 
   claim if @caught > old @caught {
-    every mouse in @mice {
-      any earlier in old @mice { mouse.heard == earlier.heard }
+    every animal in @animals {
+      any earlier in old @animals { animal.heard == earlier.heard }
     }
   }
 
@@ -173,27 +178,27 @@ pub fn Hunt.act(edit self, action: Action) {
     :pounce(target) => {
       if not @can_reach(target) { fail Refusal.out_of_reach }
       @landing = target
-      @mice = @mice.map(mouse => mouse.after_spring())
+      @animals = @animals.map(animal => animal.after_spring())
     }
   }
 
   @pass_turn()
 }
 
-spec fn after_sound(mouse: Mouse, action: Action, serval: Cell) -> Mouse {
+spec fn after_sound(animal: Animal, action: Action, serval: Cell) -> Animal {
   match action {
-    :wait => mouse
-    :step(_) => mouse.after_footstep(serval)
-    :pounce(_) => mouse.after_spring()
+    :wait => animal
+    :step(_) => animal.after_footstep(serval)
+    :pounce(_) => animal.after_spring()
   }
 }
 
-spec fn after_landing(mouse: Mouse, target: Cell, turn: Size, is_miss: Bool) -> Mouse {
-  frozen = mouse.after_footstep(target)
+spec fn after_landing(animal: Animal, target: Cell, turn: Size, is_miss: Bool) -> Animal {
+  frozen = animal.after_footstep(target)
   if is_miss { frozen.after_alarm(Alarm { cell: target, turn }) } else { frozen }
 }
 
-// No mouse dodges. Wherever she aims, the mice do just the same as she springs.
+// No animal dodges. Wherever she aims, the animals do just the same as she springs.
 pub fn aim_is_secret(hunt: Hunt, target: Cell, other_target: Cell) -> ProofOnly<Bool>
     fails nothing {
   claim result
@@ -201,10 +206,10 @@ pub fn aim_is_secret(hunt: Hunt, target: Cell, other_target: Cell) -> ProofOnly<
   var one = copy hunt, other = copy hunt
   one.act(:pounce(target)) catch _ { return proof_only(true) }
   other.act(:pounce(other_target)) catch _ { return proof_only(true) }
-  proof_only(identical(one.mice, other.mice))
+  proof_only(identical(one.animals, other.animals))
 }
 
-spec fn can_follow(earlier: Mouse, later: Mouse) -> Bool {
+spec fn can_follow(earlier: Animal, later: Animal) -> Bool {
   steps = earlier.cell().steps_to(later.cell())
   steps == 1 or (steps == 0 and not later.is_rustling)
 }
@@ -213,15 +218,15 @@ pub fn Hunt.can_reach(self, cell: Cell) -> Bool { @serval.distance(cell) <= leap
 
 fn Hunt.set_paws_on(edit self, cell: Cell) {
   @serval = cell
-  @mice = @mice.map(mouse => mouse.after_footstep(cell))
+  @animals = @animals.map(animal => animal.after_footstep(cell))
 }
 
 fn Hunt.land(edit self, target: Cell) {
-  // The mice that she takes are the ones in that cell.
-  claim every mouse in @mice { not mouse.is_in(target) }
+  // The animals that she takes are the ones in that cell.
+  claim every animal in @animals { not animal.is_in(target) }
 
-  in_cell = @mice.count(mouse => mouse.is_in(target))
-  @mice.retain(mouse => not mouse.is_in(target))
+  in_cell = @animals.count(animal => animal.is_in(target))
+  @animals.retain(animal => not animal.is_in(target))
   @caught += in_cell
   @landing = none
   @set_paws_on(target)
@@ -230,15 +235,15 @@ fn Hunt.land(edit self, target: Cell) {
 
 fn Hunt.raise(edit self, alarm: Alarm) {
   @misses.push(alarm)
-  @mice = @mice.map(mouse => mouse.after_alarm(alarm))
+  @animals = @animals.map(animal => animal.after_alarm(alarm))
 }
 
 fn Hunt.pass_turn(edit self) {
-  claim every mouse in @mice { mouse.frozen_turns < 4 }
+  claim every animal in @animals { animal.frozen_turns < 4 }
 
   @turn += 1
   @wind.blow()
-  @mice = @mice.map(mouse => mouse.after_turn(@runs, @turn))
+  @animals = @animals.map(animal => animal.after_turn(@runs, @turn))
 }
 
 pub fn Hunt.can_hear(self, cell: Cell) -> Bool { @serval.distance(cell) <= hearing_range }
@@ -247,25 +252,25 @@ pub fn Hunt.can_hear(self, cell: Cell) -> Bool { @serval.distance(cell) <= heari
 pub fn Hunt.rustles(self) -> List<Cell> {
   // No rustle lies.
   claim every cell in result {
-    @wind.covers(cell) or any mouse in @mice { mouse.is_rustling and mouse.cell() == cell }
+    @wind.covers(cell) or any animal in @animals { animal.is_rustling and animal.cell() == cell }
   }
 
-  // She hears nothing beyond 8 cells, and misses no mouse or gust that rustles within them.
+  // She hears nothing beyond 8 cells, and misses no animal or gust that rustles within them.
   claim every cell in result { @serval.distance(cell) <= 8 }
-  claim every mouse in @mice {
-    if mouse.is_rustling and @serval.distance(mouse.cell()) <= 8 { result.has(mouse.cell()) }
+  claim every animal in @animals {
+    if animal.is_rustling and @serval.distance(animal.cell()) <= 8 { result.has(animal.cell()) }
   }
 
   claim every cell in @wind.rustles() {
     if @serval.distance(cell) <= 8 { result.has(cell) }
   }
 
-  of_mice = @mice.filter(mouse => mouse.is_rustling).map(mouse => mouse.cell())
-  (of_mice + @wind.rustles()).filter(cell => @can_hear(cell))
+  of_animals = @animals.filter(animal => animal.is_rustling).map(animal => animal.cell())
+  (of_animals + @wind.rustles()).filter(cell => @can_hear(cell))
 }
 
-// Returns the cells where she sees a mouse. On the ground, that's only at her paws. From above the
-// seed heads she sees a little more, around where she will land, but by then she's committed.
+// Returns the cells where she sees an animal. On the ground, that's only at her paws. From above
+// the seed heads she sees a little more, around where she will land, but by then she's committed.
 pub fn Hunt.glimpses(self) -> List<Cell> {
   claim every cell: Cell {
     is_in_sight = if @landing is some(target) {
@@ -274,10 +279,10 @@ pub fn Hunt.glimpses(self) -> List<Cell> {
       @serval.distance(cell) <= 1
     }
 
-    result.has(cell) == (is_in_sight and any mouse in @mice { mouse.is_in(cell) })
+    result.has(cell) == (is_in_sight and any animal in @animals { animal.is_in(cell) })
   }
 
-  in_open = @mice.filter(mouse => not mouse.is_underground).map(mouse => mouse.cell())
+  in_open = @animals.filter(animal => not animal.is_underground).map(animal => animal.cell())
   if @landing is some(target) {
     in_open.filter(cell => target.distance(cell) <= airborne_sight_range)
   } else {

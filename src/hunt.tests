@@ -7,21 +7,21 @@ fn hunt_for(seed: Int) -> Hunt {
 }
 
 test "each ground starts the night with four mice, all underground" (seed: Int) {
-  mice = hunt_for(seed).mice
+  mice = hunt_for(seed).animals
   expect Ground.all.all(ground => mice.count(mouse => ground.has(mouse.cell())) == 4)
   expect mice.all(mouse => mouse.is_underground and not mouse.is_rustling)
 }
 
-fn is_at_burrow(mouse: Mouse) -> Bool {
+fn is_at_burrow(mouse: Animal) -> Bool {
   mouse.run.leads_to is :burrow and mouse.cell() == mouse.run.end()
 }
 
 // Checks the rules against what can be seen from outside a mouse, over a turn with no pounce.
 fn check_turn(before: Hunt, after: Hunt) {
-  expect after.mice.size == before.mice.size
+  expect after.animals.size == before.animals.size
   var moved_to = List<Cell>()
-  for i, mouse in after.mice {
-    steps = before.mice[i].cell().steps_to(mouse.cell())
+  for i, mouse in after.animals {
+    steps = before.animals[i].cell().steps_to(mouse.cell())
     expect steps <= 1 and after.runs.any(run => run.cells.has(mouse.cell()))
     if steps == 1 { moved_to.push(mouse.cell()) }
   }
@@ -51,8 +51,8 @@ test "no mouse moves near her while she walks, and those farther off do" {
   for _ in 0..19 {
     before = hunt
     hunt.act(:step(:west))
-    for i, mouse in before.mice {
-      has_moved = hunt.mice[i].cell() != mouse.cell()
+    for i, mouse in before.animals {
+      has_moved = hunt.animals[i].cell() != mouse.cell()
       if not mouse.is_underground and mouse.cell().distance(hunt.serval) <= 5 {
         expect not has_moved
         near_count += 1
@@ -88,13 +88,13 @@ fn Hunt.after_pounce(self, target: Cell) -> Hunt {
 // has been put on the mouse's cell without a sound.
 fn ambush(seed: Int) -> Hunt {
   var hunt = hunt_for(seed)
-  hunt.mice.truncate(1)
-  while hunt.mice[0].is_underground { hunt.act(:wait) }
-  hunt.serval = hunt.mice[0].cell()
+  hunt.animals.truncate(1)
+  while hunt.animals[0].is_underground { hunt.act(:wait) }
+  hunt.serval = hunt.animals[0].cell()
   hunt
 }
 
-fn Hunt.mouse_in(self, turns: Int) -> Cell { @after_waiting(turns).mice[0].cell() }
+fn Hunt.mouse_in(self, turns: Int) -> Cell { @after_waiting(turns).animals[0].cell() }
 
 test "a pounce catches where the mouse will be in two turns, and nowhere else" (seed: Int) {
   hunt = ambush(seed)
@@ -102,19 +102,19 @@ test "a pounce catches where the mouse will be in two turns, and nowhere else" (
     target = hunt.mouse_in(turns)
     landed = hunt.after_pounce(target)
     expect landed.serval == target and landed.turn == hunt.turn + 2
-    expect (landed.caught, landed.mice.size) == if turns == 2 { (1, 0) } else { (0, 1) }
+    expect (landed.caught, landed.animals.size) == if turns == 2 { (1, 0) } else { (0, 1) }
   }
 }
 
 test "two mice in the landing cell are both caught" {
   var hunt = ambush(1)
-  hunt.mice.push(hunt.mice[0])
+  hunt.animals.push(hunt.animals[0])
   expect hunt.after_pounce(hunt.mouse_in(2)).caught == 2
 }
 
 test "a mouse that's down its burrow is safe" {
   var hunt = hunt_for(1)
-  mouse = hunt.after_waiting(2).mice.first_where(each => each.is_underground) else panic("none")
+  mouse = hunt.after_waiting(2).animals.first_where(each => each.is_underground) else panic("none")
   hunt.serval = mouse.cell()
   expect hunt.after_pounce(mouse.cell()).caught == 0
 }
@@ -124,8 +124,8 @@ test "a mouse that's down its burrow is safe" {
 fn nearing(site: Site, gap: Int, seed: Int) -> (Hunt, Cell) {
   var hunt = ambush(seed)
   loop {
-    run = hunt.mice[0].run
-    if run.leads_to == site and hunt.mice[0].is_in(run.cells[run.cells.size - 1 - gap]) {
+    run = hunt.animals[0].run
+    if run.leads_to == site and hunt.animals[0].is_in(run.cells[run.cells.size - 1 - gap]) {
       return (Hunt { ..hunt, serval: run.end() }, run.end())
     }
 
@@ -134,7 +134,7 @@ fn nearing(site: Site, gap: Int, seed: Int) -> (Hunt, Cell) {
 }
 
 // Returns the run that the mouse is on after this many turns.
-fn Hunt.run_in(self, turns: Int) -> Run { @after_waiting(turns).mice[0].run }
+fn Hunt.run_in(self, turns: Int) -> Run { @after_waiting(turns).animals[0].run }
 
 test "a leap at the seeds catches a mouse that's two cells before them" (seed: Int) {
   (hunt, patch) = nearing(:seeds, 2, seed)
@@ -145,11 +145,11 @@ test "a leap at the seeds misses a mouse that's one cell before them, and alarms
   (start, patch) = nearing(:seeds, 1, seed)
   var hunt = start
   hunt.act(:pounce(patch))
-  expect hunt.mice[0].is_in(patch)
+  expect hunt.animals[0].is_in(patch)
   hunt.act(:wait)
-  expect hunt.caught == 0 and hunt.mice[0].cell().steps_to(patch) == 1
-  expect hunt.glimpses() == [hunt.mice[0].cell()]
-  expect hunt.mice[0].heard == [Alarm { cell: patch, turn: hunt.turn }]
+  expect hunt.caught == 0 and hunt.animals[0].cell().steps_to(patch) == 1
+  expect hunt.glimpses() == [hunt.animals[0].cell()]
+  expect hunt.animals[0].heard == [Alarm { cell: patch, turn: hunt.turn }]
 }
 
 test "a leap at the first cell of its next run catches that mouse" (seed: Int) {
@@ -170,7 +170,7 @@ test "a step keeps a mouse on the seeds for four turns, and no longer" (seed: In
   var hunt = start
   for action in [Action.step(:east), :wait, :wait, :wait] {
     hunt.act(action)
-    expect hunt.mice[0].is_in(patch) and not hunt.mice[0].is_rustling
+    expect hunt.animals[0].is_in(patch) and not hunt.animals[0].is_rustling
   }
 
   expect hunt.mouse_in(1).steps_to(patch) == 1
@@ -180,7 +180,7 @@ test "a mouse leaves the seeds at once, even after two misses on them" (seed: In
   (start, patch) = nearing(:seeds, 1, seed)
   var hunt = start
   for _ in 0..2 { hunt.raise(Alarm { cell: patch, turn: hunt.turn }) }
-  expect hunt.mice[0].heard.size == 2
+  expect hunt.animals[0].heard.size == 2
   expect hunt.mouse_in(1) == patch and hunt.mouse_in(2).steps_to(patch) == 1
 }
 
@@ -191,7 +191,7 @@ test "a mouse can be caught as it enters a burrow, and then it's down for 2 to 6
   expect hunt.after_pounce(burrow).caught == 1
   expect hunt.after_waiting(1).after_pounce(burrow).caught == 0
 
-  is_down = List.filled_by(7, turn => hunt.after_waiting(3 + turn).mice[0].is_underground)
+  is_down = List.filled_by(7, turn => hunt.after_waiting(3 + turn).animals[0].is_underground)
   expect is_down.find(false) is some(rest_turns) and 2 <= rest_turns <= 6
 }
 
@@ -207,12 +207,12 @@ test "a landing freezes the mice within five cells for four turns, whether or no
   var near_count = 0, far_moves = 0, catches = 0, misses = 0
   for seed in 0..5 {
     hunt = hunt_for(seed).after_waiting(10)
-    for prey in hunt.after_waiting(2).mice {
+    for prey in hunt.after_waiting(2).animals {
       for target in [prey.cell(), prey.run.start()] {
         landed = Hunt { ..hunt, serval: target }.after_pounce(target)
         trail = List.filled_by(5, turn => landed.after_waiting(turn + 1))
-        for i, mouse in landed.mice {
-          still_turns = trail.find_where(later => later.mice[i].cell() != mouse.cell()) else 5
+        for i, mouse in landed.animals {
+          still_turns = trail.find_where(later => later.animals[i].cell() != mouse.cell()) else 5
           if not mouse.is_underground and mouse.cell().distance(target) <= 5 {
             expect if is_at_burrow(mouse) { still_turns >= 4 } else { still_turns == 4 }
             near_count += 1
@@ -241,12 +241,12 @@ test "she can leap four cells, and can't change her mind in the air" {
 test "a miss alarms the mice within seven cells, and a catch alarms none" (seed: Int) {
   var hunt = ambush(seed)
   (behind, ahead) = (hunt.mouse_in(0), hunt.mouse_in(2))
-  hunt.mice.extend(hunt_for(seed).mice.filter(mouse => mouse.cell().distance(behind) > 2))
-  expect hunt.after_pounce(ahead).mice.all(mouse => mouse.heard.is_empty())
+  hunt.animals.extend(hunt_for(seed).animals.filter(mouse => mouse.cell().distance(behind) > 2))
+  expect hunt.after_pounce(ahead).animals.all(mouse => mouse.heard.is_empty())
 
   missed = hunt.after_pounce(behind)
-  expect missed.misses.size == 1 and missed.mice[0].heard == missed.misses
-  for mouse in missed.mice {
+  expect missed.misses.size == 1 and missed.animals[0].heard == missed.misses
+  for mouse in missed.animals {
     expect mouse.heard.size == if mouse.cell().distance(behind) <= 7 { 1 } else { 0 }
   }
 }
@@ -256,7 +256,7 @@ fn routes(seed: Int, pacing: [Action]) -> List<List<Run>> {
   var hunt = hunt_for(seed), taken = List.filled(Ground.all.size * mice_per_ground, List<Run>())
   for turn in 0..300 {
     hunt.act(pacing[turn % pacing.size]) catch :at_edge { hunt.act(:wait) }
-    for i, mouse in hunt.mice {
+    for i, mouse in hunt.animals {
       if taken[i].last() != mouse.run { taken[i].push(mouse.run) }
     }
   }
@@ -276,16 +276,16 @@ test "no mouse dodges a pounce, even as it sets out toward her target" {
   var hunt = hunt_for(each(0..3)), chances = 0
   for _ in 0..40 {
     (next, last) = (hunt.after_waiting(1), hunt.after_waiting(2))
-    for prey in last.mice.filter(mouse => not mouse.is_underground) {
+    for prey in last.animals.filter(mouse => not mouse.is_underground) {
       target = prey.cell()
       var lurking = Hunt { ..hunt, serval: target }
       lurking.act(:pounce(target))
-      expect lurking.mice.map(mouse => mouse.cell()) == next.mice.map(mouse => mouse.cell())
+      expect lurking.animals.map(mouse => mouse.cell()) == next.animals.map(mouse => mouse.cell())
 
       lurking.act(:wait)
-      spared = last.mice.filter(mouse => not mouse.is_in(target))
-      expect lurking.mice.map(mouse => mouse.cell()) == spared.map(mouse => mouse.cell())
-      expect lurking.caught == last.mice.size - spared.size
+      spared = last.animals.filter(mouse => not mouse.is_in(target))
+      expect lurking.animals.map(mouse => mouse.cell()) == spared.map(mouse => mouse.cell())
+      expect lurking.caught == last.animals.size - spared.size
       if prey.run.cells[1..3].has(target) { chances += 1 }
     }
 
@@ -297,7 +297,7 @@ test "no mouse dodges a pounce, even as it sets out toward her target" {
 
 test "with no mice she hears only gusts, and with no wind either she hears nothing" {
   gust_percent = each(0, 10)
-  var hunt = Hunt { runs: [], mice: [], wind: Wind.new(gust_percent, random.new(1)) }, count = 0
+  var hunt = Hunt { runs: [], animals: [], wind: Wind.new(gust_percent, random.new(1)) }, count = 0
   for _ in 0..200 {
     hunt.act(:wait)
     expect hunt.rustles().all(cell => hunt.wind.covers(cell))
@@ -323,7 +323,7 @@ fn Hunt.traffic_in(self, ground: Ground) -> Int {
   var later = copy self, count = 0
   for _ in 0..40 {
     later.act(:wait)
-    count += later.mice.count(mouse => not mouse.is_underground and ground.has(mouse.cell()))
+    count += later.animals.count(mouse => not mouse.is_underground and ground.has(mouse.cell()))
   }
 
   count

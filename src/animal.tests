@@ -18,19 +18,19 @@ fn two_runs() -> List<Run> {
   ]
 }
 
-fn at_home(seed: Int) -> Mouse { Mouse.new(two_runs()[2], random.new(seed)) }
+fn at_home(seed: Int) -> Animal { Animal.new(two_runs()[2], random.new(seed)) }
 
 // Returns a mouse that has just left its burrow.
-fn setting_out(seed: Int) -> Mouse {
+fn setting_out(seed: Int) -> Animal {
   var mouse = at_home(seed)
   while mouse.is_underground { mouse = mouse.after_turn(two_runs(), 0) }
   mouse
 }
 
 // Returns the mouse as it is after each of the next turns.
-fn follow(take mouse: Mouse, turns: Int) -> List<Mouse> {
+fn follow(take mouse: Animal, turns: Int) -> List<Animal> {
   runs = two_runs()
-  var trail = List<Mouse>()
+  var trail = List<Animal>()
   for turn in 0..turns {
     mouse = mouse.after_turn(runs, turn)
     trail.push(mouse)

@@ -1,5 +1,5 @@
-// One mouse. Its turn depends only on the runs and on its own state, so it can't know anything that
-// it hasn't heard.
+// One animal. Its turn depends only on the runs and on its own state, so it can't know anything
+// that it hasn't heard.
 import random { Rng }
 import ./alarm { Alarm, alarm_range, fear, safest }
 import ./grid { Cell }
@@ -11,10 +11,10 @@ const freeze_turns = 4
 const min_rest_turns = 2
 const max_rest_turns = 6
 
-// A mouse stays down its burrow if it fears every way out this much. One miss is never enough.
+// An animal stays down its burrow if it fears every way out this much. One miss is never enough.
 const hiding_fear = 9
 
-pub type Mouse {
+pub type Animal {
   pub readonly run: Run,
   // How far along its run it is.
   step: Size,
@@ -25,7 +25,7 @@ pub type Mouse {
   pub readonly heard: List<Alarm> = [],
   // How much longer it stays down the burrow at the end of its run.
   rest_turns: Size,
-  // Each mouse has its own dice, so that nothing else in the meadow can sway its choices.
+  // Each animal has its own dice, so that nothing else in the meadow can sway its choices.
   dice: Rng,
 } where step < run.cells.size
   claim @frozen_turns <= 4
@@ -34,21 +34,21 @@ pub type Mouse {
   // Above ground, it has a rest to come just when it's heading for a burrow.
   claim if not @is_underground { (@rest_turns > 0) == (@run.leads_to is :burrow) }
 
-// Makes a mouse that's resting in the burrow where `run` ends.
-pub fn Mouse.new(run: Run, take dice: Rng) -> Mouse {
+// Makes an animal that's resting in the burrow where `run` ends.
+pub fn Animal.new(run: Run, take dice: Rng) -> Animal {
   require run.leads_to is :burrow
   claim result.run == run and result.heard.is_empty() and not result.is_rustling
 
   rest_turns = dice.between(0, max_rest_turns)
-  Mouse { run, step: run.cells.size - 1, is_underground: true, rest_turns, dice }
+  Animal { run, step: run.cells.size - 1, is_underground: true, rest_turns, dice }
 }
 
-pub fn Mouse.cell(self) -> Cell { @run.cells[@step] }
+pub fn Animal.cell(self) -> Cell { @run.cells[@step] }
 
-// A mouse that's down its burrow isn't in any cell.
-pub fn Mouse.is_in(self, cell: Cell) -> Bool { not @is_underground and @cell() == cell }
+// An animal that's down its burrow isn't in any cell.
+pub fn Animal.is_in(self, cell: Cell) -> Bool { not @is_underground and @cell() == cell }
 
-pub fn Mouse.after_turn(self, runs: [Run], now: Size) -> Mouse {
+pub fn Animal.after_turn(self, runs: [Run], now: Size) -> Animal {
   // It stays on the runs, and never jumps.
   claim result.run == @run or runs.has(result.run)
   claim @cell().steps_to(result.cell()) <= 1
@@ -60,7 +60,7 @@ pub fn Mouse.after_turn(self, runs: [Run], now: Size) -> Mouse {
   // A freeze wears off a turn at a time, and only delays it.
   claim result.frozen_turns == max(@frozen_turns - 1, 0)
   claim if @frozen_turns > 0 {
-    identical(result, Mouse { ..self, is_rustling: false, frozen_turns: result.frozen_turns })
+    identical(result, Animal { ..self, is_rustling: false, frozen_turns: result.frozen_turns })
   }
 
   // Nothing else stops it partway along a run, or turns it back.
@@ -106,7 +106,7 @@ pub fn Mouse.after_turn(self, runs: [Run], now: Size) -> Mouse {
     result.run.start() == @cell() and result.step == 1
   }
 
-  var next = Mouse { ..self, is_rustling: false }
+  var next = Animal { ..self, is_rustling: false }
   if @frozen_turns > 0 {
     next.frozen_turns -= 1
   } else if @step < @run.cells.size - 1 {
@@ -121,12 +121,12 @@ pub fn Mouse.after_turn(self, runs: [Run], now: Size) -> Mouse {
   next
 }
 
-fn Mouse.scurry(edit self) {
+fn Animal.scurry(edit self) {
   @step += 1
   @is_rustling = @dice.below(100) < rustle_percent
 }
 
-fn Mouse.set_out(edit self, runs: [Run], now: Size) {
+fn Animal.set_out(edit self, runs: [Run], now: Size) {
   here = @cell()
   best = safest(runs.filter(each => each.start() == here), @heard, now)
   run = @dice.choice(best) else panic("a run has a way back")
@@ -143,34 +143,34 @@ fn Mouse.set_out(edit self, runs: [Run], now: Size) {
   @scurry()
 }
 
-pub fn Mouse.after_footstep(self, paw: Cell) -> Mouse {
+pub fn Animal.after_footstep(self, paw: Cell) -> Animal {
   // A footstep tells it nothing, and doesn't roll its dice.
-  claim identical(result, Mouse { ..self, frozen_turns: result.frozen_turns })
+  claim identical(result, Animal { ..self, frozen_turns: result.frozen_turns })
   claim result.frozen_turns == if feels_footstep(self, paw) { 4 } else { @frozen_turns }
 
   if @is_underground or @cell().distance(paw) > footstep_range { return self }
-  Mouse { ..self, frozen_turns: freeze_turns }
+  Animal { ..self, frozen_turns: freeze_turns }
 }
 
 // The claims spell out the numbers in NOTES.md, so that a slip in a constant can't change both.
-pub spec fn feels_footstep(mouse: Mouse, paw: Cell) -> Bool {
-  not mouse.is_underground and mouse.cell().distance(paw) <= 5
+pub spec fn feels_footstep(animal: Animal, paw: Cell) -> Bool {
+  not animal.is_underground and animal.cell().distance(paw) <= 5
 }
 
-// A frozen mouse is listening, so it hears her spring and runs on. Otherwise a step would pin down
-// any mouse that had just rustled.
-pub fn Mouse.after_spring(self) -> Mouse {
+// A frozen animal is listening, so it hears her spring and runs on. Otherwise a step would pin down
+// any animal that had just rustled.
+pub fn Animal.after_spring(self) -> Animal {
   claim result.frozen_turns == 0
-  claim identical(self, Mouse { ..result, frozen_turns: @frozen_turns })
+  claim identical(self, Animal { ..result, frozen_turns: @frozen_turns })
 
-  Mouse { ..self, frozen_turns: 0 }
+  Animal { ..self, frozen_turns: 0 }
 }
 
 // The thump of a miss carries underground too.
-pub fn Mouse.after_alarm(self, alarm: Alarm) -> Mouse {
-  claim identical(result, Mouse { ..self, heard: result.heard })
+pub fn Animal.after_alarm(self, alarm: Alarm) -> Animal {
+  claim identical(result, Animal { ..self, heard: result.heard })
   claim result.heard == if @cell().distance(alarm.cell) <= 7 { @heard + [alarm] } else { @heard }
 
   if @cell().distance(alarm.cell) > alarm_range { return self }
-  Mouse { ..self, heard: @heard + [alarm] }
+  Animal { ..self, heard: @heard + [alarm] }
 }
