@@ -1,4 +1,4 @@
-// The alarm that a miss raises, and how much it makes a mouse fear a run.
+// The alarm that a landing raises, and how much it makes an animal fear a run.
 import ./grid { Cell }
 import ./meadow { Run }
 
@@ -28,13 +28,13 @@ pub fn fear(run: Run, heard: [Alarm], now: Size) -> Int {
   heard.filter(alarm => alarm.is_remembered(now)).sum(alarm => alarm.threat_to(run))
 }
 
-// Returns the runs that a mouse that has heard these alarms fears least.
+// Returns the runs that an animal that has heard these alarms fears least.
 pub fn safest(runs: [Run], heard: [Alarm], now: Size) -> List<Run> {
   claim every run in result {
     runs.has(run) and every other in runs { fear(run, heard, now) <= fear(other, heard, now) }
   }
 
-  // None is left out, so that a tie goes to the mouse's dice.
+  // None is left out, so that a tie goes to the animal's dice.
   claim every run in runs {
     result.has(run) or any other in runs { fear(other, heard, now) < fear(run, heard, now) }
   }
@@ -43,7 +43,8 @@ pub fn safest(runs: [Run], heard: [Alarm], now: Size) -> List<Run> {
 }
 
 test "fear is greater near an alarm, adds up, and is forgotten after 80 turns" {
-  run = Run { cells: [Cell { x: 0, y: 0 }, Cell { x: 1, y: 0 }], leads_to: :seeds }
+  cells: List<Cell> = [Cell { x: 0, y: 1 }, Cell { x: 0, y: 0 }, Cell { x: 1, y: 0 }]
+  run = Run { cells, leads_to: :seeds }
   alarms = List.filled_by(10, x => Alarm { cell: Cell { x, y: 0 }, turn: 10 })
   expect alarms.map(alarm => fear(run, [alarm], 10)) == [8, 8, 7, 6, 5, 4, 3, 2, 1, 0]
   expect fear(run, alarms[1..3], 89) == 15 and fear(run, alarms[1..3], 90) == 0

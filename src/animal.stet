@@ -1,20 +1,26 @@
-// One animal. Its turn depends only on the runs and on its own state, so it can't know anything
-// that it hasn't heard.
+// One mouse or cane rat. Its turn depends only on the runs and on its own state, so it can't know
+// anything that it hasn't heard.
 import random { Rng }
 import ./alarm { Alarm, alarm_range, fear, safest }
 import ./grid { Cell }
 import ./meadow { Run }
 
-const rustle_percent = 60
+// `stride` is how many cells a move takes it along its run.
+pub table Species | stride: Int | rustle_percent: Int {
+  mouse           | 1           | 60
+  cane_rat        | 2           | 100
+}
+
 const footstep_range = 5
 const freeze_turns = 4
 const min_rest_turns = 2
 const max_rest_turns = 6
 
-// An animal stays down its burrow if it fears every way out this much. One miss is never enough.
+// A mouse stays down its burrow if it fears every way out this much. One miss is never enough.
 const hiding_fear = 9
 
 pub type Animal {
+  pub readonly species: Species,
   pub readonly run: Run,
   // How far along its run it is.
   step: Size,
@@ -29,18 +35,21 @@ pub type Animal {
   dice: Rng,
 } where step < run.cells.size
   claim @frozen_turns <= 4
+  // A cane rat never bounds past the end of a run.
+  claim if @species is :cane_rat { @step % 2 == 0 }
   // It can be out of her reach only down a burrow.
   claim if @is_underground { @run.leads_to is :burrow and @step == @run.cells.size - 1 }
   // Above ground, it has a rest to come just when it's heading for a burrow.
   claim if not @is_underground { (@rest_turns > 0) == (@run.leads_to is :burrow) }
 
 // Makes an animal that's resting in the burrow where `run` ends.
-pub fn Animal.new(run: Run, take dice: Rng) -> Animal {
+pub fn Animal.new(species: Species, run: Run, take dice: Rng) -> Animal {
   require run.leads_to is :burrow
-  claim result.run == run and result.heard.is_empty() and not result.is_rustling
+  claim result.species == species and result.run == run and result.is_underground
+  claim result.heard.is_empty() and not result.is_rustling
 
   rest_turns = dice.between(0, max_rest_turns)
-  Animal { run, step: run.cells.size - 1, is_underground: true, rest_turns, dice }
+  Animal { species, run, step: run.cells.size - 1, is_underground: true, rest_turns, dice }
 }
 
 pub fn Animal.cell(self) -> Cell { @run.cells[@step] }
@@ -49,13 +58,18 @@ pub fn Animal.cell(self) -> Cell { @run.cells[@step] }
 pub fn Animal.is_in(self, cell: Cell) -> Bool { not @is_underground and @cell() == cell }
 
 pub fn Animal.after_turn(self, runs: [Run], now: Size) -> Animal {
-  // It stays on the runs, and never jumps.
+  // It stays on the runs, and makes one whole move or none.
+  spec stride = cells_per_move(@species)
+  claim result.species == @species
   claim result.run == @run or runs.has(result.run)
-  claim @cell().steps_to(result.cell()) <= 1
+  claim result.cell() == @cell() or @cell().steps_to(result.cell()) == stride
 
   // It rustles only where it has just moved to, and it doesn't move while it's frozen.
   claim if result.is_rustling { result.is_in(result.cell()) and result.cell() != @cell() }
   claim if @frozen_turns > 0 { result.cell() == @cell() and not result.is_rustling }
+
+  // A cane rat's every bound rustles.
+  claim if @species is :cane_rat { result.is_rustling == (result.cell() != @cell()) }
 
   // A freeze wears off a turn at a time, and only delays it.
   claim result.frozen_turns == max(@frozen_turns - 1, 0)
@@ -65,7 +79,7 @@ pub fn Animal.after_turn(self, runs: [Run], now: Size) -> Animal {
 
   // Nothing else stops it partway along a run, or turns it back.
   claim if @frozen_turns == 0 and @step < @run.cells.size - 1 {
-    result.run == @run and result.step == @step + 1
+    result.run == @run and result.step == @step + stride
   }
 
   // She can't find it sitting in the open. Unless it's frozen, it moves or goes down its burrow.
@@ -73,7 +87,7 @@ pub fn Animal.after_turn(self, runs: [Run], now: Size) -> Animal {
     if @run.leads_to is :burrow and @step == @run.cells.size - 1 {
       result.is_underground and result.cell() == @cell()
     } else {
-      not result.is_underground and @cell().steps_to(result.cell()) == 1
+      not result.is_underground and @cell().steps_to(result.cell()) == stride
     }
   }
 
@@ -89,21 +103,25 @@ pub fn Animal.after_turn(self, runs: [Run], now: Size) -> Animal {
     result.run == @run and result.step == @step and result.rest_turns == @rest_turns - 1
   }
 
-  // Once it has rested it sets out, unless it's down its burrow and fears every way out.
+  // Once it has rested it sets out, unless it's down its burrow and afraid. A mouse has to fear
+  // every way out, and a cane rat only has to remember an alarm.
   spec is_ready = is_at_end and @rest_turns == 0
   claim if is_ready {
     (result.cell() == @cell())
-      == (@is_underground and every way in runs {
-        if way.start() == @cell() { fear(way, @heard, now) >= 9 }
+      == (@is_underground and match @species {
+        :mouse => every way in runs {
+          if way.start() == @cell() { fear(way, @heard, now) >= 9 }
+        }
+        :cane_rat => any alarm in @heard { now < alarm.turn + 80 }
       })
   }
 
-  // So a single miss can't empty a hunting ground.
-  claim if is_ready and @heard.size <= 1 { result.cell() != @cell() }
+  // So a single miss can't empty a hunting ground of mice.
+  claim if is_ready and @species is :mouse and @heard.size <= 1 { result.cell() != @cell() }
 
   // It leaves by the start of a run, so it can't back up along one that it fears.
   claim if is_ready and result.cell() != @cell() {
-    result.run.start() == @cell() and result.step == 1
+    result.run.start() == @cell() and result.step == stride
   }
 
   var next = Animal { ..self, is_rustling: false }
@@ -121,16 +139,27 @@ pub fn Animal.after_turn(self, runs: [Run], now: Size) -> Animal {
   next
 }
 
+pub spec fn cells_per_move(species: Species) -> Int {
+  if species is :cane_rat { 2 } else { 1 }
+}
+
 fn Animal.scurry(edit self) {
-  @step += 1
-  @is_rustling = @dice.below(100) < rustle_percent
+  @step += @species.stride
+  @is_rustling = @dice.below(100) < @species.rustle_percent
+}
+
+fn Animal.would_hide_from(self, safest_run: Run, now: Size) -> Bool {
+  match @species {
+    :mouse => fear(safest_run, @heard, now) >= hiding_fear
+    :cane_rat => @heard.any(alarm => alarm.is_remembered(now))
+  }
 }
 
 fn Animal.set_out(edit self, runs: [Run], now: Size) {
   here = @cell()
   best = safest(runs.filter(each => each.start() == here), @heard, now)
   run = @dice.choice(best) else panic("a run has a way back")
-  if @is_underground and fear(run, @heard, now) >= hiding_fear { return }
+  if @is_underground and @would_hide_from(run, now) { return }
 
   @is_underground = false
   @step = 0
@@ -173,4 +202,17 @@ pub fn Animal.after_alarm(self, alarm: Alarm) -> Animal {
 
   if @cell().distance(alarm.cell) > alarm_range { return self }
   Animal { ..self, heard: @heard + [alarm] }
+}
+
+// A catch is quieter than a miss, and only a cane rat is wary enough to take it as an alarm.
+pub fn Animal.after_catch(self, landing: Alarm) -> Animal {
+  claim identical(result, Animal { ..self, heard: result.heard })
+  claim result.heard
+    == if @species is :cane_rat and @cell().distance(landing.cell) <= 7 {
+      @heard + [landing]
+    } else {
+      @heard
+    }
+
+  if @species is :cane_rat { @after_alarm(landing) } else { self }
 }

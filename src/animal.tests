@@ -18,22 +18,24 @@ fn two_runs() -> List<Run> {
   ]
 }
 
-fn at_home(seed: Int) -> Animal { Animal.new(two_runs()[2], random.new(seed)) }
-
-// Returns a mouse that has just left its burrow.
-fn setting_out(seed: Int) -> Animal {
-  var mouse = at_home(seed)
-  while mouse.is_underground { mouse = mouse.after_turn(two_runs(), 0) }
-  mouse
+fn at_home(seed: Int, species: Species = :mouse) -> Animal {
+  Animal.new(species, two_runs()[2], random.new(seed))
 }
 
-// Returns the mouse as it is after each of the next turns.
-fn follow(take mouse: Animal, turns: Int) -> List<Animal> {
+// Returns an animal that has just left its burrow.
+fn setting_out(seed: Int, species: Species = :mouse) -> Animal {
+  var animal = at_home(seed, species)
+  while animal.is_underground { animal = animal.after_turn(two_runs(), 0) }
+  animal
+}
+
+// Returns the animal as it is after each of the next turns.
+fn follow(take animal: Animal, turns: Int) -> List<Animal> {
   runs = two_runs()
   var trail = List<Animal>()
   for turn in 0..turns {
-    mouse = mouse.after_turn(runs, turn)
-    trail.push(mouse)
+    animal = animal.after_turn(runs, turn)
+    trail.push(animal)
   }
 
   trail
@@ -67,19 +69,19 @@ test "an untroubled mouse uses every run, and rustles on some steps but not all"
   expect 250 < trail.count(later => later.is_rustling) < 380
 }
 
-test "a mouse rests for 2 to 6 turns down its burrow" {
-  spells = follow(setting_out(1), 3000).chunks_by(later => later.is_underground)
+test "an animal rests for 2 to 6 turns down its burrow" {
+  spells = follow(setting_out(1, each(Species.all)), 3000).chunks_by(later => later.is_underground)
   rests = spells[..spells.size - 1].filter(spell => spell[0].is_underground)
   expect Set.of(rests.map(rest => rest.size)) == Set.of([2, 3, 4, 5, 6])
 }
 
-test "a footstep within five cells freezes a mouse for four turns" (seed: Int) {
-  mouse = setting_out(seed)
-  here = mouse.cell()
-  trail = follow(mouse.after_footstep(Cell { x: 5, y: here.y }), 5)
+test "a footstep within five cells freezes an animal for four turns" (seed: Int) {
+  animal = setting_out(seed, each(Species.all))
+  here = animal.cell()
+  trail = follow(animal.after_footstep(Cell { x: 5, y: here.y }), 5)
   expect trail[..4].all(later => later.is_in(here) and not later.is_rustling)
   expect trail[4].cell() != here
-  expect mouse.after_footstep(Cell { x: 6, y: here.y }).frozen_turns == 0
+  expect animal.after_footstep(Cell { x: 6, y: here.y }).frozen_turns == 0
 }
 
 test "a footstep doesn't freeze a mouse that's underground" {
@@ -108,4 +110,39 @@ test "a mouse that fears every way out hides until it forgets" (seed: Int) {
 
 test "one miss, even on the burrow, doesn't keep a mouse in" (seed: Int) {
   expect follow(at_home(seed).after_alarm(miss_at(0, 4)), 8).any(later => not later.is_underground)
+}
+
+test "a cane rat bounds two cells a turn, even past the seeds, and every bound rustles" (
+  seed: Int,
+) {
+  rat = setting_out(seed, :cane_rat)
+  trail = [rat] + follow(rat, 16)
+  (out, back) = (rat.run.cells, trail[8].run.cells)
+  for i in 0..8 {
+    expect trail[i].is_in(out[2 * i + 2]) and trail[8 + i].is_in(back[2 * i + 2])
+  }
+
+  expect trail[..16].all(later => later.is_rustling)
+  expect trail[16].is_underground and not trail[16].is_rustling
+}
+
+test "a catch is an alarm to a cane rat within seven cells, and never to a mouse" {
+  expect at_home(1, :cane_rat).after_catch(miss_at(7, 4)).heard == [miss_at(7, 4)]
+  expect at_home(1, :cane_rat).after_catch(miss_at(8, 4)).heard.is_empty()
+  expect at_home(1).after_catch(miss_at(1, 4)).heard.is_empty()
+}
+
+test "an alarmed cane rat runs on, goes home by the safer run, and hides until it forgets" (
+  seed: Int,
+) {
+  trail = follow(setting_out(seed, :cane_rat).after_alarm(miss_at(2, 0)), 81)
+  expect trail[6].is_in(Cell { x: 8, y: 4 }) and trail[7].run.cells == by_row(8).reversed()
+  expect trail[..15].all(later => later.is_rustling)
+  expect trail[15..80].all(later => later.is_underground) and not trail[80].is_underground
+}
+
+test "a cane rat hides until it has forgotten its latest alarm" (seed: Int) {
+  second = Alarm { cell: Cell { x: 7, y: 4 }, turn: 30 }
+  trail = follow(at_home(seed, :cane_rat).after_alarm(miss_at(7, 4)).after_catch(second), 111)
+  expect trail[..110].all(later => later.is_underground) and not trail[110].is_underground
 }

@@ -4,7 +4,7 @@ import random { Rng }
 import ./alarm { Alarm }
 import ./grid { Cell, Direction }
 import ./meadow { Ground, Meadow, Run, den }
-import ./animal { Animal, feels_footstep }
+import ./animal { Animal, cells_per_move, feels_footstep }
 import ./wind { Wind }
 
 pub const hearing_range = 8
@@ -47,7 +47,7 @@ pub fn Hunt.new(meadow: Meadow, gust_percent: Int, edit rng: Rng) -> Hunt {
     homeward = meadow.runs.filter(run => run.leads_to is :burrow and ground.has(run.end()))
     for _ in 0..mice_per_ground {
       run = rng.choice(homeward) else panic("each ground has a burrow")
-      animals.push(Animal.new(run, random.new(rng.next())))
+      animals.push(Animal.new(:mouse, run, random.new(rng.next())))
     }
   }
 
@@ -211,7 +211,7 @@ pub fn aim_is_secret(hunt: Hunt, target: Cell, other_target: Cell) -> ProofOnly<
 
 spec fn can_follow(earlier: Animal, later: Animal) -> Bool {
   steps = earlier.cell().steps_to(later.cell())
-  steps == 1 or (steps == 0 and not later.is_rustling)
+  steps == cells_per_move(later.species) or (steps == 0 and not later.is_rustling)
 }
 
 pub fn Hunt.can_reach(self, cell: Cell) -> Bool { @serval.distance(cell) <= leap_range }

@@ -20,9 +20,11 @@ pub fn Ground.has(self, cell: Cell) -> Bool {
 
 pub type Site = burrow | seeds
 
-// A run as it's traveled in one direction, from a burrow to a seed patch or back.
+// A run as it's traveled in one direction, from a burrow to a seed patch or back. It's an even
+// number of steps long and never doubles back, so a cane rat's bounds are whole, and reach its end.
 pub data Run { cells: List<Cell>, leads_to: Site }
-  where cells.size >= 2 and every i in 1..cells.size { cells[i - 1].steps_to(cells[i]) == 1 }
+  where cells.size >= 2 and every i in 1..cells.size { cells[i - 1].steps_to(cells[i]) == 1 },
+    cells.size % 2 == 1 and every i in 2..cells.size { cells[i - 2].steps_to(cells[i]) == 2 }
 
 pub fn Run.start(self) -> Cell { @cells[0] }
 pub fn Run.end(self) -> Cell { @cells[@cells.size - 1] }

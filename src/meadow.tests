@@ -44,3 +44,15 @@ test "runs don't touch, except at their ends" (seed: Int) {
 test "a seed always gives the same meadow, and another seed gives another" {
   expect meadow_for(7) == meadow_for(7) and meadow_for(7) != meadow_for(8)
 }
+
+test "a run is an even number of steps long, and bends only where a cane rat comes down" (
+  seed: Int,
+) {
+  for run in meadow_for(seed).runs {
+    expect (run.cells.size - 1) % 2 == 0
+    for i in 2..run.cells.size by 2 {
+      (from, to) = (run.cells[i - 2], run.cells[i])
+      expect from.x == to.x or from.y == to.y
+    }
+  }
+}
