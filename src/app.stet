@@ -1,7 +1,7 @@
 // The state of the interface, and what the player can do to it. It knows nothing of the terminal.
 import ./game { Game, Kitten }
 import ./grid { Cell, Direction }
-import ./hunt { Action }
+import ./hunt { Action, Haul }
 import ./memory { Memory }
 
 pub type App {
@@ -95,7 +95,7 @@ fn App.play(edit self, action: Action) {
 }
 
 // The counts that tell what a turn has changed.
-type Tally { caught: Size, delivered: Size, misses: Size }
+type Tally { caught: Haul, delivered: Haul, misses: Size }
 
 fn Tally.of(game: Game) -> Tally {
   Tally { caught: game.hunt.caught, delivered: game.delivered, misses: game.misses }
@@ -112,14 +112,14 @@ fn describe_turn(before: Tally, after: Game) -> Text {
   }
 
   if hunt.landing is not none { return "She soars above the seed heads..." }
-  if after.delivered > before.delivered { return "The kittens tumble out and eat." }
+  if after.delivered != before.delivered { return "The kittens tumble out and eat." }
 
   if after.misses > before.misses {
     miss = if hunt.glimpses().is_empty() { "Only grass." } else { "Missed by a whisker!" }
     return "{miss} The mice that heard will favor other runs."
   }
 
-  catch_count = hunt.caught - before.caught
+  catch_count = hunt.caught.count() - before.caught.count()
   cheer = if catch_count == 0 {
     ""
   } else if catch_count == 1 {
@@ -128,7 +128,7 @@ fn describe_turn(before: Tally, after: Game) -> Text {
     "{catch_count} at once! "
   }
 
-  short = after.night.appetite * Kitten.all.size - hunt.caught
+  short = after.night.appetite * Kitten.all.size - hunt.caught.meals()
   if short <= 0 {
     return "{cheer}That's enough for all three. Get back to the den before dawn."
   }

@@ -34,7 +34,7 @@ pub fn play_night(edit app: App, tactic: Tactic) {
   var visits = 0, idle_turns = 0, last_sensed = List<Cell>()
   while app.game.outcome() is :hunting {
     hunt = app.game.hunt
-    goal = if hunt.caught >= app.game.night.appetite * Kitten.all.size {
+    goal = if hunt.caught.meals() >= app.game.night.appetite * Kitten.all.size {
       den
     } else {
       round.posts[visits % round.posts.size]

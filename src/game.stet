@@ -1,10 +1,10 @@
 // Three nights in one meadow, and the kittens that have to be fed by each dawn.
 import random { Rng }
 import ./grid { Cell }
-import ./hunt { Action, Hunt }
+import ./hunt { Action, Haul, Hunt }
 import ./meadow { Meadow, Site, den }
 
-// `appetite` is how many mice each kitten needs.
+// `appetite` is how many meals each kitten needs.
 pub table Night | appetite: Int | turns: Int | gust_percent: Int {
   first         | 1             | 240        | 4
   second        | 2             | 260        | 7
@@ -29,16 +29,16 @@ pub type Game {
   meadow: Meadow,
   pub readonly night: Night = :first,
   pub readonly hunt: Hunt,
-  // How many of tonight's catches she has brought to the den.
-  pub readonly delivered: Size = 0,
+  // The part of tonight's catch that she has brought to the den.
+  pub readonly delivered: Haul = Haul {},
   // These count all nights so far.
   pub readonly pounces: Size = 0,
   pub readonly misses: Size = 0,
   dice: Rng,
 }
   // The kittens eat only what she has caught.
-  claim @delivered <= @hunt.caught
-  // Every night's mice use the meadow's runs, and each night has its own wind.
+  claim @delivered.mice <= @hunt.caught.mice and @delivered.rats <= @hunt.caught.rats
+  // Every night's animals use the meadow's runs, and each night has its own wind.
   claim @hunt.is_in(@meadow) and @hunt.wind.gust_percent == @night.gust_percent
   // The runs that she has learned never change.
   claim every method { @meadow == old @meadow }
@@ -46,7 +46,7 @@ pub type Game {
 pub fn Game.new(seed: Int) -> Game {
   var dice = random.new(seed)
   meadow = Meadow.new(edit dice)
-  hunt = Hunt.new(meadow, Night.first.gust_percent, edit dice)
+  hunt = Hunt.new(meadow, Night.first.gust_percent, false, edit dice)
   Game { meadow, hunt, dice }
 }
 
@@ -59,15 +59,15 @@ pub fn Game.revealed_runs(self) -> Set<Cell> {
   @meadow.run_cells()
 }
 
-// The number of mice in her jaws.
-pub fn Game.carried(self) -> Int { @hunt.caught - @delivered }
+// The number of meals in her jaws.
+pub fn Game.carried(self) -> Int { @hunt.caught.meals() - @delivered.meals() }
 
 // The kittens take turns, eldest first.
-pub fn Game.meals(self, kitten: Kitten) -> Int { (@delivered + 2 - Int(kitten)) / 3 }
+pub fn Game.meals(self, kitten: Kitten) -> Int { (@delivered.meals() + 2 - Int(kitten)) / 3 }
 
-// Every mouse that she brings home is eaten, and no kitten gets two more than another.
+// Every meal that she brings home is eaten, and no kitten gets two more than another.
 pub proof fn meals_are_shared(game: Game, one: Kitten, other: Kitten) {
-  claim game.meals(:eldest) + game.meals(:middle) + game.meals(:youngest) == game.delivered
+  claim game.meals(:eldest) + game.meals(:middle) + game.meals(:youngest) == game.delivered.meals()
   claim game.meals(one) <= game.meals(other) + 1
 }
 
@@ -86,7 +86,7 @@ pub fn Game.act(edit self, action: Action) {
   require @outcome() is :hunting
 
   // No catch is lost. She keeps each one until she's at the den, and there she gives them all up.
-  claim @hunt.caught >= old @hunt.caught
+  claim @hunt.caught.mice >= old @hunt.caught.mice and @hunt.caught.rats >= old @hunt.caught.rats
   claim @delivered == if succeeds and @hunt.serval == den { @hunt.caught } else { old @delivered }
 
   // The hunt goes on by one turn, and by this action alone.
@@ -122,12 +122,12 @@ pub fn Game.is_over(self) -> Bool {
   }
 }
 
-// The runs stay as they were, but there are new mice, which have heard nothing.
+// The runs stay as they were, but there are new animals, which have heard nothing.
 pub fn Game.begin_night(edit self, night: Night) {
   require @outcome() is :fed and @next_night() == night
-  claim @night == night and @hunt.turn == 0 and @hunt.caught == 0
+  claim @night == night and @hunt.turn == 0 and @hunt.caught == Haul {}
 
   @night = night
-  @delivered = 0
-  @hunt = Hunt.new(@meadow, night.gust_percent, edit @dice)
+  @delivered = Haul {}
+  @hunt = Hunt.new(@meadow, night.gust_percent, false, edit @dice)
 }

@@ -67,8 +67,8 @@ test "a pounce on the last turn still lands" {
 // Catches mice until she has this many tonight, three to a hunting ground, and takes them home.
 fn Game.bring_home(edit self, count: Int) {
   lookouts = [Cell { x: 11, y: 5 }, Cell { x: 27, y: 5 }, Cell { x: 27, y: 13 }]
-  while @hunt.caught < count {
-    @walk_to(lookouts[@hunt.caught / 3])
+  while @hunt.caught.mice < count {
+    @walk_to(lookouts[@hunt.caught.mice / 3])
     @catch_by_foresight()
   }
 

@@ -4,7 +4,7 @@ import random { Rng }
 import ./alarm { Alarm }
 import ./grid { Cell, Direction }
 import ./meadow { Ground, Meadow, Run, den }
-import ./animal { Animal, cells_per_move, feels_footstep }
+import ./animal { Animal, Species, cells_per_move, feels_footstep }
 import ./wind { Wind }
 
 pub const hearing_range = 8
@@ -12,6 +12,13 @@ pub const leap_range = 4
 const standing_sight_range = 1
 const airborne_sight_range = 2
 const mice_per_ground = 4
+const meals_per_rat = 3
+
+// A number of catches.
+pub data Haul { mice: Size = 0, rats: Size = 0 }
+
+pub fn Haul.count(self) -> Int { @mice + @rats }
+pub fn Haul.meals(self) -> Int { @mice + meals_per_rat * @rats }
 
 pub type Hunt {
   runs: List<Run>,
@@ -21,7 +28,7 @@ pub type Hunt {
   pub readonly serval: Cell = den,
   // While she's in the air, where she will land on the next turn.
   pub readonly landing: Cell? = none,
-  pub readonly caught: Size = 0,
+  pub readonly caught: Haul = Haul {},
   pub readonly misses: List<Alarm> = [],
 }
   // Animals stay on their runs.
@@ -37,21 +44,34 @@ pub table Refusal | message: Str {
   in_the_air      | "She can't turn in the air."
 }
 
-pub fn Hunt.new(meadow: Meadow, gust_percent: Int, edit rng: Rng) -> Hunt {
+pub fn Hunt.new(meadow: Meadow, gust_percent: Int, has_rats: Bool, edit rng: Rng) -> Hunt {
   claim result.is_in(meadow) and result.wind.gust_percent == gust_percent
-  claim result.turn == 0 and result.serval == den and result.landing is none and result.caught == 0
+  claim result.turn == 0
+    and result.serval == den
+    and result.landing is none
+    and result.caught == Haul {}
   claim every animal in result.animals { animal.heard.is_empty() and not animal.is_rustling }
+  claim has_rats or every animal in result.animals { animal.species is :mouse }
 
+  // The rats' dice are drawn last, so a meadow's mice and wind are the same with or without them.
+  var animals = populate(meadow, :mouse, mice_per_ground, edit rng)
+  wind = Wind.new(gust_percent, random.new(rng.next()))
+  if has_rats { animals.append(populate(meadow, :cane_rat, 1, edit rng)) }
+  Hunt { runs: meadow.runs, animals, wind }
+}
+
+// Returns this many animals for each hunting ground, down its burrows.
+fn populate(meadow: Meadow, species: Species, per_ground: Int, edit rng: Rng) -> List<Animal> {
   var animals = List<Animal>()
   for ground in Ground.all {
     homeward = meadow.runs.filter(run => run.leads_to is :burrow and ground.has(run.end()))
-    for _ in 0..mice_per_ground {
+    for _ in 0..per_ground {
       run = rng.choice(homeward) else panic("each ground has a burrow")
-      animals.push(Animal.new(:mouse, run, random.new(rng.next())))
+      animals.push(Animal.new(species, run, random.new(rng.next())))
     }
   }
 
-  Hunt { runs: meadow.runs, animals: animals, wind: Wind.new(gust_percent, random.new(rng.next())) }
+  animals
 }
 
 pub spec fn Hunt.is_in(self, meadow: Meadow) -> Bool { @runs == meadow.runs }
@@ -82,7 +102,7 @@ pub fn Hunt.act(edit self, action: Action) {
     )
   }
 
-  // No animal jumps, and one that rustles has just moved.
+  // Each makes one whole move or none, and one that rustles has just moved.
   claim if succeeds and @caught == old @caught {
     every i, animal in @animals { can_follow((old @animals)[i], animal) }
   }
@@ -129,18 +149,18 @@ pub fn Hunt.act(edit self, action: Action) {
 
   // She lands where she aimed, and catches exactly the animals that are there once they have moved.
   claim if succeeds and old @landing is some(target) {
+    moved = (old @animals).map(animal => animal.after_turn(@runs, @turn))
     @serval == target
       and @landing is none
-      and @caught
-        == old @caught
-          + (old @animals).count(animal => animal.after_turn(@runs, @turn).is_in(target))
+      and @caught.mice == old @caught.mice + count_in(moved, :mouse, target)
+      and @caught.rats == old @caught.rats + count_in(moved, :cane_rat, target)
   }
 
   // Nothing else catches an animal, and no animal vanishes.
   claim if old @landing is none { @caught == old @caught }
-  claim @animals.size + @caught == old @animals.size + old @caught
+  claim @animals.size + @caught.count() == old @animals.size + old @caught.count()
 
-  // A miss is heard by the animals near it, and no animal hears any other alarm.
+  // A miss is heard by the animals near it, and a turn with no landing raises no alarm.
   claim if succeeds and @caught == old @caught {
     every i, animal in @animals {
       animal.heard
@@ -152,9 +172,18 @@ pub fn Hunt.act(edit self, action: Action) {
     }
   }
 
-  claim if @caught > old @caught {
+  // A catch is heard by the cane rats near it, and by no other animal.
+  claim if @caught != old @caught {
     every animal in @animals {
-      any earlier in old @animals { animal.heard == earlier.heard }
+      is_heard = animal.species is :cane_rat and animal.cell().distance(@serval) <= 7
+      any earlier in old @animals {
+        animal.heard
+          == if is_heard {
+            earlier.heard + [Alarm { cell: @serval, turn: @turn }]
+          } else {
+            earlier.heard
+          }
+      }
     }
   }
 
@@ -195,7 +224,12 @@ spec fn after_sound(animal: Animal, action: Action, serval: Cell) -> Animal {
 
 spec fn after_landing(animal: Animal, target: Cell, turn: Size, is_miss: Bool) -> Animal {
   frozen = animal.after_footstep(target)
-  if is_miss { frozen.after_alarm(Alarm { cell: target, turn }) } else { frozen }
+  landing = Alarm { cell: target, turn }
+  if is_miss { frozen.after_alarm(landing) } else { frozen.after_catch(landing) }
+}
+
+spec fn count_in(animals: [Animal], species: Species, cell: Cell) -> Int {
+  animals.count(animal => animal.species == species and animal.is_in(cell))
 }
 
 // No animal dodges. Wherever she aims, the animals do just the same as she springs.
@@ -225,12 +259,20 @@ fn Hunt.land(edit self, target: Cell) {
   // The animals that she takes are the ones in that cell.
   claim every animal in @animals { not animal.is_in(target) }
 
-  in_cell = @animals.count(animal => animal.is_in(target))
+  mice = @animals.count(animal => animal.species is :mouse and animal.is_in(target))
+  rats = @animals.count(animal => animal.species is :cane_rat and animal.is_in(target))
   @animals.retain(animal => not animal.is_in(target))
-  @caught += in_cell
+  @caught.mice += mice
+  @caught.rats += rats
   @landing = none
   @set_paws_on(target)
-  if in_cell == 0 { @raise(Alarm { cell: target, turn: @turn }) }
+
+  landing = Alarm { cell: target, turn: @turn }
+  if mice + rats == 0 {
+    @raise(landing)
+  } else {
+    @animals = @animals.map(animal => animal.after_catch(landing))
+  }
 }
 
 fn Hunt.raise(edit self, alarm: Alarm) {

@@ -1,9 +1,9 @@
 import ./meadow { Site }
 
-fn hunt_for(seed: Int) -> Hunt {
+fn hunt_for(seed: Int, has_rats: Bool = false) -> Hunt {
   var rng = random.new(seed)
   meadow = Meadow.new(edit rng)
-  Hunt.new(meadow, 10, edit rng)
+  Hunt.new(meadow, 10, has_rats, edit rng)
 }
 
 test "each ground starts the night with four mice, all underground" (seed: Int) {
@@ -102,21 +102,21 @@ test "a pounce catches where the mouse will be in two turns, and nowhere else" (
     target = hunt.mouse_in(turns)
     landed = hunt.after_pounce(target)
     expect landed.serval == target and landed.turn == hunt.turn + 2
-    expect (landed.caught, landed.animals.size) == if turns == 2 { (1, 0) } else { (0, 1) }
+    expect (landed.caught.mice, landed.animals.size) == if turns == 2 { (1, 0) } else { (0, 1) }
   }
 }
 
 test "two mice in the landing cell are both caught" {
   var hunt = ambush(1)
   hunt.animals.push(hunt.animals[0])
-  expect hunt.after_pounce(hunt.mouse_in(2)).caught == 2
+  expect hunt.after_pounce(hunt.mouse_in(2)).caught.mice == 2
 }
 
 test "a mouse that's down its burrow is safe" {
   var hunt = hunt_for(1)
   mouse = hunt.after_waiting(2).animals.first_where(each => each.is_underground) else panic("none")
   hunt.serval = mouse.cell()
-  expect hunt.after_pounce(mouse.cell()).caught == 0
+  expect hunt.after_pounce(mouse.cell()).caught.mice == 0
 }
 
 // Returns a hunt whose one mouse is `gap` cells before this kind of site, and the site's cell. The
@@ -138,7 +138,7 @@ fn Hunt.run_in(self, turns: Int) -> Run { @after_waiting(turns).animals[0].run }
 
 test "a leap at the seeds catches a mouse that's two cells before them" (seed: Int) {
   (hunt, patch) = nearing(:seeds, 2, seed)
-  expect hunt.after_pounce(patch).caught == 1
+  expect hunt.after_pounce(patch).caught.mice == 1
 }
 
 test "a leap at the seeds misses a mouse that's one cell before them, and alarms it" (seed: Int) {
@@ -147,7 +147,7 @@ test "a leap at the seeds misses a mouse that's one cell before them, and alarms
   hunt.act(:pounce(patch))
   expect hunt.animals[0].is_in(patch)
   hunt.act(:wait)
-  expect hunt.caught == 0 and hunt.animals[0].cell().steps_to(patch) == 1
+  expect hunt.caught.mice == 0 and hunt.animals[0].cell().steps_to(patch) == 1
   expect hunt.glimpses() == [hunt.animals[0].cell()]
   expect hunt.animals[0].heard == [Alarm { cell: patch, turn: hunt.turn }]
 }
@@ -155,7 +155,7 @@ test "a leap at the seeds misses a mouse that's one cell before them, and alarms
 test "a leap at the first cell of its next run catches that mouse" (seed: Int) {
   (hunt, patch) = nearing(:seeds, 1, seed)
   onward = hunt.run_in(3)
-  expect onward.start() == patch and hunt.after_pounce(onward.cells[1]).caught == 1
+  expect onward.start() == patch and hunt.after_pounce(onward.cells[1]).caught.mice == 1
 }
 
 test "a mouse that has just entered the seeds runs on, a cell a turn" (seed: Int) {
@@ -188,8 +188,8 @@ test "a mouse can be caught as it enters a burrow, and then it's down for 2 to 6
   seed: Int,
 ) {
   (hunt, burrow) = nearing(:burrow, 2, seed)
-  expect hunt.after_pounce(burrow).caught == 1
-  expect hunt.after_waiting(1).after_pounce(burrow).caught == 0
+  expect hunt.after_pounce(burrow).caught.mice == 1
+  expect hunt.after_waiting(1).after_pounce(burrow).caught.mice == 0
 
   is_down = List.filled_by(7, turn => hunt.after_waiting(3 + turn).animals[0].is_underground)
   expect is_down.find(false) is some(rest_turns) and 2 <= rest_turns <= 6
@@ -200,7 +200,7 @@ test "a frozen mouse runs on when she springs" {
   (now, ahead) = (hunt.mouse_in(0), hunt.mouse_in(2))
   hunt.act(:step(:east))
   expect hunt.mouse_in(2) == now
-  expect hunt.after_pounce(now).caught == 0 and hunt.after_pounce(ahead).caught == 1
+  expect hunt.after_pounce(now).caught.mice == 0 and hunt.after_pounce(ahead).caught.mice == 1
 }
 
 test "a landing freezes the mice within five cells for four turns, whether or not she catches one" {
@@ -222,7 +222,7 @@ test "a landing freezes the mice within five cells for four turns, whether or no
           }
         }
 
-        if landed.caught > 0 { catches += 1 } else { misses += 1 }
+        if landed.caught.mice > 0 { catches += 1 } else { misses += 1 }
       }
     }
   }
@@ -285,7 +285,7 @@ test "no mouse dodges a pounce, even as it sets out toward her target" {
       lurking.act(:wait)
       spared = last.animals.filter(mouse => not mouse.is_in(target))
       expect lurking.animals.map(mouse => mouse.cell()) == spared.map(mouse => mouse.cell())
-      expect lurking.caught == last.animals.size - spared.size
+      expect lurking.caught.mice == last.animals.size - spared.size
       if prey.run.cells[1..3].has(target) { chances += 1 }
     }
 
@@ -344,4 +344,108 @@ test "a few misses spoil a hunting ground for a time, and leave a far one as it 
   }
 
   expect spoiled < calm / 2 and recovered > calm * 3 / 4
+}
+
+fn Hunt.rats(self) -> List<Animal> { @animals.filter(animal => animal.species is :cane_rat) }
+
+test "cane rats start one to a ground, down a burrow, and leave the mice and wind as they were" (
+  seed: Int,
+) {
+  hunt = hunt_for(seed, has_rats: true)
+  expect Ground.all.all(ground => hunt.rats().count(rat => ground.has(rat.cell())) == 1)
+  expect hunt.rats().all(rat => rat.is_underground)
+
+  (with_rats, without) = (hunt.after_waiting(40), hunt_for(seed).after_waiting(40))
+  expect without.rats().is_empty() and with_rats.wind.rustles() == without.wind.rustles()
+  expect with_rats.animals[..16].map(mouse => mouse.cell())
+    == without.animals.map(mouse => mouse.cell())
+}
+
+// Returns an animal that has just moved to this step of `run`, or that's down the burrow there.
+fn placed(species: Species, run: Run, step: Int) -> Animal {
+  home = Run { cells: run.cells.reversed(), leads_to: :burrow }
+  var animal = Animal.new(species, home, random.new(1))
+  while animal.cell() != run.cells[step] { animal = animal.after_turn([run], 0) }
+  animal
+}
+
+// Returns a straight run, from a burrow in column 0 to seeds in column 12.
+fn along_row(y: grid.Row) -> Run {
+  Run { cells: List.filled_by(13, x => Cell { x, y }), leads_to: :seeds }
+}
+
+// Returns a hunt in still air, with one animal at each of these cells, on a run along its row. One
+// in column 0 is down its burrow.
+fn staged(animals: [(Species, Cell)], serval: Cell) -> Hunt {
+  outward = animals.map(((_, cell)) => along_row(cell.y))
+  Hunt {
+    runs: outward + outward.map(run => Run { cells: run.cells.reversed(), leads_to: :burrow }),
+    animals: animals.map(((species, cell)) => placed(species, along_row(cell.y), cell.x)),
+    wind: Wind.new(0, random.new(1)),
+    serval,
+  }
+}
+
+fn at(x: grid.Column, y: grid.Row) -> Cell { Cell { x, y } }
+
+test "a leap at the fourth cell ahead of a cane rat catches it, and no mouse hears that" {
+  var hunt = staged([(:cane_rat, at(2, 4)), (:mouse, at(4, 7))], at(6, 2))
+  hunt.act(:pounce(at(6, 4)))
+  expect hunt.animals[0].is_in(at(4, 4))
+  hunt.act(:wait)
+  expect hunt.caught == Haul { rats: 1 } and hunt.caught.meals() == 3 and hunt.misses.is_empty()
+  expect hunt.animals is [mouse] and mouse.is_in(at(6, 7)) and mouse.heard.is_empty()
+}
+
+test "a leap at the cell that a cane rat bounds over misses, and alarms and freezes both animals" {
+  hunt = staged([(:cane_rat, at(2, 4)), (:mouse, at(3, 7))], at(6, 2)).after_pounce(at(5, 4))
+  expect hunt.caught == Haul {} and hunt.glimpses() == [at(6, 4)]
+  expect hunt.animals.all(animal => animal.heard == [Alarm { cell: at(5, 4), turn: 2 }])
+  expect hunt.after_waiting(4).animals.map(animal => animal.cell()) == [at(6, 4), at(5, 7)]
+  expect hunt.after_waiting(5).animals.map(animal => animal.cell()) == [at(8, 4), at(6, 7)]
+}
+
+test "no other cell of a cane rat's run catches it" {
+  x = each(2, 3, 4, 5, 7, 8)
+  expect staged([(:cane_rat, at(2, 4))], at(5, 3)).after_pounce(at(x, 4)).caught == Haul {}
+}
+
+test "a cane rat and a mouse pass through each other, and are both caught in the landing cell" {
+  hunt = staged([(:cane_rat, at(2, 4)), (:mouse, at(4, 4))], at(6, 2))
+  expect hunt.after_pounce(at(6, 4)).caught == Haul { mice: 1, rats: 1 }
+  expect hunt.after_waiting(3).animals.map(animal => animal.cell()) == [at(8, 4), at(7, 4)]
+}
+
+test "a catch on turn 50 keeps a cane rat down until turn 130, if it's within seven cells" {
+  near = Hunt {
+    ..staged([(:mouse, at(5, 4)), (:cane_rat, at(0, 4))], at(7, 2)),
+    turn: 48,
+  }.after_pounce(at(7, 4))
+
+  expect near.turn == 50 and near.caught == Haul { mice: 1 }
+  for turns in 0..=79 { expect near.after_waiting(turns).animals[0].is_underground }
+  expect near.after_waiting(80).animals[0].is_in(at(2, 4))
+
+  far = Hunt { ..staged([(:mouse, at(6, 4)), (:cane_rat, at(0, 4))], at(8, 2)), turn: 48 }
+  landed = far.after_pounce(at(8, 4))
+  expect landed.caught == Haul { mice: 1 } and landed.animals[0].is_underground
+  expect landed.animals[0].heard.is_empty()
+  for turns in 0..8 {
+    expect landed.after_waiting(turns).animals[0].cell()
+      == far.after_waiting(2 + turns).animals[1].cell()
+  }
+
+  expect landed.after_waiting(5).animals[0].cell() != at(0, 4)
+}
+
+test "a step keeps a cane rat on the seeds for four turns, and otherwise it bounds on at once" {
+  var hunt = staged([(:cane_rat, at(12, 4))], at(18, 4))
+  expect hunt.after_waiting(1).animals[0].is_in(at(10, 4))
+  for action in [Action.step(:west), :wait, :wait, :wait] {
+    hunt.act(action)
+    expect hunt.animals[0].is_in(at(12, 4)) and hunt.rustles().is_empty()
+  }
+
+  hunt.act(:wait)
+  expect hunt.animals[0].is_in(at(10, 4)) and hunt.rustles() == [at(10, 4)]
 }

@@ -5,7 +5,7 @@ import ./meadow { Meadow }
 fn lurk(seed: Int, turns: Int, on_turn: fn(edit Memory, Hunt)) -> (Memory, Meadow) {
   var rng = random.new(seed), memory = Memory.new()
   meadow = Meadow.new(edit rng)
-  var hunt = Hunt.new(meadow, 10, edit rng)
+  var hunt = Hunt.new(meadow, 10, false, edit rng)
   for turn in 0..turns {
     hunt.act(if turn < 8 { :step(:west) } else if turn < 12 { :step(:north) } else { :wait })
     memory.observe(hunt, meadow.sites(:burrow))
