@@ -13,7 +13,9 @@ const mark_shade = Color.numbered(52)
 pub table Sign      | glyph: Str | color: u8 | is_bold: Bool {
   serval            | "@ "       | 214       | true
   serval_over_mouse | "@~"       | 214       | true
+  serval_over_rat   | "@O"       | 214       | true
   mouse             | "o~"       | 218       | true
+  rat               | "O~"       | 210       | true
   leaping           | "/\\"      | 214       | true
   landing           | "><"       | 214       | true
   aim               | "[]"       | 231       | true
@@ -21,6 +23,9 @@ pub table Sign      | glyph: Str | color: u8 | is_bold: Bool {
   rustle            | "**"       | 229       | true
   recent_rustle     | "++"       | 186       | false
   old_rustle        | "--"       | 144       | false
+  rat_rustle        | "##"       | 216       | true
+  recent_rat_rustle | "=="       | 180       | false
+  old_rat_rustle    | "~~"       | 138       | false
   den               | "^^"       | 215       | true
   seeds             | "YY"       | 178       | false
   burrow            | "()"       | 173       | false
@@ -36,20 +41,22 @@ pub fn Sign.style(self) -> Style { Style { color: :numbered(@color), bold: @is_b
 fn Sign.beside_gust(self) -> Text {
   match self {
     :serval_over_mouse => "&"
+    :serval_over_rat => "%"
     :leaping => "\\"
     else => "{@glyph.char_list()[0]}"
   }
 }
 
 const rustles_by_age: [Sign; 3] = [:rustle, :recent_rustle, :old_rustle]
+const rat_rustles_by_age: [Sign; 3] = [:rat_rustle, :recent_rat_rustle, :old_rat_rustle]
 
 pub fn draw(edit frame: Frame, app: App) {
   seeds = app.game.sites(:seeds)
-  glimpses = app.game.hunt.glimpses()
+  (glimpses, rats) = (app.game.hunt.glimpses(), app.game.hunt.rat_glimpses())
   for y in 0..grid.height {
     for x in 0..grid.width {
       cell = Cell { x, y }
-      draw_cell(edit frame, app, cell, sign_at(app, cell, seeds, glimpses))
+      draw_cell(edit frame, app, cell, sign_at(app, cell, seeds, glimpses, rats))
     }
   }
 }
@@ -74,31 +81,49 @@ fn put_sign(edit frame: Frame, cell: Cell, sign: Sign) {
   frame.put(2 * cell.x, cell.y, sign.glyph, Style { ..sign.style(), background: night_sky })
 }
 
-// Returns the most pressing thing that she knows of in a cell, or none for plain grass.
-fn sign_at(app: App, cell: Cell, seeds: Set<Cell>, glimpses: [Cell]) -> Sign? {
-  // Every mouse that she sees is shown, from the ground or the air, and no other.
-  claim (result is :mouse | :serval_over_mouse) == glimpses.has(cell)
+// Returns the most pressing thing that she knows of in a cell, or none for plain grass. `rats` are
+// those of the `glimpses` that are of a cane rat.
+fn sign_at(app: App, cell: Cell, seeds: Set<Cell>, glimpses: [Cell], rats: [Cell]) -> Sign? {
+  // Every animal that she sees is shown, from the ground or the air, and no other. A cane rat shows
+  // ahead of a mouse.
+  claim (result is :rat | :serval_over_rat) == rats.has(cell)
+  claim (result is :mouse | :serval_over_mouse) == (glimpses.has(cell) and not rats.has(cell))
 
-  // A rustle's sign tells its true age, which is how a player knows which way a mouse is running.
-  claim if result is :rustle { app.memory.rustle_age(cell) == 0 }
-  claim if result is :recent_rustle { app.memory.rustle_age(cell) == 1 }
-  claim if result is :old_rustle { app.memory.rustle_age(cell) == 2 }
+  // A rustle's sign tells its true age, which is how a player knows which way an animal is going.
+  claim if result is :rustle | :rat_rustle { app.memory.rustle_age(cell) == 0 }
+  claim if result is :recent_rustle | :recent_rat_rustle { app.memory.rustle_age(cell) == 1 }
+  claim if result is :old_rustle | :old_rat_rustle { app.memory.rustle_age(cell) == 2 }
+
+  // It's a cane rat's sign just when a cane rat made the freshest rustle there.
+  spec is_rats = app.memory.rat_rustle_age(cell) == app.memory.rustle_age(cell)
+  claim if result is :rat_rustle | :recent_rat_rustle | :old_rat_rustle { is_rats }
+  claim if result is :rustle | :recent_rustle | :old_rustle { not is_rats }
   claim if result is :burrow { app.memory.burrows.has(cell) }
 
   hunt = app.game.hunt
   if hunt.landing is some(target) {
+    if rats.has(cell) { return :rat }
     if glimpses.has(cell) { return :mouse }
     if cell == target { return :landing }
     if cell == halfway(hunt.serval, target) { return :leaping }
   } else {
     if cell == hunt.serval {
+      if rats.has(cell) { return :serval_over_rat }
       return if glimpses.has(cell) { :serval_over_mouse } else { :serval }
     }
 
+    if rats.has(cell) { return :rat }
     if glimpses.has(cell) { return :mouse }
   }
 
-  if app.memory.rustle_age(cell) is some(age) { return rustles_by_age[age] }
+  if app.memory.rustle_age(cell) is some(age) {
+    return if app.memory.rat_rustle_age(cell) == age {
+      rat_rustles_by_age[age]
+    } else {
+      rustles_by_age[age]
+    }
+  }
+
   if cell == den { return :den }
   if seeds.has(cell) { return :seeds }
   if app.memory.burrows.has(cell) { return :burrow }

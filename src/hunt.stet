@@ -311,6 +311,22 @@ pub fn Hunt.rustles(self) -> List<Cell> {
   (of_animals + @wind.rustles()).filter(cell => @can_hear(cell))
 }
 
+// Returns those of this turn's rustles that are a cane rat's, which she can tell from the rest.
+pub fn Hunt.rat_rustles(self) -> List<Cell> {
+  // Neither a mouse nor a gust ever sounds like one.
+  claim every cell: Cell {
+    result.has(cell)
+      == (@serval.distance(cell) <= 8 and any animal in @animals {
+        animal.species is :cane_rat and animal.is_rustling and animal.cell() == cell
+      })
+  }
+
+  @animals
+    .filter(animal => animal.species is :cane_rat and animal.is_rustling)
+    .map(rat => rat.cell())
+    .filter(cell => @can_hear(cell))
+}
+
 // Returns the cells where she sees an animal. On the ground, that's only at her paws. From above
 // the seed heads she sees a little more, around where she will land, but by then she's committed.
 pub fn Hunt.glimpses(self) -> List<Cell> {
@@ -330,4 +346,16 @@ pub fn Hunt.glimpses(self) -> List<Cell> {
   } else {
     in_open.filter(cell => @serval.distance(cell) <= standing_sight_range)
   }
+}
+
+// Returns those of her glimpses that are of a cane rat.
+pub fn Hunt.rat_glimpses(self) -> List<Cell> {
+  claim every cell: Cell {
+    result.has(cell)
+      == (@glimpses().has(cell)
+        and any animal in @animals { animal.species is :cane_rat and animal.is_in(cell) })
+  }
+
+  @glimpses()
+    .filter(cell => @animals.any(animal => animal.species is :cane_rat and animal.is_in(cell)))
 }

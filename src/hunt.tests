@@ -399,7 +399,7 @@ test "a leap at the fourth cell ahead of a cane rat catches it, and no mouse hea
 
 test "a leap at the cell that a cane rat bounds over misses, and alarms and freezes both animals" {
   hunt = staged([(:cane_rat, at(2, 4)), (:mouse, at(3, 7))], at(6, 2)).after_pounce(at(5, 4))
-  expect hunt.caught == Haul {} and hunt.glimpses() == [at(6, 4)]
+  expect hunt.caught == Haul {} and hunt.rat_glimpses() == [at(6, 4)]
   expect hunt.animals.all(animal => animal.heard == [Alarm { cell: at(5, 4), turn: 2 }])
   expect hunt.after_waiting(4).animals.map(animal => animal.cell()) == [at(6, 4), at(5, 7)]
   expect hunt.after_waiting(5).animals.map(animal => animal.cell()) == [at(8, 4), at(6, 7)]
@@ -448,4 +448,45 @@ test "a step keeps a cane rat on the seeds for four turns, and otherwise it boun
 
   hunt.act(:wait)
   expect hunt.animals[0].is_in(at(10, 4)) and hunt.rustles() == [at(10, 4)]
+}
+
+// Checks the cane rats against what can be seen from outside them, over any turn.
+fn check_rats(before: Hunt, after: Hunt) {
+  var came_down = List<Cell>()
+  for rat in after.rats() {
+    ground = Ground.all.first_where(each => each.has(rat.cell())) else panic("it left the grounds")
+    [earlier] = before.rats().filter(each => ground.has(each.cell())) else panic("it isn't alone")
+    expect earlier.cell().steps_to(rat.cell()) is 0 | 2
+    expect after.runs.any(run => run.cells.has(rat.cell()))
+    if rat.cell() != earlier.cell() { came_down.push(rat.cell()) }
+  }
+
+  expect after.rat_rustles() == came_down.filter(cell => after.serval.distance(cell) <= 8)
+  expect after.rat_rustles().all(cell => after.rustles().has(cell))
+}
+
+test "cane rats keep to the runs, two cells at a time, and just their bounds sound like them" (
+  seed: Int,
+) {
+  var hunt = Hunt { ..hunt_for(seed, has_rats: true), serval: at(9, 4) }, rng = random.new(seed)
+  for _ in 0..100 {
+    before = hunt
+    action: Action = match rng.below(20) {
+      0 => :step(Direction.all[rng.below(4)])
+      1 => :pounce(at(rng.between(6, 12), rng.between(2, 6)))
+      else => :wait
+    }
+
+    hunt.act(action) catch _ { continue }
+    check_rats(before, hunt)
+  }
+}
+
+test "she sees a cane rat as she does a mouse, and can tell them apart" {
+  hunt = staged([(:cane_rat, at(4, 4)), (:mouse, at(4, 5))], den)
+  for x in 4..=7 {
+    (standing, leaping) = (Hunt { ..hunt, serval: at(x, 4) }, Hunt { ..hunt, landing: at(x, 4) })
+    expect standing.rat_glimpses() == if x <= 5 { [at(4, 4)] } else { [] }
+    expect leaping.rat_glimpses() == if x <= 6 { [at(4, 4)] } else { [] }
+  }
 }

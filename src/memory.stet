@@ -9,6 +9,8 @@ const burrow_sight_range = 2
 pub type Memory {
   // The rustles of each recent turn, newest first.
   pub readonly rustles: List<List<Cell>> = [],
+  // Those of them that were a cane rat's.
+  pub readonly rat_rustles: List<List<Cell>> = [],
   pub readonly marks: Set<Cell> = Set(),
   pub readonly burrows: Set<Cell> = Set(),
 }
@@ -19,21 +21,25 @@ pub fn Memory.new() -> Memory { Memory {} }
 pub fn Memory.observe(edit self, hunt: Hunt, burrows: Set<Cell>) {
   // She remembers this turn's rustles and the two turns' before, and finds only the burrows nearby.
   claim @rustles == [hunt.rustles()] + (old @rustles).first_items(2)
+  claim @rat_rustles == [hunt.rat_rustles()] + (old @rat_rustles).first_items(2)
   claim has_found(old @burrows, @burrows, hunt.serval, burrows)
   claim @marks == old @marks
 
   @rustles.insert(0, hunt.rustles())
   @rustles.truncate(rustle_turns)
+  @rat_rustles.insert(0, hunt.rat_rustles())
+  @rat_rustles.truncate(rustle_turns)
   @find_burrows(hunt.serval, burrows)
 }
 
 // Call this as each night begins.
 pub fn Memory.wake(edit self, hunt: Hunt, burrows: Set<Cell>) {
-  claim @rustles.is_empty()
+  claim @rustles.is_empty() and @rat_rustles.is_empty()
   claim has_found(old @burrows, @burrows, hunt.serval, burrows)
   claim @marks == old @marks
 
   @rustles.clear()
+  @rat_rustles.clear()
   @find_burrows(hunt.serval, burrows)
 }
 
@@ -53,6 +59,11 @@ spec fn has_found(earlier: Set<Cell>, known: Set<Cell>, serval: Cell, burrows: S
 
 // Returns how many turns ago this cell last rustled, or none if that has faded.
 pub fn Memory.rustle_age(self, cell: Cell) -> Int? { @rustles.find_where(cells => cells.has(cell)) }
+
+// The same, for a cane rat's rustles alone.
+pub fn Memory.rat_rustle_age(self, cell: Cell) -> Int? {
+  @rat_rustles.find_where(cells => cells.has(cell))
+}
 
 // Marks the rustles that haven't faded, apart from those under a gust, which may be only the wind.
 // Returns how many marks are new.

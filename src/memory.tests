@@ -46,3 +46,18 @@ test "a mark can be set by hand and taken back" {
   memory.toggle_mark(Cell { x: 1, y: 1 })
   expect memory.marks.keys() == [Cell { x: 2, y: 1 }]
 }
+
+test "a cane rat's rustles are remembered for three turns, and forgotten at dusk" {
+  var rng = random.new(1), memory = Memory.new(), heard = List<List<Cell>>()
+  var hunt = Hunt.new(Meadow.new(edit rng), 10, true, edit rng)
+  while heard.count(cells => not cells.is_empty()) < 10 {
+    hunt.act(:wait)
+    memory.observe(hunt, Set())
+    heard.push(hunt.rat_rustles())
+    expect memory.rat_rustles == heard.last_items(3).reversed()
+    expect hunt.rat_rustles().all(cell => memory.rat_rustle_age(cell) == 0)
+  }
+
+  memory.wake(hunt, Set())
+  expect memory.rat_rustles.is_empty()
+}
