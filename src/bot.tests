@@ -1,5 +1,5 @@
 // A player for tests. It knows only what the screen shows: seed heads, rustles, gusts, marks and
-// the mice that she sees.
+// the animals that she sees.
 import ./app { App }
 import ./game { Kitten }
 import ./grid { Cell, Direction }
@@ -34,7 +34,8 @@ pub fn play_night(edit app: App, tactic: Tactic) {
   var visits = 0, idle_turns = 0, last_sensed = List<Cell>()
   while app.game.outcome() is :hunting {
     hunt = app.game.hunt
-    goal = if hunt.caught.meals() >= app.game.night.appetite * Kitten.all.size {
+    has_enough = hunt.caught.meals() >= app.game.night.appetite * Kitten.all.size
+    goal = if has_enough or app.game.is_carrying_rat() {
       den
     } else {
       round.posts[visits % round.posts.size]
@@ -88,7 +89,9 @@ pub fn heading(from: Cell, to: Cell) -> Direction {
 // Returns the cells where she hears a mouse in still grass this turn, or sees one.
 fn sensed_mice(app: App) -> List<Cell> {
   hunt = app.game.hunt
-  hunt.rustles().filter(cell => not hunt.wind.covers(cell)) + hunt.glimpses()
+  rats = hunt.rat_rustles() + hunt.rat_glimpses()
+  sensed = hunt.rustles().filter(cell => not hunt.wind.covers(cell)) + hunt.glimpses()
+  sensed.filter(cell => not rats.has(cell))
 }
 
 fn choose_target(app: App, tactic: Tactic, last_sensed: [Cell]) -> Cell? {
@@ -114,15 +117,18 @@ fn approached_patches(app: App, gaps: [Int], last_sensed: [Cell]) -> List<Cell> 
 // Returns where it expects each mouse that has just rustled to be in two turns.
 fn targets(app: App, tactic: Tactic) -> List<Cell> {
   [fresh, earlier, ..] = app.memory.rustles else return []
-  fresh.filter(cell => not app.game.hunt.wind.covers(cell)).filter_map(now => {
-    if tactic is :at_the_rustle { return now }
-    before = try earlier.first_where(cell => cell.steps_to(now) == 1)
-    if tactic is :straight_ahead {
-      return Cell.at(3 * now.x - 2 * before.x, 3 * now.y - 2 * before.y)
-    }
+  rats = app.game.hunt.rat_rustles()
+  fresh
+    .filter(cell => not app.game.hunt.wind.covers(cell) and not rats.has(cell))
+    .filter_map(now => {
+      if tactic is :at_the_rustle { return now }
+      before = try earlier.first_where(cell => cell.steps_to(now) == 1)
+      if tactic is :straight_ahead {
+        return Cell.at(3 * now.x - 2 * before.x, 3 * now.y - 2 * before.y)
+      }
 
-    only_way_on(app, now, try only_way_on(app, before, now))
-  })
+      only_way_on(app, now, try only_way_on(app, before, now))
+    })
 }
 
 // Returns the next marked cell, unless the mouse's run ends here or there's a choice.

@@ -1,14 +1,14 @@
 // Three nights in one meadow, and the kittens that have to be fed by each dawn.
 import random { Rng }
 import ./grid { Cell }
-import ./hunt { Action, Haul, Hunt }
+import ./hunt { Action, Haul, Hunt, Refusal }
 import ./meadow { Meadow, Site, den }
 
 // `appetite` is how many meals each kitten needs.
-pub table Night | appetite: Int | turns: Int | gust_percent: Int {
-  first         | 1             | 240        | 4
-  second        | 2             | 260        | 7
-  third         | 3             | 280        | 10
+pub table Night | appetite: Int | turns: Int | gust_percent: Int | has_rats: Bool {
+  first         | 1             | 240        | 4                 | false
+  second        | 2             | 260        | 7                 | false
+  third         | 3             | 280        | 10                | true
 }
 
 // Each night is windier than the one before.
@@ -46,7 +46,7 @@ pub type Game {
 pub fn Game.new(seed: Int) -> Game {
   var dice = random.new(seed)
   meadow = Meadow.new(edit dice)
-  hunt = Hunt.new(meadow, Night.first.gust_percent, false, edit dice)
+  hunt = Hunt.new(meadow, Night.first.gust_percent, Night.first.has_rats, edit dice)
   Game { meadow, hunt, dice }
 }
 
@@ -61,6 +61,8 @@ pub fn Game.revealed_runs(self) -> Set<Cell> {
 
 // The number of meals in her jaws.
 pub fn Game.carried(self) -> Int { @hunt.caught.meals() - @delivered.meals() }
+
+pub fn Game.is_carrying_rat(self) -> Bool { @hunt.caught.rats > @delivered.rats }
 
 // The kittens take turns, eldest first.
 pub fn Game.meals(self, kitten: Kitten) -> Int { (@delivered.meals() + 2 - Int(kitten)) / 3 }
@@ -93,13 +95,17 @@ pub fn Game.act(edit self, action: Action) {
   claim if fails { identical(self, old self) } else { @hunt.turn == old @hunt.turn + 1 }
   claim before Hunt.act(_, played) { played == action }
 
-  // She's refused only what the hunt refuses, at any hour of any night.
+  // She's refused only what the hunt refuses, and a leap with a cane rat, at any hour of any night.
   claim succeeds == match action {
     :wait => true
     :step(direction) =>
       old @hunt.landing is none and (old @hunt.serval).toward(direction) is not none
-    :pounce(target) => old @hunt.landing is none and (old @hunt.serval).distance(target) <= 4
+    :pounce(target) => old @hunt.landing is none
+      and (old @hunt.serval).distance(target) <= 4
+      and old @hunt.caught.rats == old @delivered.rats
   }
+
+  if action is :pounce(_) and @is_carrying_rat() { fail Refusal.too_heavy }
 
   earlier_misses = @hunt.misses.size
   @hunt.act(action)
@@ -129,5 +135,5 @@ pub fn Game.begin_night(edit self, night: Night) {
 
   @night = night
   @delivered = Haul {}
-  @hunt = Hunt.new(@meadow, night.gust_percent, false, edit @dice)
+  @hunt = Hunt.new(@meadow, night.gust_percent, night.has_rats, edit @dice)
 }

@@ -1,14 +1,15 @@
 import ./grid { Cell }
 
-// Waits where she is until a pounce would catch just one mouse, which it learns by trying each.
-fn Game.catch_by_foresight(edit self) {
+// Waits where she is until a pounce would catch just this, which it learns by trying each.
+fn Game.catch_by_foresight(edit self, prey: Haul = Haul { mice: 1 }) {
+  wanted = Haul { mice: @hunt.caught.mice + prey.mice, rats: @hunt.caught.rats + prey.rats }
   loop {
     for run in copy @meadow.runs {
       for cell in run.cells.filter(each => @hunt.can_reach(each)) {
         var trial = copy self
         trial.act(:pounce(cell))
         trial.act(:wait)
-        if trial.carried() == @carried() + 1 {
+        if trial.hunt.caught == wanted {
           self = trial
           return
         }
@@ -151,4 +152,42 @@ test replay {
   :second, 0 => (3, 3484637413)
   :second, 1 => (0, 1006656390)
   :second, 2 => (4, 1351394467)
+}
+
+test "she hears cane rats on the third night, and none on the first two" {
+  night = each(Night.all)
+  var game = game_on(night, each(0..3)), bounds = 0
+  game.walk_to(Cell { x: 9, y: 4 })
+  for _ in 0..60 {
+    game.act(:wait)
+    bounds += game.hunt.rat_rustles().size
+  }
+
+  expect (bounds > 0) == (Int(night) >= 2)
+}
+
+test "a cane rat is too heavy to leap with, until she has been to the den" {
+  var game = game_on(:third, 1)
+  game.walk_to(Cell { x: 11, y: 5 })
+  game.catch_by_foresight(Haul { rats: 1 })
+  expect game.carried() == 3 and game.is_carrying_rat()
+
+  (turn, pounces) = (game.hunt.turn, game.pounces)
+  expect game.act(:pounce(each(game.hunt.serval, Cell { x: 38, y: 18 }))) fails :too_heavy
+  expect game.hunt.turn == turn and game.pounces == pounces
+
+  game.act(:wait)
+  game.walk_to(den)
+  expect Kitten.all.map(kitten => game.meals(kitten)) == [1, 1, 1] and not game.is_carrying_rat()
+  expect game.act(:pounce(den)) succeeds
+}
+
+test "five mice aren't too heavy to leap with" {
+  var game = game_on(:third, 1)
+  while game.carried() < 5 {
+    game.walk_to(Cell { x: if game.carried() < 3 { 11 } else { 27 }, y: 5 })
+    game.catch_by_foresight()
+  }
+
+  expect game.act(:pounce(game.hunt.serval)) succeeds
 }

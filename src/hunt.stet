@@ -42,6 +42,7 @@ pub table Refusal | message: Str {
   at_edge         | "The meadow ends here."
   out_of_reach    | "That's too far to leap."
   in_the_air      | "She can't turn in the air."
+  too_heavy       | "The cane rat is too heavy to leap with. Take it to the den."
 }
 
 pub fn Hunt.new(meadow: Meadow, gust_percent: Int, has_rats: Bool, edit rng: Rng) -> Hunt {

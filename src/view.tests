@@ -208,7 +208,7 @@ test "no keys break the game or show too much, at any hour" (
   if is_late {
     for _ in 0..235 {
       witness.player.app.wait()
-      witness.heard.push(witness.player.app.game.hunt.rustles())
+      witness.listen()
     }
   }
 
@@ -390,21 +390,31 @@ type Witness {
   player: Player,
   // The rustles of each turn tonight.
   heard: List<List<Cell>> = [],
+  // Those of them that were a cane rat's.
+  rats_heard: List<List<Cell>> = [],
   grass: Map<Cell, Text> = Map(),
   colors: Map<Senses, (Style, Style)> = Map(),
   // The signs that have been on the screen, so that a test can tell what it has covered.
   shown: Set<Text> = Set(),
 }
 
+fn Witness.listen(edit self) {
+  hunt = @player.app.game.hunt
+  if hunt.turn < @heard.size { (@heard, @rats_heard) = ([], []) }
+  if hunt.turn > @heard.size {
+    @heard.push(hunt.rustles())
+    @rats_heard.push(hunt.rat_rustles())
+  }
+}
+
 fn Witness.press(edit self, key: Str) {
   @player.press(key)
+  @listen()
   app = @player.app
   hunt = app.game.hunt
-  if hunt.turn < @heard.size { @heard.clear() }
-  if hunt.turn > @heard.size { @heard.push(hunt.rustles()) }
   if app.is_help_open or app.game.is_over() { return }
 
-  signs = expected_signs(app, @heard)
+  signs = expected_signs(app, @heard, @rats_heard)
   for y in 0..grid.height {
     chars = @player.screen.lines()[2 + y].pad_end(80).char_list()
     styles = @player.runs[2 + y].flat_map(run => List.filled(run.text.char_count(), run.style))
@@ -432,6 +442,7 @@ fn Witness.check_glyph(edit self, cell: Cell, senses: Senses, glyph: Str) {
   if senses.glyph is some(sign) {
     in_gust = match sign {
       "@~" => "&/"
+      "@O" => "%/"
       "/\\" => "\\/"
       else => "{sign.char_list()[0]}/"
     }
@@ -450,7 +461,7 @@ fn Witness.check_glyph(edit self, cell: Cell, senses: Senses, glyph: Str) {
 
 // Paints the signs from the least pressing to the most. The glyphs are spelled out, and not taken
 // from `Sign`, so that a slip there is caught.
-fn expected_signs(app: App, heard: [List<Cell>]) -> Map<Cell, Text> {
+fn expected_signs(app: App, heard: [List<Cell>], rats_heard: [List<Cell>]) -> Map<Cell, Text> {
   hunt = app.game.hunt
   var signs = Map<Cell, Text>()
   if app.aim is some(aim) { signs[aim] = "[]" }
@@ -461,6 +472,7 @@ fn expected_signs(app: App, heard: [List<Cell>]) -> Map<Cell, Text> {
   signs[den] = "^^"
   for age, cells in reverse heard.last_items(3).reversed() {
     for cell in cells { signs[cell] = ["**", "++", "--"][age] }
+    for cell in rats_heard[rats_heard.size - 1 - age] { signs[cell] = ["##", "==", "~~"][age] }
   }
 
   if hunt.landing is some(target) {
@@ -473,6 +485,10 @@ fn expected_signs(app: App, heard: [List<Cell>]) -> Map<Cell, Text> {
 
   for cell in hunt.glimpses() {
     signs[cell] = if hunt.landing is none and cell == hunt.serval { "@~" } else { "o~" }
+  }
+
+  for cell in hunt.rat_glimpses() {
+    signs[cell] = if hunt.landing is none and cell == hunt.serval { "@O" } else { "O~" }
   }
 
   signs
