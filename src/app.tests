@@ -54,3 +54,16 @@ test "after the game is over, the next meadow starts from nothing" {
   app.carry_on()
   expect app.seed == 0 and app.game.night is :first and app.memory.marks.is_empty()
 }
+
+// A player who never caught a cane rat wouldn't show what they do to the balance.
+test "the bots that leap at cane rats do catch them" {
+  tactic = each(Tactic.along_marks, Tactic.rat_ambush)
+  var rats = 0
+  for seed in 0..3 {
+    var app = bot.at_dusk(u32(seed), :third)
+    bot.play_night(edit app, tactic)
+    rats += app.game.hunt.caught.rats
+  }
+
+  expect rats >= 3
+}
