@@ -7,14 +7,18 @@ fn wins(tactic: Tactic) -> Int {
     .count(seed => bot.play_game(seed, tactic).game.outcome() is :fed)
 }
 
-test "a player who learns the runs usually wins" { expect wins(:along_marks) >= 11 }
+test "a player who learns the runs and hunts both animals usually wins" {
+  expect wins(:along_marks) >= 11
+}
+
+test "a player who leaps only at mice seldom wins" { expect wins(:mice_only) <= 4 }
 
 test "a player who leaps at the sound, or straight ahead of it, loses" {
   expect wins(each(Tactic.at_the_rustle, Tactic.straight_ahead)) == 0
 }
 
 test "a player who only lies in wait at the seeds seldom wins" {
-  expect wins(each(Tactic.ambush, Tactic.patient_ambush)) <= 4
+  expect wins(each(Tactic.ambush, Tactic.patient_ambush, Tactic.rat_ambush)) <= 4
 }
 
 // An ambusher that never leaped would seldom win either.

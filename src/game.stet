@@ -1,4 +1,4 @@
-// Three nights in one meadow, and the kittens that have to be fed by each dawn.
+// Four nights in one meadow, and the kittens that have to be fed by each dawn.
 import random { Rng }
 import ./grid { Cell }
 import ./hunt { Action, Haul, Hunt, Refusal }
@@ -9,6 +9,7 @@ pub table Night | appetite: Int | turns: Int | gust_percent: Int | has_rats: Boo
   first         | 1             | 240        | 4                 | false
   second        | 2             | 260        | 7                 | false
   third         | 3             | 280        | 10                | true
+  fourth        | 5             | 300        | 13                | true
 }
 
 // Each night is windier than the one before.
@@ -119,7 +120,7 @@ pub fn Game.next_night(self) -> Night? { Night.all.get(Int(@night) + 1) }
 // The game ends when a kitten goes hungry, or when they've all been fed on the last night.
 pub fn Game.is_over(self) -> Bool {
   // This is what reveals the runs, so it's never true while there's hunting left to do.
-  claim result == (@outcome() is :hungry or (@outcome() is :fed and @night is :third))
+  claim result == (@outcome() is :hungry or (@outcome() is :fed and @night is :fourth))
 
   match @outcome() {
     :hunting => false

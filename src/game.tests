@@ -65,10 +65,18 @@ test "a pounce on the last turn still lands" {
   expect game.outcome() is :hungry and game.pounces == 1 and game.misses == 1
 }
 
-// Catches mice until she has this many tonight, three to a hunting ground, and takes them home.
-fn Game.bring_home(edit self, count: Int) {
-  lookouts = [Cell { x: 11, y: 5 }, Cell { x: 27, y: 5 }, Cell { x: 27, y: 13 }]
-  while @hunt.caught.mice < count {
+const lookouts = [Cell { x: 11, y: 5 }, Cell { x: 27, y: 5 }, Cell { x: 27, y: 13 }]
+
+// Catches this many meals tonight, and takes them home. They're mice, three to a hunting ground,
+// apart from two cane rats to start the fourth night.
+fn Game.bring_home(edit self, meals: Int) {
+  while @night is :fourth and @hunt.caught.rats < 2 {
+    @walk_to(lookouts[@hunt.caught.rats])
+    @catch_by_foresight(Haul { rats: 1 })
+    @walk_to(den)
+  }
+
+  while @hunt.caught.meals() < meals {
     @walk_to(lookouts[@hunt.caught.mice / 3])
     @catch_by_foresight()
   }
@@ -87,8 +95,8 @@ fn game_on(night: Night, seed: Int) -> Game {
   game
 }
 
-test "the nights last 240, 260 and 280 turns, and each is windier" {
-  var gust_turns = [0, 0, 0]
+test "the nights last 240, 260, 280 and 300 turns, and each is windier" {
+  var gust_turns = [0, 0, 0, 0]
   for seed in 0..30 {
     for i, night in Night.all {
       var game = game_on(night, seed)
@@ -97,23 +105,30 @@ test "the nights last 240, 260 and 280 turns, and each is windier" {
         if game.hunt.turn <= 240 { gust_turns[i] += game.hunt.wind.gusts.size }
       }
 
-      expect game.hunt.turn == [240, 260, 280][i] and game.is_over()
+      expect game.hunt.turn == [240, 260, 280, 300][i] and game.is_over()
     }
   }
 
-  // The chances are 4, 7 and 10 in 100. The margins keep luck from passing for a windier night.
+  // The chances are 4, 7, 10 and 13 in 100. The margins keep luck from passing for a windier night.
   expect gust_turns[0] > 0 and 4 * gust_turns[1] > 5 * gust_turns[0]
-  expect 4 * gust_turns[2] > 5 * gust_turns[1]
+  expect 4 * gust_turns[2] > 5 * gust_turns[1] and 8 * gust_turns[3] > 9 * gust_turns[2]
 }
 
-test "the kittens need 3, 6 and 9 mice, and only the third night's meal ends the game" {
+test "the kittens need 3, 6, 9 and 15 meals, and only the fourth night's ends the game" {
   night = each(Night.all)
   var game = game_on(night, 1)
-  needed = [3, 6, 9][Int(night)]
+  needed = [3, 6, 9, 15][Int(night)]
   game.bring_home(needed - 1)
   expect game.outcome() is :hunting
   game.bring_home(needed)
-  expect game.outcome() is :fed and game.is_over() == (night is :third)
+  expect game.outcome() is :fed and game.is_over() == (night is :fourth)
+}
+
+test "with 14 meals home by the fourth dawn, she loses" {
+  var game = game_on(:fourth, 1)
+  game.bring_home(14)
+  while game.outcome() is :hunting { game.act(:wait) }
+  expect game.delivered.meals() == 14 and game.outcome() is :hungry and game.is_over()
 }
 
 fn would_catch(hunt: Hunt, target: Cell) -> Bool {
@@ -154,7 +169,7 @@ test replay {
   :second, 2 => (4, 1351394467)
 }
 
-test "she hears cane rats on the third night, and none on the first two" {
+test "she hears cane rats on the last two nights, and none on the first two" {
   night = each(Night.all)
   var game = game_on(night, each(0..3)), bounds = 0
   game.walk_to(Cell { x: 9, y: 4 })

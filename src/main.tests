@@ -16,7 +16,7 @@ test "q quits, and the terminal is put back" {
   Stdin.after(1s, "\r")
   Stdin.after(2s, "q")
   expect main() == 0 and Terminal.mode is :normal
-  expect Stdout.out.contains("Night 1 of 3")
+  expect Stdout.out.contains("Night 1 of 4")
 }
 
 test "Ctrl-C isn't a success" {

@@ -11,6 +11,12 @@ fn Player.new(seed: u32, size: (Int, Int) = (80, 24)) -> Player {
   player
 }
 
+fn Player.at_dusk(seed: u32, night: Night) -> Player {
+  var player = Player { app: bot.at_dusk(seed, night), session: ui.Session.new((80, 24)) }
+  player.press("\r")
+  player
+}
+
 fn Player.press(edit self, keys: Str) {
   @session.send_keys(keys)
   frame = @session.render((edit provider) => with ui.View = edit provider { show(edit @app) })
@@ -32,7 +38,7 @@ fn all_cells() -> List<Cell> {
 test "she starts at the den, with three hungry kittens" {
   player = Player.new(1)
   expect player.glyph_at(den) == "@ "
-  expect player.screen.contains("Night 1 of 3  The den")
+  expect player.screen.contains("Night 1 of 4  The den")
   expect player.screen.contains("=o.o= Moja ○  =o.o= Mbili ○  =o.o= Tatu ○")
 }
 
@@ -171,7 +177,7 @@ test "when the kittens are fed, nothing moves until Enter starts the next night"
   player.press("h ")
   expect player.screen.count("=^.^=") == 3 and player.app.game.hunt.turn == turn
   player.press("\r")
-  expect player.screen.contains("Night 2 of 3") and player.screen.contains("Moja ○○")
+  expect player.screen.contains("Night 2 of 4") and player.screen.contains("Moja ○○")
 }
 
 test "a hungry dawn ends the game and reveals the runs" {
@@ -186,15 +192,30 @@ test "a hungry dawn ends the game and reveals the runs" {
   }
 
   player.press("n")
-  expect player.screen.contains("Night 1 of 3") and player.app.seed == 2
+  expect player.screen.contains("Night 1 of 4") and player.app.seed == 2
 }
 
-test "feeding them on the third night wins" {
+test "feeding them on the third night reveals nothing, and the fourth begins with her marks" {
+  var player = Player.at_dusk(1, :third)
+  bot.play_night(edit player.app, :along_marks)
+  player.press("")
+  expect player.screen.contains("All three are fed") and not player.screen.contains("▓▓")
+  expect not player.screen.contains("::")
+
+  marks = player.app.memory.marks
+  player.press("\r")
+  expect player.screen.contains("Night 4 of 4") and player.screen.contains("Dawn in 300")
+  expect player.screen.contains("Moja ○○○○○  =o.o= Mbili ○○○○○  =o.o= Tatu ○○○○○ ")
+  expect player.app.memory.marks == marks and player.screen.count("░░") > 50
+}
+
+test "feeding them on the fourth night wins" {
   var player = Player.new(1)
   player.app = bot.play_game(1, :along_marks)
   player.app.is_help_open = false
   player.press("")
   expect player.screen.contains("You win!") and player.screen.count("▓▓") > 50
+  expect player.app.game.night is :fourth
 }
 
 type Keystroke = north | east | south | west | space | enter | mark | toggle | escape | new | help
