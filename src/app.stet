@@ -79,7 +79,11 @@ pub fn App.carry_on(edit self) {
   night = @game.next_night() else panic("a game that isn't over has another night")
   @game.begin_night(night)
   @memory.wake(@game.hunt, @game.sites(:burrow))
-  @notice = "Dusk again. The runs are the same, but each kitten now needs {night.appetite} mice."
+  @notice = if night is :third {
+    "Dusk again. Each kitten now needs {night.appetite} meals. Watch for cane rats! ? tells more."
+  } else {
+    "Dusk again. The runs are the same, but each kitten now needs {night.appetite} meals."
+  }
 }
 
 fn App.play(edit self, action: Action) {

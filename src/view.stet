@@ -11,6 +11,9 @@ const screen_columns = 80
 const screen_rows = 24
 const dawn_bar_columns = 20
 const dawn_warning_turns = 40
+
+// With any more dots for each kitten, their line wouldn't fit the screen.
+const max_meal_dots = 7
 const hang_time = 900ms
 
 const plain = Style { color: :numbered(250), background: field.night_sky }
@@ -109,15 +112,17 @@ fn hunt_screen(edit app: App) {
   kitten_line(app.game)
   ui.canvas(height: :fixed(grid.height), (edit frame) => field.draw(edit frame, app))
   ui.label(app.notice, style: bright)
-  legend([
-    (:rustle, "rustle"),
-    (:mark, "mark"),
-    (:gust, "gust"),
-    (:seeds, "seeds"),
-    (:burrow, "burrow"),
-    (:miss, "miss"),
-    (:den, "den"),
-  ])
+  rats: List<(Sign, Str)> = if app.game.night.has_rats { [(:rat_rustle, "cane rat")] } else { [] }
+  legend(
+    [(Sign.rustle, "rustle")] + rats + [
+      (:mark, "mark"),
+      (:gust, "gust"),
+      (:seeds, "seeds"),
+      (:burrow, "burrow"),
+      (:miss, "miss"),
+      (:den, "den"),
+    ]
+  )
 
   if app.game.outcome() is :fed {
     key_line("enter sleep till dusk, q quit")
@@ -216,12 +221,13 @@ fn kitten_line(game: Game) {
         Style { color: :numbered(180) }
       }
 
-      ui.label("{face} {kitten.title} {"●".repeat(eaten)}{"○".repeat(wanted)}", style: style)
+      meals = if eaten > max_meal_dots { "●×{eaten}" } else { "●".repeat(eaten) }
+      ui.label("{face} {kitten.title} {meals}{"○".repeat(wanted)}", style: style)
     }
 
     ui.spacer()
     ui.label(
-      "In her jaws: {game.carried()}",
+      "In her jaws: {game.carried()}{if game.is_carrying_rat() { " (rat)" } else { "" }}",
       style: if game.carried() > 0 { Sign.mouse.style() } else { muted },
     )
   })

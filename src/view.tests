@@ -2,6 +2,7 @@
 import random
 import ./bot
 import ./grid { Cell }
+import ./hunt { Haul }
 
 type Player { app: App, session: ui.Session, screen: Text = "", runs: List<List<Run>> = [] }
 
@@ -303,14 +304,14 @@ test "her aim starts on the nearest of the freshest rustles in reach, or else on
   expect on_rustle > 0
 }
 
-// Returns a cell in reach where a pounce would catch just one mouse, which it learns by trying
-// each.
-fn sure_catch(app: App) -> Cell? {
+// Returns a cell in reach where a pounce would catch just this, which it learns by trying each.
+fn sure_catch(app: App, prey: Haul = Haul { mice: 1 }) -> Cell? {
+  caught = app.game.hunt.caught
   all_cells().filter(cell => app.game.hunt.can_reach(cell)).first_where(cell => {
     var trial = copy app
     trial.leap(cell)
     trial.wait()
-    trial.game.carried() == app.game.carried() + 1
+    trial.game.hunt.caught == Haul { mice: caught.mice + prey.mice, rats: caught.rats + prey.rats }
   })
 }
 
@@ -626,4 +627,103 @@ test "on every screen, ? shows the rules while the game waits, and q quits" {
   expect player.screen == screen
   player.press("q")
   expect player.session.has_quit()
+}
+
+fn Player.walk_to(edit self, goal: Cell) {
+  while @app.game.hunt.serval != goal { @app.move(bot.heading(@app.game.hunt.serval, goal)) }
+  @press("")
+}
+
+// Listens until a leap would catch just this, and makes it.
+fn Player.catch_by_foresight(edit self, prey: Haul) {
+  while sure_catch(@app, prey) is none { @app.wait() }
+  @app.leap(sure_catch(@app, prey) else panic("it was there"))
+  @press(" ")
+}
+
+test "each dusk counts meals, the third warns of cane rats, and the legend names them if they're out" {
+  (night, notice) = each(
+    (Night.first, "Dusk. Walk toward some seed heads, then keep still and listen."),
+    (Night.second, "Dusk again. The runs are the same, but each kitten now needs 2 meals."),
+    (Night.third, "Dusk again. Each kitten now needs 3 meals. Watch for cane rats! ? tells more."),
+    (Night.fourth, "Dusk again. The runs are the same, but each kitten now needs 5 meals."),
+  )
+  captions = Player.at_dusk(1, night).captions()
+  rats = if night is :third | :fourth { "## cane rat  " } else { "" }
+  expect captions[2].trim() == notice
+  expect captions[3].trim()
+    == "** rustle  {rats}░░ mark  // gust  YY seeds  () burrow  xx miss  ^^ den"
+}
+
+test "a cane rat is three meals in her jaws, and too heavy to leap with until she's home" {
+  var player = Player.at_dusk(1, :third)
+  player.walk_to(Cell { x: 11, y: 5 })
+  player.catch_by_foresight(Haul { rats: 1 })
+  expect player.screen.contains("Got it! The kittens need 6 more.")
+  expect player.screen.contains("In her jaws: 3 (rat)") and player.app.game.hunt.misses.is_empty()
+
+  var listening = copy player.app
+  player.press("pp")
+  expect player.screen.contains("The cane rat is too heavy to leap with. Take it to the den.")
+  expect player.app.game.hunt.turn == listening.game.hunt.turn and player.app.aim is not none
+
+  // No animal has moved, so what she hears next is just as if she hadn't tried.
+  for _ in 0..10 {
+    player.press(" ")
+    listening.wait()
+    expect player.app.memory == listening.memory
+  }
+
+  player.press("x")
+  expect player.app.memory.marks != listening.memory.marks
+  player.press("\x1b")
+  player.walk_to(den)
+  expect player.screen.contains("In her jaws: 0") and not player.screen.contains("(rat)")
+  player.press("pp")
+  expect player.screen.contains("She soars")
+}
+
+test "a cane rat and a mouse in one leap are four meals, shared from the eldest" {
+  var player = Player.at_dusk(1, :third)
+  player.walk_to(Cell { x: 9, y: 4 })
+  player.catch_by_foresight(Haul { mice: 1, rats: 1 })
+  expect player.screen.contains("2 at once! The kittens need 5 more.")
+  expect player.screen.contains("In her jaws: 4 (rat)")
+  player.walk_to(den)
+  expect player.screen.contains("Moja ●●○  =o.o= Mbili ●○○  =o.o= Tatu ●○○")
+}
+
+fn Player.expect_to_fit(self) {
+  expect @screen.lines().size == 24 and not @screen.contains("…")
+}
+
+test "the kittens' line fits, however much she catches" {
+  (mice, kittens) = each(
+    (9, "Moja ●●●●●●●  =^.^= Mbili ●●●●●●●  =^.^= Tatu ●●●●●●● "),
+    (10, "Moja ●×8  =^.^= Mbili ●●●●●●●  =^.^= Tatu ●●●●●●● "),
+    (12, "Moja ●×8  =^.^= Mbili ●×8  =^.^= Tatu ●×8 "),
+  )
+
+  // In most meadows, dawn would come before she had caught this much.
+  var player = Player.at_dusk(4, :fourth)
+  lookouts = [Cell { x: 11, y: 5 }, Cell { x: 27, y: 5 }, Cell { x: 27, y: 13 }]
+  for lookout in lookouts {
+    player.walk_to(lookout)
+    player.catch_by_foresight(Haul { rats: 1 })
+    player.walk_to(den)
+  }
+
+  for i in 0..mice {
+    player.walk_to(lookouts[i / 4])
+    player.catch_by_foresight(Haul { mice: 1 })
+  }
+
+  player.walk_to(Cell { x: 11, y: 13 })
+  player.catch_by_foresight(Haul { rats: 1 })
+  expect player.screen.contains("Tatu ●●●○○    In her jaws: {mice + 3} (rat)")
+  player.expect_to_fit()
+
+  player.walk_to(den)
+  expect player.screen.contains(kittens) and player.screen.contains("In her jaws: 0")
+  player.expect_to_fit()
 }
