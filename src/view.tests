@@ -727,3 +727,100 @@ test "the kittens' line fits, however much she catches" {
   expect player.screen.contains(kittens) and player.screen.contains("In her jaws: 0")
   player.expect_to_fit()
 }
+
+test "the field shows cane rats and their rustles, ahead of mice unless a mouse's is fresher" {
+  var witness = Witness { player: Player.at_dusk(1, :third) }, ties = 0, fresher_mice = 0
+  witness.press_each("hhhhhhhhhhkkkkk")
+  for _ in 0..80 {
+    witness.press(" ")
+    (hunt, memory) = (witness.player.app.game.hunt, witness.player.app.memory)
+    ties += hunt.rat_rustles().count(cell => hunt.rustles().count(each => each == cell) > 1)
+    fresher_mice += hunt.rustles().count(cell => memory.rat_rustle_age(cell) is 1 | 2)
+  }
+
+  expect ties > 0 and fresher_mice > 0
+  for sign in ["##", "==", "~~", "O~"] { expect witness.shown.has(sign) }
+}
+
+test "a cane rat that she misses by a whisker shows from the air, and beside her" {
+  var player = Player.at_dusk(1, :third)
+  player.walk_to(Cell { x: 9, y: 4 })
+  while sure_catch(player.app, Haul { rats: 1 }) is none { player.app.wait() }
+  fourth = sure_catch(player.app, Haul { rats: 1 }) else panic("it was there")
+
+  var trial = copy player.app
+  trial.leap(fourth)
+  [second] = trial.game.hunt.rat_glimpses() else panic("she sees it from the air")
+  player.app.leap(Cell { x: (second.x + fourth.x) / 2, y: (second.y + fourth.y) / 2 })
+  player.press("")
+  expect player.glyph_at(second).starts_with("O")
+  player.press(" ")
+  expect player.screen.contains("Missed by a whisker!") and player.glyph_at(fourth).starts_with("O")
+}
+
+// Listens in each ground of each meadow in turn, on the third night, until `is_found`.
+fn listen_until(is_found: fn(App) -> Bool) -> Player {
+  for seed in 0..10 {
+    dusk = Player.at_dusk(u32(seed), :third)
+    for ground in Ground.all {
+      var player = Player { app: dusk.app, session: ui.Session.new((80, 24)) }
+      player.app.is_help_open = false
+      player.walk_to(Cell { x: ground.left + 8, y: ground.top + 4 })
+      while player.app.game.outcome() is :hunting {
+        if is_found(player.app) {
+          player.press("")
+          return player
+        }
+
+        player.app.wait()
+      }
+    }
+  }
+
+  panic("it never happened")
+}
+
+test "a cane rat under her paws shows ahead of a mouse, even in a gust" {
+  is_windy = each(false, true)
+  player = listen_until(app => {
+    hunt = app.game.hunt
+    hunt.rat_glimpses().has(hunt.serval)
+      and hunt.wind.covers(hunt.serval) == is_windy
+      and (is_windy or hunt.glimpses().count(cell => cell == hunt.serval) > 1)
+  })
+
+  expect player.glyph_at(player.app.game.hunt.serval) == if is_windy { "%/" } else { "@O" }
+}
+
+// Returns the five cells of a cane rat's last two bounds, oldest first, if they're in a straight
+// line that's at least 3 cells from her, and nothing else has rustled there.
+fn straight_bounds(app: App) -> List<Cell>? {
+  [[last], [_], [first]] = app.memory.rat_rustles else return none
+  if first.steps_to(last) != 4 or (first.x != last.x and first.y != last.y) { return none }
+  cells = List.filled_by(5, i => Cell {
+    x: first.x + i * (last.x - first.x) / 4,
+    y: first.y + i * (last.y - first.y) / 4,
+  })
+
+  rustle_count = app.memory.rustles.join([]).count(cell => cells.has(cell))
+  if rustle_count != 3 or cells.any(cell => app.game.hunt.serval.distance(cell) < 3) { return none }
+  cells
+}
+
+test "three bounds show as ~~, == and ##, and m marks just those cells, unless a gust covers them" {
+  is_windy = each(false, true)
+  var player = listen_until(
+    app => straight_bounds(app) is some(found)
+      and found.all(cell => app.game.hunt.wind.covers(cell) == is_windy)
+  )
+  cells = straight_bounds(player.app) else panic("it was there")
+  glyphs = cells.map(cell => player.glyph_at(cell))
+  expect [glyphs[0], glyphs[2], glyphs[4]]
+    == if is_windy { ["~/", "=/", "#/"] } else { ["~~", "==", "##"] }
+  expect [glyphs[1], glyphs[3]].all(glyph => not "*+-#=~".has(glyph[0]))
+
+  for mark in copy player.app.memory.marks { player.app.toggle_mark(mark) }
+  player.press("m")
+  expect cells.filter(cell => player.app.memory.marks.has(cell))
+    == if is_windy { [] } else { [cells[0], cells[2], cells[4]] }
+}
