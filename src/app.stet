@@ -4,6 +4,8 @@ import ./grid { Cell, Direction }
 import ./hunt { Action, Haul }
 import ./memory { Memory }
 
+pub type HelpPage = mice | cane_rats
+
 pub type App {
   pub readonly seed: u32,
   pub readonly game: Game,
@@ -12,7 +14,8 @@ pub type App {
   pub readonly aim: Cell? = none,
   // A line about what has just happened.
   pub readonly notice: Text,
-  pub is_help_open: Bool = true,
+  // The page of the help that's open, if one is.
+  pub help: HelpPage? = :mice,
 }
   // However she got where she is, she knows of each burrow within two cells.
   claim every burrow in @game.sites(:burrow) {
@@ -72,7 +75,7 @@ pub fn App.toggle_mark(edit self, cell: Cell) { @memory.toggle_mark(cell) }
 // After a night has ended, starts the next one, or a new meadow if the game is over.
 pub fn App.carry_on(edit self) {
   if @game.is_over() {
-    self = App { ..App.new(@seed +% 1), is_help_open: false }
+    self = App { ..App.new(@seed +% 1), help: none }
     return
   }
 

@@ -38,7 +38,7 @@ pub table Sign      | glyph: Str | color: u8 | is_bold: Bool {
 pub fn Sign.style(self) -> Style { Style { color: :numbered(@color), bold: @is_bold } }
 
 // A gust takes the right half of a cell, so the left half has to tell the signs apart by itself.
-fn Sign.beside_gust(self) -> Text {
+pub fn Sign.beside_gust(self) -> Text {
   match self {
     :serval_over_mouse => "&"
     :serval_over_rat => "%"

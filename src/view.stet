@@ -1,7 +1,7 @@
 // What the screen shows around the meadow, and what each key does.
 import extra/term_ui as ui
 import extra/tui { Key, Run, Style }
-import ./app { App }
+import ./app { App, HelpPage }
 import ./field { Sign }
 import ./game { Game, Kitten, Night }
 import ./grid { Direction }
@@ -39,15 +39,17 @@ pub fn show(edit app: App) {
 
     margins = ((columns - field.columns) / 2, (rows - screen_rows) / 2)
     ui.column(height: :fill, padding: margins, style: plain, () => {
-      if app.is_help_open {
-        help_screen(edit app)
+      if app.help is some(page) {
+        help_screen(edit app, page)
       } else if app.game.is_over() {
         ending_screen(edit app)
       } else {
         hunt_screen(edit app)
       }
 
-      if ui.is_pressed(:char('?')) { app.is_help_open = not app.is_help_open }
+      if ui.is_pressed(:char('?')) {
+        app.help = if app.help is none { :mice } else { none }
+      }
     })
   })
 
@@ -72,7 +74,41 @@ const advice = """
   A gust // rustles too. m skips whatever is under one.
   """
 
-fn help_screen(edit app: App) {
+const rat_story = """
+  From the third night, each hunting ground has a cane rat. It keeps to the runs
+  and freezes as a mouse does, but it bounds two cells a turn, and is never in
+  the cell between. Every bound rustles, only where it comes down.
+  """
+
+const rat_advice = """
+  It's wary. Any landing within seven cells alarms it for 80 turns, even a
+  catch. Once it's down a burrow, it stays until it has forgotten them all.
+
+  It's big: three meals, where a mouse is one. But it's too heavy to leap with,
+  so take it to the den.
+  """
+
+fn help_screen(edit app: App, page: HelpPage) {
+  match page {
+    :mice => mouse_page()
+    :cane_rats => rat_page()
+  }
+
+  ui.spacer()
+  turn_key = if page is :mice { "→ page 2" } else { "← page 1" }
+  key_line("enter hunt, {turn_key}, ? help, hjkl work as arrows, p works as enter, q quit")
+  for direction in Direction.all {
+    for key in keys_for(direction) {
+      if ui.is_pressed(key) {
+        app.help = if direction is :east | :south { :cane_rats } else { :mice }
+      }
+    }
+  }
+
+  if is_confirmed() or ui.is_pressed(:escape) or ui.is_pressed(:char(' ')) { app.help = none }
+}
+
+fn mouse_page() {
   ui.label("A B O V E   T H E   S E E D   H E A D S", style: Sign.serval.style(), align: :center)
   ui.column(gap: 1, padding: (0, 1), () => {
     ui.text(story)
@@ -93,12 +129,51 @@ fn help_screen(edit app: App) {
 
     ui.text(advice)
   })
+}
 
-  ui.spacer()
-  key_line("enter hunt, ? this page, hjkl work as arrows, p works as enter, q quit")
-  if is_confirmed() or ui.is_pressed(:escape) or ui.is_pressed(:char(' ')) {
-    app.is_help_open = false
+fn rat_page() {
+  ui.label("C A N E   R A T S", style: Sign.rat.style(), align: :center)
+  ui.column(gap: 1, padding: (0, 1), () => {
+    ui.column(() => {
+      ui.text(rat_story)
+      legend([
+        (:old_rat_rustle, "two turns ago"),
+        (:recent_rat_rustle, "last turn"),
+        (:rat_rustle, "a bound now"),
+      ])
+      ui.label("A pounce takes two turns, so aim four cells along the run:")
+    })
+
+    ui.column(padding: (24, 0), () => {
+      picture([:old_rat_rustle, :mark, :recent_rat_rustle, :mark, :rat_rustle, :mark, :mark], 0)
+      picture([:mark], 6)
+      picture([:aim, :mark, :mark], 6)
+    })
+
+    ui.text(rat_advice)
+    ui.column(() => {
+      gust_legend([
+        (:mouse, "a mouse that she sees"),
+        (:serval_over_mouse, "a mouse under her paws"),
+      ])
+      gust_legend([
+        (:rat, "a cane rat that she sees"),
+        (:serval_over_rat, "a cane rat under her paws"),
+      ])
+      gust_legend([(:leaping, "the serval in mid-leap"), (:landing, "where she will land")])
+      ui.label("The second of each pair is in a gust, which takes the right half of a cell.")
+    })
+  })
+}
+
+// Shows each sign in still air and then in a gust, in columns.
+fn gust_legend(signs: [(Sign, Str)]) {
+  var runs = List<Run>()
+  for (sign, meaning) in signs {
+    runs.extend(labeled("{sign.glyph} {sign.beside_gust()}/", sign.style(), meaning.pad_end(28)))
   }
+
+  ui.styled_text(runs, wraps: false)
 }
 
 // Shows a row of cells, after `indent` empty ones.

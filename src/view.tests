@@ -213,7 +213,7 @@ test "feeding them on the third night reveals nothing, and the fourth begins wit
 test "feeding them on the fourth night wins" {
   var player = Player.new(1)
   player.app = bot.play_game(1, :along_marks)
-  player.app.is_help_open = false
+  player.app.help = none
   player.press("")
   expect player.screen.contains("You win!") and player.screen.count("▓▓") > 50
   expect player.app.game.night is :fourth
@@ -265,6 +265,47 @@ test "the rules show a mouse's trail as the field does" {
   player.press("?")
   expect player.screen.contains("-- two turns ago  ++ last turn  ** a rustle now")
   expect player.screen.contains("░░--++**░░\n{" ".repeat(33)}[]░░░░")
+}
+
+test "the arrows turn to the help's second page and back, and take no turn" {
+  (forward, back) = each(("\x1b[C", "\x1b[D"), ("\x1b[B", "\x1b[A"), ("l", "h"), ("j", "k"))
+  var player = Player.new(1)
+  player.press("?")
+  first_page = player.screen
+  expect first_page.contains("→ page 2")
+  player.press(forward + forward)
+  expect player.screen.contains("C A N E   R A T S") and player.screen.contains("← page 1")
+  player.press(back)
+  expect player.screen == first_page
+
+  player.press(forward + each("?", "\r", " "))
+  expect player.screen.contains("Dawn in 240") and player.glyph_at(den) == "@ "
+  player.press("?")
+  expect player.screen == first_page
+}
+
+test "the second page has the cane rat's rules, where to aim and the other signs, and fits" {
+  var player = Player.new(1)
+  player.press("?l")
+  player.expect_to_fit()
+  for line in (rat_story + "\n" + rat_advice).lines() { expect player.screen.contains(line) }
+  expect player.screen.contains("~~ two turns ago  == last turn  ## a bound now")
+
+  indent = " ".repeat(37)
+  expect player.screen.contains("~~░░==░░##░░░░\n{indent}░░\n{indent}[]░░░░")
+  for signs in [
+    "o~ o/ a mouse",
+    "@~ &/ a mouse under",
+    "O~ O/ a cane rat",
+    "@O %/ a cane rat under",
+    "/\\ \\/ the serval",
+    ">< >/ where",
+  ] {
+    expect player.screen.contains(signs)
+  }
+
+  expect player.screen.contains("takes the right half of a cell.")
+    and player.screen.contains("q quit")
 }
 
 // The lines above and below the field.
@@ -434,7 +475,7 @@ fn Witness.press(edit self, key: Str) {
   @listen()
   app = @player.app
   hunt = app.game.hunt
-  if app.is_help_open or app.game.is_over() { return }
+  if app.help is not none or app.game.is_over() { return }
 
   signs = expected_signs(app, @heard, @rats_heard)
   for y in 0..grid.height {
@@ -611,7 +652,7 @@ fn Player.in_scene(scene: Scene) -> Player {
     :won => player.app = bot.play_game(1, :along_marks)
   }
 
-  player.app.is_help_open = false
+  player.app.help = none
   player.press("")
   player
 }
@@ -764,7 +805,7 @@ fn listen_until(is_found: fn(App) -> Bool) -> Player {
     dusk = Player.at_dusk(u32(seed), :third)
     for ground in Ground.all {
       var player = Player { app: dusk.app, session: ui.Session.new((80, 24)) }
-      player.app.is_help_open = false
+      player.app.help = none
       player.walk_to(Cell { x: ground.left + 8, y: ground.top + 4 })
       while player.app.game.outcome() is :hunting {
         if is_found(player.app) {

@@ -29,6 +29,8 @@ fn main() {
   terminal = Exec.stream(child, :input) else panic("it has no terminal")
   var screen = tui.Pane.new(80, 24, 0)
   wait_for(terminal, edit screen, "You are a serval")
+  terminal.add("\x1b[C".bytes)
+  wait_for(terminal, edit screen, "C A N E   R A T S")
   terminal.add("\r".bytes)
   wait_for(terminal, edit screen, "The den")
   terminal.add("hhk".bytes)
