@@ -39,6 +39,8 @@ pub type Game {
 }
   // The kittens eat only what she has caught.
   claim @delivered.mice <= @hunt.caught.mice and @delivered.rats <= @hunt.caught.rats
+  // She's never in the air with a cane rat in her jaws.
+  claim if @hunt.landing is not none { @delivered.rats == @hunt.caught.rats }
   // Every night's animals use the meadow's runs, and each night has its own wind.
   claim @hunt.is_in(@meadow) and @hunt.wind.gust_percent == @night.gust_percent
   // The runs that she has learned never change.
@@ -72,6 +74,13 @@ pub fn Game.meals(self, kitten: Kitten) -> Int { (@delivered.meals() + 2 - Int(k
 pub proof fn meals_are_shared(game: Game, one: Kitten, other: Kitten) {
   claim game.meals(:eldest) + game.meals(:middle) + game.meals(:youngest) == game.delivered.meals()
   claim game.meals(one) <= game.meals(other) + 1
+}
+
+// No meal is lost or made up, and a cane rat is three.
+pub proof fn meals_add_up(game: Game) {
+  spec eaten = game.meals(:eldest) + game.meals(:middle) + game.meals(:youngest)
+  claim eaten + game.carried() == game.hunt.caught.mice + 3 * game.hunt.caught.rats
+  claim game.carried() >= if game.is_carrying_rat() { 3 } else { 0 }
 }
 
 pub fn Game.outcome(self) -> Outcome {

@@ -246,7 +246,8 @@ pub fn aim_is_secret(hunt: Hunt, target: Cell, other_target: Cell) -> ProofOnly<
 
 spec fn can_follow(earlier: Animal, later: Animal) -> Bool {
   steps = earlier.cell().steps_to(later.cell())
-  steps == cells_per_move(later.species) or (steps == 0 and not later.is_rustling)
+  later.species == earlier.species
+    and (steps == cells_per_move(earlier.species) or (steps == 0 and not later.is_rustling))
 }
 
 pub fn Hunt.can_reach(self, cell: Cell) -> Bool { @serval.distance(cell) <= leap_range }
@@ -259,6 +260,16 @@ fn Hunt.set_paws_on(edit self, cell: Cell) {
 fn Hunt.land(edit self, target: Cell) {
   // The animals that she takes are the ones in that cell.
   claim every animal in @animals { not animal.is_in(target) }
+
+  // A miss leaves each animal where it was.
+  claim if @caught == old @caught {
+    @animals.size == old @animals.size and every i, animal in @animals {
+      earlier = (old @animals)[i]
+      animal.species == earlier.species
+        and animal.cell() == earlier.cell()
+        and animal.is_rustling == earlier.is_rustling
+    }
+  }
 
   mice = @animals.count(animal => animal.species is :mouse and animal.is_in(target))
   rats = @animals.count(animal => animal.species is :cane_rat and animal.is_in(target))
@@ -283,6 +294,7 @@ fn Hunt.raise(edit self, alarm: Alarm) {
 
 fn Hunt.pass_turn(edit self) {
   claim every animal in @animals { animal.frozen_turns < 4 }
+  claim every i, animal in @animals { can_follow((old @animals)[i], animal) }
 
   @turn += 1
   @wind.blow()
