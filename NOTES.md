@@ -1,7 +1,7 @@
 # Notes
 
 ## Open questions about the spec
-None.
+- Should a careful player be able to win on mice alone? One who leaps only at mice should win 4 at most of meadows 0 to 19. The bot that moves on only when a ground goes quiet wins none, but the same bot wins **6** (and 59 of meadows 0 to 199) if it counts its catches and leaves a ground once all four mice are caught. It needs no cane rat for those 6, since the meadow has 16 mice and the fourth night takes 15 meals. We changed no rule. The other bounds are met: the player who hunts both animals wins 14, and the patient ambusher none, or 1 if it also leaps at cane rats.
 
 ## Rules that must always hold
 1. **No rustle lies.** Each comes from an animal that has just moved into that cell, or from a gust that I can see there. A cane rat's comes only from a cane rat.
@@ -12,7 +12,7 @@ None.
 6. **No catch is lost.** Every animal that I catch is in my jaws until I bring it to the kittens. The meals eaten and in my jaws always equal the mice caught tonight, plus three for each cane rat.
 7. **The grass hides the animals and their runs,** yet a player who only listens and marks can feed the kittens.
 8. **Mice keep moving.** One that's above ground and isn't frozen moves exactly one cell on every turn, unless it's going down its burrow.
-9. **She has to learn the runs.** A player who learns them and hunts both animals usually wins. One who leaps only at mice, or only lies in wait at the seeds, seldom does.
+9. **She has to learn the runs.** A player who learns them and hunts both animals usually wins. One who only lies in wait at the seeds seldom does. Nor should one who leaps only at mice, which is the open question above.
 
 ## Other rules
 - She hears rustles within 8 cells and leaps up to 4, where a diagonal counts as one and a half. Steps have no diagonals.

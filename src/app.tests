@@ -13,6 +13,11 @@ test "a player who learns the runs and hunts both animals usually wins" {
 
 test "a player who leaps only at mice seldom wins" { expect wins(:mice_only) <= 4 }
 
+// The owner wants 4 at most. This is the count that the open question in NOTES.md gives.
+test "a player who leaps only at mice, and leaves each ground that it has emptied, wins 6" {
+  expect wins(:counting_mice) == 6
+}
+
 test "a player who leaps at the sound, or straight ahead of it, loses" {
   expect wins(each(Tactic.at_the_rustle, Tactic.straight_ahead)) == 0
 }

@@ -10,6 +10,7 @@ pub type Tactic =
   | straight_ahead  // suppose that the mouse keeps going straight
   | along_marks     // mark every rustle, and leap only where the marks lead
   | mice_only       // the same, but never at a cane rat
+  | counting_mice   // as mice_only, but leave a ground once its four mice are caught
   | ambush          // mark nothing, and leap at a seed patch when a mouse is 1 or 2 steps from it
   | patient_ambush  // the same, but only at exactly 2 steps
   | rat_ambush      // as patient_ambush, and also when a cane rat comes down 4 steps from the patch
@@ -34,8 +35,12 @@ fn round_for(app: App, tactic: Tactic) -> Round {
 pub fn play_night(edit app: App, tactic: Tactic) {
   round = round_for(app, tactic)
   var visits = 0, idle_turns = 0, last_sensed = List<Cell>()
+  var mice_left = List.filled(Ground.all.size, 4)
   while app.game.outcome() is :hunting {
     hunt = app.game.hunt
+    if tactic is :counting_mice and mice_left.any(left => left > 0) {
+      while mice_left[visits % mice_left.size] == 0 { (visits, idle_turns) = (visits + 1, 0) }
+    }
 
     // Any landing would send a ground's cane rat to hide, so its first round is for rats alone.
     is_after_rats = tactic is :along_marks and app.game.night.has_rats and visits < round.posts.size
@@ -51,6 +56,9 @@ pub fn play_night(edit app: App, tactic: Tactic) {
     if hunt.landing is not none {
       app.wait()
       if is_after_rats { visits += 1 }
+      if Ground.all.find_where(ground => ground.has(app.game.hunt.serval)) is some(ground) {
+        mice_left[ground] -= app.game.hunt.caught.mice - hunt.caught.mice
+      }
     } else if hunt.serval.distance(goal) > if goal == den { 0 } else { round.range } {
       app.move(heading(hunt.serval, goal))
     } else if choose_target(app, tactic, is_after_rats, last_sensed) is some(target) {
@@ -122,7 +130,7 @@ fn choose_target(app: App, tactic: Tactic, is_after_rats: Bool, last_sensed: [Ce
     } else {
       rat_targets(app) + targets(app, tactic)
     }
-    :at_the_rustle | :straight_ahead | :mice_only => targets(app, tactic)
+    :at_the_rustle | :straight_ahead | :mice_only | :counting_mice => targets(app, tactic)
   }
 
   cells.first_where(cell => app.game.hunt.can_reach(cell))
