@@ -1,6 +1,6 @@
 # Above the Seed Heads
 
-A turn-based game for the terminal. You're a serval with three kittens to feed, in grass too tall to see through. Mice follow hidden runs between burrows and seed heads. Keep still, mark their rustles until you know a run, and leap at where a mouse will be in two turns.
+A turn-based game for the terminal. You're a serval with three kittens to feed, in grass too tall to see through. Mice and cane rats follow hidden runs between burrows and seed heads. Keep still, mark their rustles until you know a run, and leap at where your prey will be in two turns.
 
     stet build
     tmp/main            # a new meadow
@@ -9,43 +9,47 @@ A turn-based game for the terminal. You're a serval with three kittens to feed, 
 It needs a terminal of at least 80 by 24.
 
 ## Playing
-Bring one mouse for each kitten to the den before the first dawn, two before the second and three before the third. The runs and your marks stay from night to night. If a kitten goes hungry, the game is over. Win or lose, the runs are then revealed beside your marks.
+Bring one meal for each kitten to the den before the first dawn, two before the second, three before the third and five before the fourth. A mouse is one meal, and a cane rat is three. The runs and your marks stay from night to night. If a kitten goes hungry, the game is over. Win or lose, the runs are then revealed beside your marks.
 
 | Key | What it does |
 |-|-|
-| Arrows or `hjkl` | Step, which takes a turn and freezes the mice nearby |
+| Arrows or `hjkl` | Step, which takes a turn and freezes the animals nearby |
 | Space or `.` | Listen for a turn, even while aiming |
 | `m` | Mark the rustles on the screen, apart from any under a gust |
 | Enter or `p` | Take aim. The arrows then move the aim, and Enter leaps |
 | `x`, Esc | While aiming: mark or erase that cell, and stop aiming |
-| `?`, `q` | Show the rules, and quit |
+| `?`, `q` | Show the rules, whose two pages the arrows turn, and quit |
 
 A rustle shows as `**`, then `++`, then `--`. A mouse runs one cell a turn. Mice don't stop at the seeds: they snatch one and run on, by any run from there, even the one that they came by. A gust (`//`) rustles too. Each miss teaches the mice nearby to favor other runs, and after a few most of them stay underground, so move between the four hunting grounds.
 
+From the third night, each hunting ground also has a cane rat. It bounds two cells a turn, so aim four cells along its run. Every bound rustles where it comes down, as `##`, then `==`, then `~~`. It takes any landing within 7 cells as an alarm, even a catch, and once it's down a burrow it stays until 80 turns after the last. It's too heavy to leap with, so take it to the den.
+
 ## What's proved
-- **Rustles.** Each one that she hears is in a cell that a gust covers, or that a mouse has just moved into. She hears every rustle within 8 cells, and no other.
-- **Runs.** A mouse is always on one of the meadow's runs, which are the same every night, and moves one cell in a turn at most. One that's above ground and isn't frozen moves exactly one cell on every turn, even on the seeds and whatever it fears, unless it's going down its burrow. It goes underground only at the end of a run to a burrow.
-- **Mice don't cheat.** In every turn of the hunt, each mouse moves by its own state, the time and all of the meadow's runs. Wherever she aims, the mice do just the same as she springs, and they move once more before they hear her land.
-- **Alarms.** A miss is heard by the mice within 7 cells, and no mouse hears any other alarm. A mouse leaves the end of a run only by the start of one. When it changes runs, no other run from there is less feared, going by how near each passes to the alarms that it has heard in the last 80 turns. A rest wears off a turn at a time. A mouse that has rested stays in only if it fears every way out, which one miss can't cause.
-- **Pounces.** From the ground she can pounce on any cell within 4, and nothing changes her course. She lands there on the second turn, and her catch is the number of mice in that cell once they have moved. None is left in it, and the catch and the mice at large always add up.
-- **Footsteps.** A step or a landing freezes the mice that are above ground within 5 cells, and no others. That lasts four turns, unless she steps or springs again.
-- **Kittens.** She keeps each catch until she's at the den, or the night ends. The kittens share all that she brings evenly. A night is won exactly when each has had enough, and otherwise lost once it's dawn and she's on the ground. The game is over exactly when a night is lost or the third is won. Each night has a higher chance of gusts than the last.
-- **What she knows.** She sees just the mice that are above ground within 1 cell, or from the air within 2 of her target. She knows of every burrow within 2 cells of her, even at dusk, and finds none farther off. `m` marks just the remembered rustles that no gust covers.
-- **The screen.** Its code can't read the mice, and asks for a game's runs only once that game is over. It could still play a copy of the game ahead, and it's only tested that nothing like that shows. Given what she sees and remembers, the sign that's chosen for a cell is a mouse exactly where she sees one, and never gives a rustle the wrong age. Passing those in and drawing the sign are only tested.
+- **Rustles.** Each one that she hears is in a cell that a gust covers, or that an animal has just moved into. She hears every rustle within 8 cells, and no other. A cane rat rustles on every bound, only where it comes down, and nothing else sounds like one.
+- **Runs.** An animal is always on one of the meadow's runs, which are the same every night. Whenever it moves, a mouse goes exactly one cell and a cane rat exactly two. One that's above ground and isn't frozen moves on every turn, even on the seeds and whatever it fears, unless it's going down its burrow. It goes underground only at the end of a run to a burrow.
+- **Animals don't cheat.** In every turn of the hunt, each animal moves by its own state, the time and all of the meadow's runs. Wherever she aims, the animals do just the same as she springs, and they move once more before they hear her land.
+- **Alarms.** A miss is heard by the animals within 7 cells, a catch by the cane rats within 7 cells, and no animal hears any other alarm. An animal leaves the end of a run only by the start of one. When it changes runs, no other run from there is less feared, going by how near each passes to the alarms that it has heard in the last 80 turns. A rest wears off a turn at a time. A mouse that has rested stays in only if it fears every way out, which one miss can't cause. A cane rat that has rested stays in exactly as long as it has heard an alarm in the last 80 turns.
+- **Pounces.** From the ground she can pounce on any cell within 4, unless she's carrying a cane rat. A leap with one is always refused, and changes nothing in the game. Once she's in the air, nothing changes her course. She lands there on the second turn, and her catch is the number of mice and of cane rats in that cell once they have moved. None is left in it, and the catch and the animals at large always add up.
+- **Footsteps.** A step or a landing freezes the animals that are above ground within 5 cells, and no others. That lasts four turns, unless she steps or springs again.
+- **Kittens.** She keeps each catch until she's at the den, or the night ends. The meals eaten and in her jaws always equal the mice caught tonight, plus three for each cane rat. The kittens share all that she brings evenly. A night is won exactly when each has had enough, and otherwise lost once it's dawn and she's on the ground. The game is over exactly when a night is lost or the fourth is won. Each night has a higher chance of gusts than the last.
+- **What she knows.** She sees just the animals that are above ground within 1 cell, or from the air within 2 of her target, and knows where one is a cane rat. She knows of every burrow within 2 cells of her, even at dusk, and finds none farther off. `m` marks just the remembered rustles that no gust covers.
+- **The screen.** Its code can't read the animals, and asks for a game's runs only once that game is over. It could still play a copy of the game ahead, and it's only tested that nothing like that shows. Given what she sees and remembers, the sign that's chosen for a cell is a cane rat exactly where she sees one, and a mouse exactly where she sees only mice. It never gives a rustle the wrong age, and a rustle's sign is a cane rat's just when one made the freshest rustle there. Passing those in and drawing the sign are only tested.
 
 These cover the turns that finish. That the game never panics is only tested.
 
 ## What's checked as it runs
-- That a run has no gaps, as it's made.
+- That a run has no gaps, never doubles back and is an even number of steps long, as it's made.
 - That no turn is played after a night has ended, and that the next night begins only once the kittens are fed.
 
 ## What's only tested
-- Distances, directions, which cells a gust covers, and that a mouse down its burrow is in no cell. The proofs take these as they're written.
-- The shape of the networks, the number of mice, how long they rest and how often they rustle.
+- Distances, directions, which cells a gust covers, and that an animal down its burrow is in no cell. The proofs take these as they're written.
+- The shape of the networks, the number of mice and cane rats and which nights have them, how long they rest and how often a mouse rustles.
+- That the first two nights play as they did before there were cane rats, against six recorded nights.
 - How gusts move, that a gust stays over its rustle until that fades, and that the later nights really have more of them.
 - That over a whole night, her steps and waiting never change which runs the mice take.
-- The keys and the screen. As she walks, aims and leaps, each cell is compared with a model of what she senses: it has the right glyph, a gust shows wherever it covers one, and no color gives away anything hidden. No two signs look alike without color, even in a gust.
-- That it can be won by ear. Of meadows 0 to 19, a bot that learns the runs from its marks wins at least 11. Not every meadow is known to be winnable.
-- That four ways of playing without learning the runs do badly on those meadows. A bot that leaps at the sound, and one that leaps straight ahead of it, win none. Two lie in wait at the seeds and mark nothing, and each wins 4 at most: one leaps at a patch when a mouse is 1 or 2 steps from it, and the other only at 2. No other way to play is tested.
+- The keys and the screen. As she walks, aims and leaps, each cell is compared with a model of what she senses: it has the right glyph, a gust shows wherever it covers one, and no color gives away anything hidden. No two signs look alike without color, even in a gust. The screens fit 80 by 24, even at the widest that her jaws and the kittens' meals get.
+- That it can be won by ear. Of meadows 0 to 19, a bot that learns the runs from its marks and hunts both animals wins at least 11. Not every meadow is known to be winnable.
+- That the same bot wins 4 at most if it leaps only at mice. But it wins 6 if it also leaves each ground once it has caught all four there, which is an open question in NOTES.md.
+- That five ways of playing without learning the runs do badly on those meadows. A bot that leaps at the sound, and one that leaps straight ahead of it, win none. Three lie in wait at the seeds and mark nothing, and each wins 4 at most: one leaps at a patch when a mouse is 1 or 2 steps from it, one only at 2, and one at 2 or when a cane rat comes down 4 steps from it, having been farther off. No other way to play is tested.
 
 The rules are in src/hunt.stet, src/animal.stet and src/game.stet, and NOTES.md has the numbers.
