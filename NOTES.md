@@ -1,7 +1,7 @@
 # Notes
 
 ## Open questions about the spec
-- Should a careful player be able to win on mice alone? One who leaps only at mice should win 4 at most of meadows 0 to 19. The bot that moves on only when a ground goes quiet wins none, but the same bot wins **6** (and 59 of meadows 0 to 199) if it counts its catches and leaves a ground once all four mice are caught. It needs no cane rat for those 6, since the meadow has 16 mice and the fourth night takes 15 meals. We changed no rule. The other bounds are met: the player who hunts both animals wins 14, and the patient ambusher none, or 1 if it also leaps at cane rats.
+- Should `w` stop for a mouse that she can't sense? The ticket stops her when prey "stirs" within 6 cells. But 2 of a mouse's steps in 5 are silent, and under a gust its rustle looks just like the wind's. "A mouse!" would then tell what the grass hides, against rule 7. So she waits on through both, unless she sees the mouse.
 
 ## Rules that must always hold
 1. **No rustle lies.** Each comes from an animal that has just moved into that cell, or from a gust that I can see there. A cane rat's comes only from a cane rat.
@@ -12,11 +12,17 @@
 6. **No catch is lost.** Every animal that I catch is in my jaws until I bring it to the kittens. The meals eaten and in my jaws always equal the mice caught tonight, plus three for each cane rat.
 7. **The grass hides the animals and their runs,** yet a player who only listens and marks can feed the kittens.
 8. **Mice keep moving.** One that's above ground and isn't frozen moves exactly one cell on every turn, unless it's going down its burrow.
-9. **She has to learn the runs.** A player who learns them and hunts both animals usually wins. One who only lies in wait at the seeds seldom does. Nor should one who leaps only at mice, which is the open question above.
+9. **She has to learn the runs.** A player who learns them and hunts both animals usually wins. One who only lies in wait at the seeds seldom does. Mice alone win less often than both animals.
+10. **`w` is only a shortcut.** Apart from the notice, the game is then exactly as if I had pressed Space and `m` once for each turn that she waited.
+11. **A wait is short.** It takes 1 to 20 turns, and never goes on past the end of the night.
 
 ## Other rules
 - She hears rustles within 8 cells and leaps up to 4, where a diagonal counts as one and a half. Steps have no diagonals.
 - Aiming, marking and a refused move take no time.
+- `w` stops after the first turn on which she senses prey stir within 6 cells: a cane rat's bound, even in a gust, a mouse's rustle in still grass, or a mouse that she sees in a cell where she saw no animal the turn before. So a frozen mouse doesn't stop her, and nor does one that slips out of sight without a sound.
+- Its notice is "Waited 11 turns. A mouse!", "Waited 1 turn. A cane rat!" or "Waited 20 turns. Nothing came." If both animals stir, it names the cane rat, and prey on the 20th turn is still named.
+- A wait that reaches dawn has dawn's notice, whatever stirs. It marks nothing on that last turn, since `m` does nothing once the night has ended.
+- `w` does nothing in the air, in the help, or once the night has ended.
 - She sees a mouse within 1 cell, or from the air within 2 of her target. She always sees gusts and seed heads, and remembers a burrow once she has been within 2 cells of it.
 - A gust takes the right half of a cell. A mouse shows as `o~`, and one under her paws as `@~`, or in a gust as `&/`. In mid-leap she shows as `/\`, or in a gust as `\/`.
 - A cell shows one sign, the first of: a cane rat, a mouse, where she will land, herself, a rustle, the den, seed heads, a burrow, a miss, a mark. So a miss on the seeds leaves no `xx`, and a very short leap may show only its `><`. Of two rustles in a cell the fresher shows, or the cane rat's in a tie.
