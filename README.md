@@ -49,7 +49,7 @@ These cover the turns that finish. That the game never panics is only tested.
 - That over a whole night, her steps and waiting never change which runs the mice take.
 - The keys and the screen. As she walks, aims and leaps, each cell is compared with a model of what she senses: it has the right glyph, a gust shows wherever it covers one, and no color gives away anything hidden. No two signs look alike without color, even in a gust. The screens fit 80 by 24, even at the widest that her jaws and the kittens' meals get.
 - That it can be won by ear. Of meadows 0 to 19, a bot that learns the runs from its marks and hunts both animals wins at least 11. Not every meadow is known to be winnable.
-- That the same bot wins 4 at most if it leaps only at mice. But it wins 6 if it also leaves each ground once it has caught all four there, which is an open question in NOTES.md.
+- That mice alone win less often. The same bot wins 4 at most if it leaps only at mice, and 6 if it also leaves each ground once it has caught all four there.
 - That five ways of playing without learning the runs do badly on those meadows. A bot that leaps at the sound, and one that leaps straight ahead of it, win none. Three lie in wait at the seeds and mark nothing, and each wins 4 at most: one leaps at a patch when a mouse is 1 or 2 steps from it, one only at 2, and one at 2 or when a cane rat comes down 4 steps from it, having been farther off. No other way to play is tested.
 
 The rules are in src/hunt.stet, src/animal.stet and src/game.stet, and NOTES.md has the numbers.

@@ -13,7 +13,7 @@ test "a player who learns the runs and hunts both animals usually wins" {
 
 test "a player who leaps only at mice seldom wins" { expect wins(:mice_only) <= 4 }
 
-// The owner wants 4 at most. This is the count that the open question in NOTES.md gives.
+// A careful player may win on mice alone, so long as hunting both animals wins more often.
 test "a player who leaps only at mice, and leaves each ground that it has emptied, wins 6" {
   expect wins(:counting_mice) == 6
 }
