@@ -9,6 +9,9 @@ import ./wind { Wind }
 
 pub const hearing_range = 8
 pub const leap_range = 4
+
+// Prey that stirs this near can be in her reach by the time that she lands.
+const stirring_range = 6
 const standing_sight_range = 1
 const airborne_sight_range = 2
 const mice_per_ground = 4
@@ -372,3 +375,16 @@ pub fn Hunt.rat_glimpses(self) -> List<Cell> {
   @glimpses()
     .filter(cell => @animals.any(animal => animal.species is :cane_rat and animal.is_in(cell)))
 }
+
+// Returns the prey that she can tell has stirred near her this turn, or the cane rat if both have.
+// `seen_before` is last turn's glimpses. This goes by her senses alone, since naming a mouse that's
+// silent, or whose rustle could be a gust's, would give away what the grass hides.
+pub fn Hunt.stirring_prey(self, seen_before: [Cell]) -> Species? {
+  if @rat_rustles().any(cell => @is_near(cell)) { return :cane_rat }
+
+  is_heard = @rustles().any(cell => @is_near(cell) and not @wind.covers(cell))
+  is_seen = @glimpses().any(cell => not seen_before.has(cell))
+  if is_heard or is_seen { :mouse } else { none }
+}
+
+fn Hunt.is_near(self, cell: Cell) -> Bool { @serval.distance(cell) <= stirring_range }

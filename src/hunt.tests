@@ -490,3 +490,71 @@ test "she sees a cane rat as she does a mouse, and can tell them apart" {
     expect leaping.rat_glimpses() == if x <= 6 { [at(4, 4)] } else { [] }
   }
 }
+
+// Returns the prey that she senses stir if she listens for one more turn.
+fn Hunt.next_stir(self) -> Species? { @after_waiting(1).stirring_prey(@glimpses()) }
+
+// Returns a hunt whose one mouse is about to step east, with or without a rustle, and the cell that
+// it will enter.
+fn before_step(is_rustling: Bool) -> (Hunt, Cell) {
+  var hunt = staged([(:mouse, at(2, 4))], den)
+  while hunt.after_waiting(1).animals[0].is_rustling != is_rustling { hunt.act(:wait) }
+  (hunt, hunt.mouse_in(1))
+}
+
+// Returns a wind whose gust will cover this cell on the next turn, and rustle there or not.
+fn gust_over(cell: Cell, is_rustling: Bool) -> Wind {
+  var wind = Wind.new(10, random.new(1))
+  loop {
+    before = wind
+    wind.blow()
+    if wind.covers(cell) and wind.rustles().has(cell) == is_rustling { return before }
+  }
+}
+
+test "a mouse's rustle and a cane rat's bound are stirs within six cells, and no farther" {
+  away = each(2..=9)
+  (mouse, cell) = before_step(is_rustling: true)
+  rat = staged([(:cane_rat, at(2, 4))], at(4, 4 + away))
+  expect Hunt { ..mouse, serval: at(cell.x, 4 + away) }.next_stir()
+    == if away <= 6 { :mouse } else { none }
+  expect rat.next_stir() == if away <= 6 { :cane_rat } else { none }
+}
+
+test "a silent step is a stir only if she sees it" {
+  away = each(0..=6)
+  (hunt, cell) = before_step(is_rustling: false)
+  expect Hunt { ..hunt, serval: at(cell.x, 4 + away) }.next_stir()
+    == if away <= 1 { :mouse } else { none }
+}
+
+test "under a gust she can't tell a mouse from the wind, unless she sees it" {
+  (away, is_gust_rustling) = (each(0..=6), each(false, true))
+  (start, cell) = before_step(is_rustling: true)
+  hunt = Hunt { ..start, serval: at(cell.x, 4 + away), wind: gust_over(cell, is_gust_rustling) }
+  expect hunt.after_waiting(1).rustles().has(cell)
+  expect hunt.next_stir() == if away <= 1 { :mouse } else { none }
+  expect Hunt { ..hunt, animals: [] }.next_stir() is none
+}
+
+test "she can tell a cane rat even under a gust" {
+  hunt = staged([(:cane_rat, at(2, 4))], at(4, 10))
+  expect Hunt { ..hunt, wind: gust_over(at(4, 4), each(false, true)) }.next_stir() == :cane_rat
+}
+
+test "a cane rat is named ahead of a mouse, unless it's too far" {
+  (rat_row, prey) = each((9, Species.cane_rat), (10, Species.mouse))
+  expect staged([(:mouse, at(2, 4)), (:cane_rat, at(2, rat_row))], at(4, 3)).next_stir() == prey
+}
+
+test "an animal that's frozen beside her doesn't stir until it runs on" {
+  species = each(Species.all)
+  var hunt = staged([(species, at(4, 4))], at(5, 6))
+  hunt.act(:step(:north))
+  for _ in 0..3 {
+    expect hunt.glimpses() == [at(4, 4)] and hunt.next_stir() is none
+    hunt.act(:wait)
+  }
+
+  expect hunt.next_stir() == species
+}
