@@ -1,8 +1,11 @@
 // The state of the interface, and what the player can do to it. It knows nothing of the terminal.
+import ./animal { Species }
 import ./game { Game, Kitten }
 import ./grid { Cell, Direction }
 import ./hunt { Action, Haul }
 import ./memory { Memory }
+
+const max_wait_turns = 20
 
 pub type HelpPage = mice | cane_rats
 
@@ -39,6 +42,25 @@ pub fn App.move(edit self, direction: Direction) {
 
 // She keeps her aim, so she can lie in ambush.
 pub fn App.wait(edit self) { @play(:wait) }
+
+// Listens and marks, turn after turn, until prey stirs near her, she gives up or the night ends.
+pub fn App.wait_for_prey(edit self) {
+  require @game.outcome() is :hunting and @game.hunt.landing is none
+
+  var turns = 0, prey: Species? = none
+  while prey is none and turns < max_wait_turns {
+    seen_before = @game.hunt.glimpses()
+    @wait()
+    turns += 1
+
+    // Dawn keeps its own notice, and it's too late for a player to mark anything.
+    if @game.outcome() is not :hunting { return }
+    @mark_rustles()
+    prey = @game.hunt.stirring_prey(seen_before)
+  }
+
+  @notice = describe_wait(turns, prey)
+}
 
 // Her aim starts on the nearest of the freshest rustles in reach.
 pub fn App.take_aim(edit self) {
@@ -141,4 +163,14 @@ fn describe_turn(before: Tally, after: Game) -> Text {
   }
 
   if catch_count > 0 { "{cheer}The kittens need {short} more." } else { "" }
+}
+
+fn describe_wait(turns: Int, prey: Species?) -> Text {
+  news = match prey {
+    some(:mouse) => "A mouse!"
+    some(:cane_rat) => "A cane rat!"
+    none => "Nothing came."
+  }
+
+  "Waited {turns.with_noun("turn", "turns")}. {news}"
 }

@@ -239,6 +239,7 @@ fn ground_keys(edit app: App) {
   }
 
   if ui.is_pressed(:char(' ')) or ui.is_pressed(:char('.')) { app.wait() }
+  if ui.is_pressed(:char('w')) { app.wait_for_prey() }
   if ui.is_pressed(:char('m')) { app.mark_rustles() }
 
   if app.aim is some(aim) {

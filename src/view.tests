@@ -2,7 +2,7 @@
 import random
 import ./bot
 import ./grid { Cell }
-import ./hunt { Haul }
+import ./hunt { Haul, Hunt }
 
 type Player { app: App, session: ui.Session, screen: Text = "", runs: List<List<Run>> = [] }
 
@@ -219,7 +219,19 @@ test "feeding them on the fourth night wins" {
   expect player.app.game.night is :fourth
 }
 
-type Keystroke = north | east | south | west | space | enter | mark | toggle | escape | new | help
+type Keystroke =
+  | north
+  | east
+  | south
+  | west
+  | space
+  | enter
+  | mark
+  | toggle
+  | escape
+  | new
+  | help
+  | wait
 
 test "no keys break the game or show too much, at any hour" (
   seed: u32,
@@ -230,12 +242,12 @@ test "no keys break the game or show too much, at any hour" (
   if is_late {
     for _ in 0..235 {
       witness.player.app.wait()
-      witness.listen()
+      witness.listen(witness.player.app.game.hunt)
     }
   }
 
   for key in keys {
-    witness.press(["k", "l", "j", "h", " ", "\r", "m", "x", "\x1b", "n", "?"][Int(key)])
+    witness.press(["k", "l", "j", "h", " ", "\r", "m", "x", "\x1b", "n", "?", "w"][Int(key)])
     screen = witness.player.screen
     expect screen.lines().size == 24 and not screen.contains("…")
   }
@@ -461,8 +473,7 @@ type Witness {
   shown: Set<Text> = Set(),
 }
 
-fn Witness.listen(edit self) {
-  hunt = @player.app.game.hunt
+fn Witness.listen(edit self, hunt: Hunt) {
   if hunt.turn < @heard.size { (@heard, @rats_heard) = ([], []) }
   if hunt.turn > @heard.size {
     @heard.push(hunt.rustles())
@@ -471,10 +482,18 @@ fn Witness.listen(edit self) {
 }
 
 fn Witness.press(edit self, key: Str) {
+  var watcher = copy @player.app
   @player.press(key)
-  @listen()
   app = @player.app
   hunt = app.game.hunt
+
+  // She hears the turns that w passes over, too.
+  while watcher.game.hunt.turn + 1 < hunt.turn and key == "w" {
+    watcher.wait()
+    @listen(watcher.game.hunt)
+  }
+
+  @listen(hunt)
   if app.help is not none or app.game.is_over() { return }
 
   signs = expected_signs(app, @heard, @rats_heard)
@@ -864,4 +883,116 @@ test "three bounds show as ~~, == and ##, and m marks just those cells, unless a
   player.press("m")
   expect cells.filter(cell => player.app.memory.marks.has(cell))
     == if is_windy { [] } else { [cells[0], cells[2], cells[4]] }
+}
+
+fn Player.expect_notice(self, notice: Str, turns_left: Int) {
+  captions = @captions()
+  expect captions[2].trim() == notice and captions[0].contains("Dawn in {turns_left} ")
+}
+
+fn Player.expect_to_ignore(edit self, key: Str) {
+  (before, screen) = (@app, @screen)
+  @press(key)
+  expect @screen == screen and @app.notice == before.notice and @app.aim == before.aim
+  expect @app.game.hunt.turn == before.game.hunt.turn and @app.memory == before.memory
+}
+
+test "w waits until a mouse rustles within six cells, and marks the rustles on the way" {
+  var player = Player.new(16)
+  player.press("w")
+  player.expect_notice("Waited 11 turns. A mouse!", 229)
+
+  (mouse, marks) = (Cell { x: den.x + 6, y: den.y + 1 }, player.app.memory.marks)
+  expect player.glyph_at(mouse) == "**" and marks.has(mouse)
+  expect marks.size == 6 and marks.count(cell => den.distance(cell) is 7 | 8) == 5
+}
+
+test "w gives up after 20 turns, and the next one counts afresh" {
+  var player = Player.new(6)
+  player.press("w")
+  player.expect_notice("Waited 20 turns. Nothing came.", 220)
+  expect player.app.memory.marks.size == 5
+  player.press("w")
+  player.expect_notice("Waited 6 turns. A mouse!", 214)
+  expect player.app.memory.marks.size == 7
+}
+
+test "a gust that rustles all around her doesn't stop w" {
+  var player = Player.new(3), near_rustles = 0
+  player.press(" ".repeat(49))
+  var watcher = copy player.app
+  for _ in 0..20 {
+    watcher.wait()
+    near_rustles += watcher.game.hunt.rustles().count(cell => den.distance(cell) <= 6)
+  }
+
+  player.press("w")
+  player.expect_notice("Waited 20 turns. Nothing came.", 171)
+  expect near_rustles > 2
+}
+
+test "w works while she aims, and she keeps her aim" {
+  var player = Player.new(16), walker = Player.new(16)
+  player.press("pllw")
+  walker.press("w")
+  player.expect_notice("Waited 11 turns. A mouse!", 229)
+  expect player.app.memory.marks == walker.app.memory.marks
+  aim = Cell { x: den.x + 2, y: den.y }
+  expect player.app.aim == aim and player.glyph_at(aim) == "[]"
+}
+
+test "w stops at dawn, and then does nothing" {
+  var player = Player.new(16)
+  player.press(" ".repeat(235))
+  expect player.screen.contains("Dawn in 5 ")
+  player.press("w")
+  expect player.app.game.hunt.turn == 240
+  expect player.captions()[2].trim()
+    == "Dawn finds a kitten hungry, and she must lead them to another meadow."
+  player.expect_to_ignore("w")
+}
+
+// Returns next turn's rustles if they're all in still grass, and are just a cane rat's 6 cells from
+// her and a mouse's 2 cells from her.
+fn rat_and_mouse(app: App) -> List<Cell>? {
+  var next = copy app
+  next.wait()
+  hunt = next.game.hunt
+  [mouse, rat] = hunt.rustles() else return none
+  if hunt.rat_rustles() != [rat] or hunt.wind.covers(mouse) or hunt.wind.covers(rat) { return none }
+  if hunt.serval.distance(rat) == 6 and hunt.serval.distance(mouse) == 2 {
+    [mouse, rat]
+  } else {
+    none
+  }
+}
+
+test "w names the cane rat if a nearer mouse stirs too, and marks both" {
+  var player = listen_until(app => rat_and_mouse(app) is not none)
+  cells = rat_and_mouse(player.app) else panic("they were there")
+  for mark in copy player.app.memory.marks { player.app.toggle_mark(mark) }
+  turns_left = 280 - player.app.game.hunt.turn
+  player.press("w")
+  player.expect_notice("Waited 1 turn. A cane rat!", turns_left - 1)
+  expect cells.all(cell => player.app.memory.marks.has(cell))
+}
+
+test "w does nothing in the air, and she lands as soon as ever" {
+  var player = Player.new(16)
+  player.press(" ".repeat(11) + "pp")
+  expect player.screen.contains("She soars") and player.screen.contains("++")
+
+  player.session.advance(800ms)
+  player.expect_to_ignore("w")
+  player.session.advance(100ms)
+  player.press("")
+  expect player.app.game.hunt.landing is none and player.app.game.hunt.turn == 13
+  expect player.app.memory.marks.is_empty()
+}
+
+test "w does nothing in the help, or once the night has ended" {
+  (scene, keys) = each((Scene.walking, "?"), (:aiming, "?l"), (:fed, ""), (:lost, ""), (:won, ""))
+  var player = Player.in_scene(scene)
+  player.press(keys)
+  player.expect_to_ignore("w")
 }
