@@ -996,3 +996,70 @@ test "w does nothing in the help, or once the night has ended" {
   player.press(keys)
   player.expect_to_ignore("w")
 }
+
+// Does by hand what w does, going only by the screen, and returns the notice that w should give.
+fn Player.tap_until_prey(edit self) -> Text {
+  near = all_cells().filter(cell => @app.game.hunt.serval.distance(cell) <= 6)
+  for turns in 1..=20 {
+    before = near.map(cell => @glyph_at(cell))
+    @press(" m")
+    if @screen.contains("Dawn finds") { return @app.notice }
+
+    var is_rat = false, is_mouse = false
+    for i, cell in near {
+      glyph = @glyph_at(cell)
+      if glyph is "##" | "#/" or (shows_rat(glyph) and not shows_rat(before[i])) { is_rat = true }
+      if glyph == "**" or (shows_mouse(glyph) and not shows_mouse(before[i])) { is_mouse = true }
+    }
+
+    waited = if turns == 1 { "Waited 1 turn." } else { "Waited {turns} turns." }
+    if is_rat { return "{waited} A cane rat!" }
+    if is_mouse { return "{waited} A mouse!" }
+  }
+
+  "Waited 20 turns. Nothing came."
+}
+
+fn shows_mouse(glyph: Str) -> Bool { glyph is "o~" | "o/" | "@~" | "&/" }
+fn shows_rat(glyph: Str) -> Bool { glyph is "O~" | "O/" | "@O" | "%/" }
+
+test "all night, w does just what a player would who tapped Space and m and watched the screen" {
+  (seed, night, walk) = each(
+    (u32(16), Night.first, ""),
+    (2, :second, "hhhkk"),
+    (1, :third, "hhhhhhhhhhkkkkk"),
+    (4, :fourth, "llljjpl"),
+  )
+
+  var waiter = Player.at_dusk(seed, night), tapper = Player.at_dusk(seed, night)
+  waiter.press(walk)
+  tapper.press(walk)
+  while not waiter.app.game.is_over() {
+    waiter.press("w")
+    expect waiter.app.notice == tapper.tap_until_prey()
+    expect waiter.app.game.hunt.turn == tapper.app.game.hunt.turn
+    expect waiter.app.memory == tapper.app.memory and waiter.app.aim == tapper.app.aim
+    expect waiter.runs[..21] == tapper.runs[..21]
+  }
+}
+
+test "a rustle on the turn of dawn isn't named or marked, since m would come too late" {
+  var late_rustles = 0
+  for seed in 0..5 {
+    var player = Player.new(u32(seed))
+    player.press("hhhhhhhhhhkkkkk")
+    while player.app.game.hunt.turn < 239 { player.app.wait() }
+    player.press("w")
+    expect player.screen.contains("Dawn finds a kitten hungry")
+      and player.app.memory.marks.is_empty()
+    if player.app.game.hunt.stirring_prey([]) is not none { late_rustles += 1 }
+  }
+
+  expect late_rustles > 0
+}
+
+test "prey that stirs on the 20th turn is named" {
+  var player = Player.new(6)
+  player.press(" ".repeat(6) + "w")
+  player.expect_notice("Waited 20 turns. A mouse!", 214)
+}
