@@ -15,12 +15,15 @@ Bring one meal for each kitten to the den before the first dawn, two before the 
 |-|-|
 | Arrows or `hjkl` | Step, which takes a turn and freezes the animals nearby |
 | Space or `.` | Listen for a turn, even while aiming |
+| `w` | Wait for prey: listen and mark for up to 20 turns, even while aiming |
 | `m` | Mark the rustles on the screen, apart from any under a gust |
 | Enter or `p` | Take aim. The arrows then move the aim, and Enter leaps |
 | `x`, Esc | While aiming: mark or erase that cell, and stop aiming |
 | `?`, `q` | Show the rules, whose two pages the arrows turn, and quit |
 
 A rustle shows as `**`, then `++`, then `--`. A mouse runs one cell a turn. Mice don't stop at the seeds: they snatch one and run on, by any run from there, even the one that they came by. A gust (`//`) rustles too. Each miss teaches the mice nearby to favor other runs, and after a few most of them stay underground, so move between the four hunting grounds.
+
+`w` is a shortcut for Space and `m`, turn after turn. She stops as soon as she hears or sees a mouse or a cane rat stir within 6 cells, which is near enough to be in reach by the time that she lands. Otherwise she gives up after 20 turns, or at dawn. The wind doesn't stop her, and nor does an unseen mouse under a gust, which sounds just the same.
 
 From the third night, each hunting ground also has a cane rat. It bounds two cells a turn, so aim four cells along its run. Every bound rustles where it comes down, as `##`, then `==`, then `~~`. It takes any landing within 7 cells as an alarm, even a catch, and once it's down a burrow it stays until 80 turns after the last. It's too heavy to leap with, so take it to the den.
 

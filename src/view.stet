@@ -66,12 +66,12 @@ const advice = """
   there, even the one that they came by.
 
   Steps freeze the mice within five cells for a while, and they run on as you
-  spring. Be still, and let them come.
+  spring. Be still, and let them come: w waits up to 20 turns for prey to stir
+  within six cells, and marks the rustles on the way, as m does.
+  A gust // rustles too. m skips whatever is under one.
 
   Each miss teaches the mice nearby to favor other runs. After a few, most stay
   underground, so try another of the four hunting grounds.
-
-  A gust // rustles too. m skips whatever is under one.
   """
 
 const rat_story = """
@@ -243,12 +243,12 @@ fn ground_keys(edit app: App) {
   if ui.is_pressed(:char('m')) { app.mark_rustles() }
 
   if app.aim is some(aim) {
-    key_line("arrows aim, enter LEAP, space listen, m mark, x mark/erase here, esc back")
+    key_line("arrows aim, enter LEAP, space listen, w wait, m mark, x mark/erase, esc back")
     if is_confirmed() { app.leap(aim) }
     if ui.is_pressed(:char('x')) { app.toggle_mark(aim) }
     if ui.is_pressed(:escape) { app.stop_aiming() }
   } else {
-    key_line("arrows step, space listen, m mark rustles, enter aim, ? help, q quit")
+    key_line("arrows step, space listen, w wait, m mark rustles, enter aim, ? help, q quit")
     if is_confirmed() { app.take_aim() }
   }
 }

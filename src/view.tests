@@ -1063,3 +1063,16 @@ test "prey that stirs on the 20th turn is named" {
   player.press(" ".repeat(6) + "w")
   player.expect_notice("Waited 20 turns. A mouse!", 214)
 }
+
+test "both key lines and the help tell of w, and fit" {
+  (keys, line) = each(
+    ("", "arrows step  space listen  w wait  m mark rustles  enter aim  ? help  q quit"),
+    ("p", "arrows aim  enter LEAP  space listen  w wait  m mark  x mark/erase  esc back"),
+    ("?", "w waits up to 20 turns for prey to stir"),
+  )
+
+  var player = Player.new(1)
+  player.press(keys)
+  expect player.screen.contains(line)
+  player.expect_to_fit()
+}

@@ -39,6 +39,8 @@ fn main() {
   // She lands by herself, after a moment in the air.
   terminal.add("pllp".bytes)
   wait_for(terminal, edit screen, "will favor other runs")
+  terminal.add("w".bytes)
+  wait_for(terminal, edit screen, "Waited ")
   terminal.add("q".bytes)
 
   // Read to the end, since it can't end while the terminal's buffer is full.
