@@ -380,6 +380,20 @@ pub fn Hunt.rat_glimpses(self) -> List<Cell> {
 // `seen_before` is last turn's glimpses. This goes by her senses alone, since naming a mouse that's
 // silent, or whose rustle could be a gust's, would give away what the grass hides.
 pub fn Hunt.stirring_prey(self, seen_before: [Cell]) -> Species? {
+  // She notices every stir within 6 cells that she can sense, and nothing else.
+  claim if @landing is none {
+    (result is not none) == any animal in @animals {
+      cell = animal.cell()
+      is_heard = animal.is_rustling and (animal.species is :cane_rat or not @wind.covers(cell))
+      is_seen = animal.is_in(cell) and @serval.distance(cell) <= 1 and not seen_before.has(cell)
+      @serval.distance(cell) <= 6 and (is_heard or is_seen)
+    }
+  }
+
+  claim (result is some(:cane_rat)) == any animal in @animals {
+    animal.species is :cane_rat and animal.is_rustling and @serval.distance(animal.cell()) <= 6
+  }
+
   if @rat_rustles().any(cell => @is_near(cell)) { return :cane_rat }
 
   is_heard = @rustles().any(cell => @is_near(cell) and not @wind.covers(cell))
@@ -388,3 +402,44 @@ pub fn Hunt.stirring_prey(self, seen_before: [Cell]) -> Species? {
 }
 
 fn Hunt.is_near(self, cell: Cell) -> Bool { @serval.distance(cell) <= stirring_range }
+
+// She never cries wolf. If she names an animal after listening for a turn, then one of that kind
+// has really just moved, and is within 6 cells.
+pub fn stir_is_real(hunt: Hunt) -> ProofOnly<Bool> fails nothing {
+  require hunt.landing is none
+  claim result
+
+  var next = copy hunt
+  next.act(:wait) catch _ { return proof_only(false) }
+  prove next.animals.size == hunt.animals.size and next.serval == hunt.serval
+  prove every i, animal in next.animals {
+    identical(animal, hunt.animals[i].after_turn(next.runs, next.turn))
+  }
+
+  prove every i, animal in next.animals {
+    if animal.cell() == hunt.animals[i].cell() {
+      not animal.is_rustling and (animal.is_underground or not hunt.animals[i].is_underground)
+    } else {
+      animal.species is :mouse or animal.is_rustling
+    }
+  }
+
+  seen = hunt.glimpses()
+  prove every i, animal in next.animals {
+    if animal.is_in(animal.cell())
+        and hunt.serval.distance(animal.cell()) <= 1
+        and not seen.has(animal.cell()) {
+      animal.cell() != hunt.animals[i].cell()
+    }
+  }
+
+  species = next.stirring_prey(seen) else return proof_only(true)
+  proof_only(
+    any i,
+    animal in next.animals {
+      animal.species == species
+        and animal.cell() != hunt.animals[i].cell()
+        and hunt.serval.distance(animal.cell()) <= 6
+    },
+  )
+}
