@@ -47,8 +47,41 @@ pub fn App.wait(edit self) { @play(:wait) }
 pub fn App.wait_for_prey(edit self) {
   require @game.outcome() is :hunting and @game.hunt.landing is none
 
+  // It takes 1 to 20 turns, and never goes on past dawn.
+  spec start = (old @game).hunt.turn
+  claim 1 <= @game.hunt.turn - start <= 20 and @game.hunt.turn <= @game.night.turns
+
+  // It's only a shortcut.
+  claim if after_taps(old self, @game.hunt.turn - start) returns tapped {
+    identical(self, App { ..tapped, notice: @notice })
+  }
+
+  // She waits past no stir, and stops early only for one, or for dawn.
+  claim every turn in 1..@game.hunt.turn - start {
+    if stir_at_tap(old self, turn) returns stir { stir is none }
+  }
+
+  claim if @game.outcome() is :hunting
+      and stir_at_tap(old self, @game.hunt.turn - start) returns stir {
+    (stir is not none or @game.hunt.turn == start + 20)
+      and @notice == describe_wait(@game.hunt.turn - start, stir)
+  }
+
   var turns = 0, prey: Species? = none
   while prey is none and turns < max_wait_turns {
+    invariant 0 <= turns <= 20 and @game.hunt.turn == start + turns
+    invariant @game.outcome() is :hunting and @game.hunt.landing is none
+    invariant if after_taps(old self, turns) returns tapped { identical(self, tapped) }
+    invariant if turns == 0 {
+      prey is none
+    } else {
+      if stir_at_tap(old self, turns) returns stir { stir == prey }
+    }
+
+    invariant every turn in 1..turns {
+      if stir_at_tap(old self, turn) returns stir { stir is none }
+    }
+
     seen_before = @game.hunt.glimpses()
     @wait()
     turns += 1
@@ -60,6 +93,20 @@ pub fn App.wait_for_prey(edit self) {
   }
 
   @notice = describe_wait(turns, prey)
+}
+
+// What Space and then `m` do, this many times over. `m` does nothing once the night has ended.
+fn after_taps(app: App, count: Int) -> App {
+  if count <= 0 { return copy app }
+  var next = after_taps(app, count - 1)
+  next.wait()
+  if next.game.outcome() is :hunting { next.mark_rustles() }
+  next
+}
+
+fn stir_at_tap(app: App, count: Int) -> Species? {
+  seen_before = after_taps(app, count - 1).game.hunt.glimpses()
+  after_taps(app, count).game.hunt.stirring_prey(seen_before)
 }
 
 // Her aim starts on the nearest of the freshest rustles in reach.
