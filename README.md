@@ -36,6 +36,7 @@ From the third night, each hunting ground also has a cane rat. It bounds two cel
 - **Footsteps.** A step or a landing freezes the animals that are above ground within 5 cells, and no others. That lasts four turns, unless she steps or springs again.
 - **Kittens.** She keeps each catch until she's at the den, or the night ends. The meals eaten and in her jaws always equal the mice caught tonight, plus three for each cane rat. The kittens share all that she brings evenly. A night is won exactly when each has had enough, and otherwise lost once it's dawn and she's on the ground. The game is over exactly when a night is lost or the fourth is won. Each night has a higher chance of gusts than the last.
 - **What she knows.** She sees just the animals that are above ground within 1 cell, or from the air within 2 of her target, and knows where one is a cane rat. She knows of every burrow within 2 cells of her, even at dusk, and finds none farther off. `m` marks just the remembered rustles that no gust covers.
+- **Waiting for prey.** A wait takes 1 to 20 turns, and never goes past dawn. Apart from the notice, the game is then exactly as if she had listened and marked once for each turn, with no marking once it's dawn. It ends at dawn, on the 20th turn, or on the first turn that she senses a stir, and no sooner. A stir is a cane rat's bound within 6 cells, a mouse's rustle there that no gust covers, or an animal that she sees in a cell where she saw none the turn before. It counts as a cane rat's exactly when one has bounded within 6 cells, and an animal of the kind that she takes it for has always really just moved there. Which keys do these things, and the notice's words, are only tested.
 - **The screen.** Its code can't read the animals, and asks for a game's runs only once that game is over. It could still play a copy of the game ahead, and it's only tested that nothing like that shows. Given what she sees and remembers, the sign that's chosen for a cell is a cane rat exactly where she sees one, and a mouse exactly where she sees only mice. It never gives a rustle the wrong age, and a rustle's sign is a cane rat's just when one made the freshest rustle there. Passing those in and drawing the sign are only tested.
 
 These cover the turns that finish. That the game never panics is only tested.
@@ -43,6 +44,7 @@ These cover the turns that finish. That the game never panics is only tested.
 ## What's checked as it runs
 - That a run has no gaps, never doubles back and is an even number of steps long, as it's made.
 - That no turn is played after a night has ended, and that the next night begins only once the kittens are fed.
+- That a wait for prey starts only on the ground.
 
 ## What's only tested
 - Distances, directions, which cells a gust covers, and that an animal down its burrow is in no cell. The proofs take these as they're written.
@@ -51,8 +53,9 @@ These cover the turns that finish. That the game never panics is only tested.
 - How gusts move, that a gust stays over its rustle until that fades, and that the later nights really have more of them.
 - That over a whole night, her steps and waiting never change which runs the mice take.
 - The keys and the screen. As she walks, aims and leaps, each cell is compared with a model of what she senses: it has the right glyph, a gust shows wherever it covers one, and no color gives away anything hidden. No two signs look alike without color, even in a gust. The screens fit 80 by 24, even at the widest that her jaws and the kittens' meals get.
+- That `w` stops just where a player would who tapped Space and `m` and watched the screen, over four whole nights, and that it does nothing in the air, in the help or after a night has ended.
 - That it can be won by ear. Of meadows 0 to 19, a bot that learns the runs from its marks and hunts both animals wins at least 11. Not every meadow is known to be winnable.
 - That mice alone win less often. The same bot wins 4 at most if it leaps only at mice, and 6 if it also leaves each ground once it has caught all four there.
 - That five ways of playing without learning the runs do badly on those meadows. A bot that leaps at the sound, and one that leaps straight ahead of it, win none. Three lie in wait at the seeds and mark nothing, and each wins 4 at most: one leaps at a patch when a mouse is 1 or 2 steps from it, one only at 2, and one at 2 or when a cane rat comes down 4 steps from it, having been farther off. No other way to play is tested.
 
-The rules are in src/hunt.stet, src/animal.stet and src/game.stet, and NOTES.md has the numbers.
+The rules are in src/hunt.stet, src/animal.stet and src/game.stet, the wait for prey is in src/app.stet, and NOTES.md has the numbers.

@@ -95,7 +95,8 @@ pub fn App.wait_for_prey(edit self) {
   @notice = describe_wait(turns, prey)
 }
 
-// What Space and then `m` do, this many times over. `m` does nothing once the night has ended.
+// The model for those claims, which the game never runs: what Space and then `m` do, this many
+// times over. `m` does nothing once the night has ended.
 fn after_taps(app: App, count: Int) -> App {
   if count <= 0 { return copy app }
   var next = after_taps(app, count - 1)
@@ -104,6 +105,7 @@ fn after_taps(app: App, count: Int) -> App {
   next
 }
 
+// Returns the prey that she senses on the last of those turns.
 fn stir_at_tap(app: App, count: Int) -> Species? {
   seen_before = after_taps(app, count - 1).game.hunt.glimpses()
   after_taps(app, count).game.hunt.stirring_prey(seen_before)

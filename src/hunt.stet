@@ -416,6 +416,7 @@ pub fn stir_is_real(hunt: Hunt) -> ProofOnly<Bool> fails nothing {
     identical(animal, hunt.animals[i].after_turn(next.runs, next.turn))
   }
 
+  // An animal that stays put makes no sound and doesn't come into sight, and no bound is silent.
   prove every i, animal in next.animals {
     if animal.cell() == hunt.animals[i].cell() {
       not animal.is_rustling and (animal.is_underground or not hunt.animals[i].is_underground)
