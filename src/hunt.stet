@@ -435,12 +435,11 @@ pub fn stir_is_real(hunt: Hunt) -> ProofOnly<Bool> fails nothing {
   }
 
   species = next.stirring_prey(seen) else return proof_only(true)
-  proof_only(
-    any i,
-    animal in next.animals {
-      animal.species == species
-        and animal.cell() != hunt.animals[i].cell()
-        and hunt.serval.distance(animal.cell()) <= 6
-    },
-  )
+  spec has_moved_near = any i, animal in next.animals {
+    animal.species == species
+      and animal.cell() != hunt.animals[i].cell()
+      and hunt.serval.distance(animal.cell()) <= 6
+  }
+
+  proof_only(has_moved_near)
 }
