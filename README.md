@@ -30,16 +30,19 @@ From the third night, each hunting ground also has a cane rat. It bounds two cel
 ## What's proved
 - **Rustles.** Each one that she hears is in a cell that a gust covers, or that an animal has just moved into. She hears every rustle within 8 cells, and no other. A cane rat rustles on every bound, only where it comes down, and nothing else sounds like one.
 - **Runs.** An animal is always on one of the meadow's runs, which are the same every night. Whenever it moves, a mouse goes exactly one cell and a cane rat exactly two. One that's above ground and isn't frozen moves on every turn, even on the seeds and whatever it fears, unless it's going down its burrow. It goes underground only at the end of a run to a burrow.
-- **Animals don't cheat.** In every turn of the hunt, each animal moves by its own state, the time and all of the meadow's runs. Wherever she aims, the animals do just the same as she springs, and they move once more before they hear her land.
-- **Alarms.** A miss is heard by the animals within 7 cells, a catch by the cane rats within 7 cells, and no animal hears any other alarm. An animal leaves the end of a run only by the start of one. When it changes runs, no other run from there is less feared, going by how near each passes to the alarms that it has heard in the last 80 turns. A rest wears off a turn at a time. A mouse that has rested stays in only if it fears every way out, which one miss can't cause. A cane rat that has rested stays in exactly as long as it has heard an alarm in the last 80 turns.
+- **Animals don't cheat.** Each one moves by what it knows: its own state, the time and the runs. None can tell where she has aimed. They do just the same as she springs, whatever her target, and move once more before they hear her land.
+- **Alarms.** A miss is heard by the animals within 7 cells, and a catch by the cane rats within 7 cells. There are no other alarms. At the end of a run, an animal takes one of the runs from there that it fears least. It fears a run more the nearer that passes to the alarms that it has heard in the last 80 turns.
+- **Burrows.** An animal's rest wears off a turn at a time. After that, a mouse stays down only if it fears every way out, which one miss can't cause. A cane rat stays down exactly until 80 turns after the last alarm that it heard.
 - **Pounces.** From the ground she can pounce on any cell within 4, unless she's carrying a cane rat. A leap with one is always refused, and changes nothing in the game. Once she's in the air, nothing changes her course. She lands there on the second turn, and her catch is the number of mice and of cane rats in that cell once they have moved. None is left in it, and the catch and the animals at large always add up.
 - **Footsteps.** A step or a landing freezes the animals that are above ground within 5 cells, and no others. That lasts four turns, unless she steps or springs again.
-- **Kittens.** She keeps each catch until she's at the den, or the night ends. The meals eaten and in her jaws always equal the mice caught tonight, plus three for each cane rat. The kittens share all that she brings evenly. A night is won exactly when each has had enough, and otherwise lost once it's dawn and she's on the ground. The game is over exactly when a night is lost or the fourth is won. Each night has a higher chance of gusts than the last.
-- **What she knows.** She sees just the animals that are above ground within 1 cell, or from the air within 2 of her target, and knows where one is a cane rat. She knows of every burrow within 2 cells of her, even at dusk, and finds none farther off. `m` marks just the remembered rustles that no gust covers.
-- **Waiting for prey.** A wait takes 1 to 20 turns, and never goes past dawn. Apart from the notice, the game is then exactly as if she had listened and marked once for each turn, with no marking once it's dawn. It ends at dawn, on the 20th turn, or on the first turn that she senses a stir, and no sooner. A stir is a cane rat's bound within 6 cells, a mouse's rustle there that no gust covers, or an animal that she sees in a cell where she saw none the turn before. It counts as a cane rat's exactly when one has bounded within 6 cells, and an animal of the kind that she takes it for has always really just moved there. Which keys do these things, and the notice's words, are only tested.
-- **The screen.** Its code can't read the animals, and asks for a game's runs only once that game is over. It could still play a copy of the game ahead, and it's only tested that nothing like that shows. Given what she sees and remembers, the sign that's chosen for a cell is a cane rat exactly where she sees one, and a mouse exactly where she sees only mice. It never gives a rustle the wrong age, and a rustle's sign is a cane rat's just when one made the freshest rustle there. Passing those in and drawing the sign are only tested.
+- **Kittens.** She keeps each catch until she's at the den, or the night ends. The meals eaten and in her jaws always equal the mice caught tonight, plus three for each cane rat. The kittens eat all that she brings, and none gets two meals more than another. A night is won exactly when each has had enough, and otherwise lost once it's dawn and she's on the ground. The game is over exactly when a night is lost or the fourth is won. Each night has a higher chance of gusts than the last.
+- **What she knows.** She sees just the animals that are above ground within 1 cell, or from the air within 2 of her target, and knows where one is a cane rat. She knows of every burrow within 2 cells of her, even at dusk, and finds none farther off. Marking adds just the remembered rustles that no gust covers.
+- **Waiting for prey.** A wait takes 1 to 20 turns. It ends on the first turn that she senses a stir, on the 20th, or at dawn, whichever comes first. Apart from the notice, the game is then exactly as if she had listened and marked once for each turn, with no marking once it's dawn.
+- **Stirs.** She senses a cane rat's bound within 6 cells, a mouse's rustle within 6 cells that no gust covers, and an animal that she sees in a cell where she saw none the turn before. Nothing else counts, so a mouse can pass unnoticed. She takes a stir for a cane rat exactly when one has bounded within 6 cells, and otherwise for a mouse. An animal of that kind has always really just moved, and is within 6 cells.
+- **The screen.** Its code can't read the animals, and asks for the runs only once the game is over. It could still play a copy of the game ahead, and it's only tested that nothing like that shows.
+- **Signs.** Given what she sees, a cell gets a cane rat's sign exactly where she sees one, and a mouse's exactly where she sees only mice. If a cell gets a rustle's sign, that matches the age and the kind of rustle that she remembers there. It's only tested that rustles show when they should, and that she remembers their true ages.
 
-These cover the turns that finish. That the game never panics is only tested.
+The proofs don't cover which key does what, the words of the notices, or the code that hands her senses to the screen and draws it. Those are only tested, and so is that the game never crashes.
 
 ## What's checked as it runs
 - That a run has no gaps, never doubles back and is an even number of steps long, as it's made.
@@ -49,6 +52,7 @@ These cover the turns that finish. That the game never panics is only tested.
 ## What's only tested
 - Distances, directions, which cells a gust covers, and that an animal down its burrow is in no cell. The proofs take these as they're written.
 - The shape of the networks, the number of mice and cane rats and which nights have them, how long they rest and how often a mouse rustles.
+- How long each night lasts, and how many meals the kittens need.
 - That the first two nights play as they did before there were cane rats, against six recorded nights.
 - How gusts move, that a gust stays over its rustle until that fades, and that the later nights really have more of them.
 - That over a whole night, her steps and waiting never change which runs the mice take.
