@@ -1076,3 +1076,57 @@ test "both key lines and the help tell of w, and fit" {
   expect player.screen.contains(line)
   player.expect_to_fit()
 }
+
+fn Player.is_asked(self) -> Bool {
+  @screen.contains("Quit, and lose this game?") and not @session.has_quit()
+}
+
+test "a slip from w onto q only asks, and then n goes back and y quits" {
+  var player = Player.new(16)
+  player.press("wp")
+  expect player.screen.contains("Dawn in 229 ") and player.app.aim is not none
+  before = player.runs
+  player.press("q")
+  expect player.is_asked() and player.screen.contains("y quit  n go back")
+  player.expect_to_fit()
+
+  for key in ["q", "w", " ", "\r"] { player.expect_to_ignore(key) }
+  player.press("n")
+  expect player.runs == before and not player.session.has_quit()
+  player.press("qy")
+  expect player.session.has_quit()
+}
+
+test "she hangs in the air while q asks, and lands as ever after Esc" {
+  var player = Player.new(16), unasked = Player.new(16)
+  player.press("plp")
+  player.press("q")
+  player.session.advance(3s)
+  player.press("")
+  expect player.is_asked()
+
+  player.press("\x1b")
+  player.expect_notice("She soars above the seed heads...", 239)
+  player.session.advance(900ms)
+  player.press("")
+  unasked.press("plp ")
+  expect player.screen.contains("Dawn in 238 ") and player.runs == unasked.runs
+}
+
+test "q quits at once before the first turn, and once the game is over" {
+  lost = "\r" + " ".repeat(240)
+  var player = Player { app: App.new(16), session: ui.Session.new((80, 24)) }
+  player.press(each("", "\r", "\rplxm", lost, lost + "?", lost + "n"))
+  player.press("q")
+  expect player.session.has_quit()
+}
+
+test "q asks in the help, and n goes back to the same page" {
+  var player = Player.new(16)
+  player.press(each(" ?", " ?l"))
+  page = player.screen
+  player.press("q")
+  expect player.is_asked()
+  player.press("n")
+  expect player.screen == page
+}
