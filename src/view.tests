@@ -1130,3 +1130,18 @@ test "q asks in the help, and n goes back to the same page" {
   player.press("n")
   expect player.screen == page
 }
+
+test "no one key loses a game that's under way, even if it's held down, apart from Ctrl-C" {
+  (scene, keys) =
+    each((Scene.walking, ""), (:aiming, " "), (:leaping, ""), (:fed, ""), (:fed, "\r"))
+
+  var start = Player.in_scene(scene)
+  start.press(keys + each("", "?", "?l"))
+  specials = ["A", "B", "C", "D", "F", "H", "2~", "3~", "5~", "6~"].map(code => "\x1b[{code}")
+  for key in List.filled_by(128, code => "{Char(u8(code))}") + specials {
+    if key == "\x03" { continue }
+    var player = Player { app: start.app, session: ui.Session.new((80, 24)) }
+    player.press(key.repeat(3))
+    expect (key, player.session.has_quit(), player.app.seed) == (key, false, start.app.seed)
+  }
+}
