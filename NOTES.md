@@ -15,6 +15,7 @@
 9. **She has to learn the runs.** A player who learns them and hunts both animals usually wins. One who only lies in wait at the seeds seldom does. Mice alone win less often than both animals.
 10. **`w` is only a shortcut.** Apart from the notice, the game is then exactly as if I had pressed Space and `m` once for each turn that she waited.
 11. **A wait is short.** It takes 1 to 20 turns, and never goes on past the end of the night.
+12. **Asking to quit and going back changes nothing.** No turn passes meanwhile, even in the air.
 
 ## Other rules
 - She hears rustles within 8 cells and leaps up to 4, where a diagonal counts as one and a half. Steps have no diagonals.
@@ -42,5 +43,6 @@
 - The four nights last 240, 260, 280 and 300 turns, and each is windier. A night ends as soon as the kittens are fed, and spare meals don't keep. A pounce that starts before dawn still lands.
 - A kitten's meals show as one `●` each, or as a number such as `●×8` once there are more than seven.
 - The help always opens at its first page. Right or down turns to the second, and left or up turns back.
-- She lands by herself after a moment in the air, or at once on Space.
+- She lands by herself after a moment in the air, or at once on Space. The moment starts again after the help, or after `q` has asked.
+- From a game's first turn until it's over, `q` asks "Quit, and lose this game?" on a screen of its own, where only `y`, `n` and Esc do anything. Otherwise it quits at once, as it does whenever the terminal is too small. Ctrl-C always does.
 - Nothing is saved. After a game, `n` starts the meadow with the next number.

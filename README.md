@@ -19,7 +19,8 @@ Bring one meal for each kitten to the den before the first dawn, two before the 
 | `m` | Mark the rustles on the screen, apart from any under a gust |
 | Enter or `p` | Take aim. The arrows then move the aim, and Enter leaps |
 | `x`, Esc | While aiming: mark or erase that cell, and stop aiming |
-| `?`, `q` | Show the rules, whose two pages the arrows turn, and quit |
+| `?` | Show the rules, whose two pages the arrows turn |
+| `q` | Quit. If a game is under way it asks first: `y` quits, and `n` or Esc goes back |
 
 A rustle shows as `**`, then `++`, then `--`. A mouse runs one cell a turn. Mice don't stop at the seeds: they snatch one and run on, by any run from there, even the one that they came by. A gust (`//`) rustles too. Each miss teaches the mice nearby to favor other runs, and after a few most of them stay underground, so move between the four hunting grounds.
 
@@ -57,6 +58,7 @@ The proofs don't cover which key does what, the words of the notices, or the cod
 - How gusts move, that a gust stays over its rustle until that fades, and that the later nights really have more of them.
 - That over a whole night, her steps and waiting never change which runs the mice take.
 - The keys and the screen. As she walks, aims and leaps, each cell is compared with a model of what she senses: it has the right glyph, a gust shows wherever it covers one, and no color gives away anything hidden. No two signs look alike without color, even in a gust. The screens fit 80 by 24, even at the widest that her jaws and the kittens' meals get.
+- That no one key but Ctrl-C loses a game that's under way, and that asking to quit and going back changes nothing.
 - That `w` stops just where a player would who tapped Space and `m` and watched the screen, over four whole nights, and that it does nothing in the air, in the help or after a night has ended.
 - That it can be won by ear. Of meadows 0 to 19, a bot that learns the runs from its marks and hunts both animals wins at least 11. Not every meadow is known to be winnable.
 - That mice alone win less often. The same bot wins 4 at most if it leaps only at mice, and 6 if it also leaves each ground once it has caught all four there.

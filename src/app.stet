@@ -19,6 +19,7 @@ pub type App {
   pub readonly notice: Text,
   // The page of the help that's open, if one is.
   pub help: HelpPage? = :mice,
+  pub is_asking_to_quit: Bool = false,
 }
   // However she got where she is, she knows of each burrow within two cells.
   claim every burrow in @game.sites(:burrow) {

@@ -138,6 +138,11 @@ pub fn Game.is_over(self) -> Bool {
   }
 }
 
+// From the game's first turn until it's over, there's something to lose by quitting.
+pub fn Game.is_under_way(self) -> Bool {
+  (@night is not :first or @hunt.turn > 0) and not @is_over()
+}
+
 // The runs stay as they were, but there are new animals, which have heard nothing.
 pub fn Game.begin_night(edit self, night: Night) {
   require @outcome() is :fed and @next_night() == night

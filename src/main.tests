@@ -19,9 +19,9 @@ test "q quits, and the terminal is put back" {
   expect Stdout.out.contains("Night 1 of 4")
 }
 
-test "Ctrl-C isn't a success" {
+test "Ctrl-C always quits at once, and isn't a success" {
   run_as_written()
-  Stdin.after(1s, "\x03")
+  Stdin.after(1s, each("", "\rw", "\rwq") + "\x03")
   expect main() == 130
 }
 

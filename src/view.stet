@@ -32,6 +32,7 @@ table keys_for(direction: Direction) -> [Key; 2] {
 pub fn show(edit app: App) {
   ui.with_size((columns, rows) => {
     if columns < screen_columns or rows < screen_rows {
+      if ui.is_pressed(:char('q')) { ui.quit() }
       return ui.text(
         "The meadow needs a terminal of {screen_columns} by {screen_rows}. Enlarge this one, or press q to quit."
       )
@@ -39,6 +40,9 @@ pub fn show(edit app: App) {
 
     margins = ((columns - field.columns) / 2, (rows - screen_rows) / 2)
     ui.column(height: :fill, padding: margins, style: plain, () => {
+      // The question takes the whole screen, so that no other key or timer is handled meanwhile.
+      if app.is_asking_to_quit { return quit_screen(edit app) }
+
       if app.help is some(page) {
         help_screen(edit app, page)
       } else if app.game.is_over() {
@@ -50,10 +54,21 @@ pub fn show(edit app: App) {
       if ui.is_pressed(:char('?')) {
         app.help = if app.help is none { :mice } else { none }
       }
+
+      if ui.is_pressed(:char('q')) {
+        if app.game.is_under_way() { app.is_asking_to_quit = true } else { ui.quit() }
+      }
     })
   })
+}
 
-  if ui.is_pressed(:char('q')) { ui.quit() }
+fn quit_screen(edit app: App) {
+  ui.spacer()
+  ui.label("Quit, and lose this game?", style: bright, align: :center)
+  ui.spacer()
+  key_line("y quit, n go back")
+  if ui.is_pressed(:char('y')) { ui.quit() }
+  if ui.is_pressed(:char('n')) or ui.is_pressed(:escape) { app.is_asking_to_quit = false }
 }
 
 const story = """

@@ -233,6 +233,10 @@ type Keystroke =
   | help
   | wait
 
+fn Keystroke.text(self) -> Str {
+  ["k", "l", "j", "h", " ", "\r", "m", "x", "\x1b", "n", "?", "w"][Int(self)]
+}
+
 test "no keys break the game or show too much, at any hour" (
   seed: u32,
   is_late: Bool,
@@ -247,7 +251,7 @@ test "no keys break the game or show too much, at any hour" (
   }
 
   for key in keys {
-    witness.press(["k", "l", "j", "h", " ", "\r", "m", "x", "\x1b", "n", "?", "w"][Int(key)])
+    witness.press(key.text())
     screen = witness.player.screen
     expect screen.lines().size == 24 and not screen.contains("…")
   }
@@ -676,8 +680,9 @@ fn Player.in_scene(scene: Scene) -> Player {
   player
 }
 
-test "on every screen, ? shows the rules while the game waits, and q quits" {
-  var player = Player.in_scene(each(Scene.all))
+test "on every screen, ? shows the rules while the game waits, and q quits or asks to" {
+  scene = each(Scene.all)
+  var player = Player.in_scene(scene)
   screen = player.screen
   player.press("?")
   player.session.advance(5s)
@@ -686,6 +691,13 @@ test "on every screen, ? shows the rules while the game waits, and q quits" {
   player.press(each("?", "\r", " ", "p"))
   expect player.screen == screen
   player.press("q")
+
+  // In the aiming scene, she hasn't yet played a turn.
+  if scene is :walking | :leaping | :fed {
+    expect player.is_asked()
+    player.press("y")
+  }
+
   expect player.session.has_quit()
 }
 
@@ -1144,4 +1156,39 @@ test "no one key loses a game that's under way, even if it's held down, apart fr
     player.press(key.repeat(3))
     expect (key, player.session.has_quit(), player.app.seed) == (key, false, start.app.seed)
   }
+}
+
+test "asking to quit and going back changes nothing, whatever is pressed meanwhile" (
+  seed: u32,
+  steps: List<(Keystroke, Keystroke)>,
+) {
+  var asked = Player.new(seed), unasked = Player.new(seed)
+  for (key, stray) in [(Keystroke.space, Keystroke.escape)] + steps {
+    asked.press(key.text())
+    unasked.press(key.text())
+    if asked.app.game.is_over() { break }
+
+    asked.press("q")
+    asked.session.advance(5s)
+    asked.press("")
+    expect asked.is_asked()
+    if stray is :new | :escape {
+      asked.press(stray.text())
+    } else {
+      asked.expect_to_ignore(stray.text())
+      asked.press("n")
+    }
+
+    expect asked.runs == unasked.runs and asked.app.memory == unasked.app.memory
+  }
+}
+
+test "q quits at once if the terminal is too small, even in mid-game or once it has asked" {
+  var player = Player.new(16)
+  player.press(each("w", "wq"))
+  player.session.resize(each((79, 24), (80, 23), (1, 1)))
+  player.press("y")
+  expect not player.session.has_quit()
+  player.press("q")
+  expect player.session.has_quit()
 }
