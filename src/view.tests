@@ -1,9 +1,9 @@
 // A Session runs the view with no terminal.
-import colors { ColorSupport }
 import random
 import ./bot
 import ./grid { Cell }
 import ./hunt { Haul, Hunt }
+import ./palette
 
 type Player { app: App, session: ui.Session, screen: Text = "", runs: List<List<Run>> = [] }
 
@@ -1194,12 +1194,6 @@ test "q quits at once if the terminal is too small, even in mid-game or once it 
   expect player.session.has_quit()
 }
 
-// The style that a terminal is sent for this one.
-fn sent_style(style: Style, palette: ColorSupport) -> Style {
-  (codes, _) = tui.format_runs([Run { text: "x", style }], palette).cut('m')
-  Style {}.after_codes(codes.trim_prefix("\x1b["))
-}
-
 test "a cane rat's ~~ shows on a marked cell, with 16 colors as with 256" {
   var player = Player.new(1208)
   keys = "pjjljlp_pjp_kkkhkhphhhpp_pjhp_kpkkhp_kkkphp_pjjp_hhhpkhkhkhp_ljljljljljljljlpw__"
@@ -1210,6 +1204,14 @@ test "a cane rat's ~~ shows on a marked cell, with 16 colors as with 256" {
   cell = Cell { x: here.x + 2, y: here.y + 3 }
   expect player.glyph_at(cell) == "~~" and player.app.memory.marks.has(cell)
   [run] = player.runs[2 + cell.y].filter(each => each.text == "~~") else panic("it isn't alone")
-  style = sent_style(run.style, each(ColorSupport.ansi16, ColorSupport.ansi256))
-  expect style.color != style.background
+  expect palette.is_visible(run.style)
+}
+
+test "on every screen, all but the grass differs from its background" {
+  var player = Player.in_scene(each(Scene.all))
+  player.press(each("", "?", "?l", " q"))
+  for run in player.runs.join([]) {
+    expect palette.is_visible(run.style)
+      or run.text.chars.all(char => char is ' ' | ',' | '\'' | '"')
+  }
 }
