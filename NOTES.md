@@ -16,6 +16,7 @@
 10. **`w` is only a shortcut.** Apart from the notice, the game is then exactly as if I had pressed Space and `m` once for each turn that she waited.
 11. **A wait is short.** It takes 1 to 20 turns, and never goes on past the end of the night.
 12. **Asking to quit and going back changes nothing.** No turn passes meanwhile, even in the air.
+13. **No sign is drawn in the color of its own background,** with 16 colors or 256. The grass out of earshot is only scenery, and may be.
 
 ## Other rules
 - She hears rustles within 8 cells and leaps up to 4, where a diagonal counts as one and a half. Steps have no diagonals.

@@ -57,7 +57,7 @@ The proofs don't cover which key does what, the words of the notices, or the cod
 - That the first two nights play as they did before there were cane rats, against six recorded nights.
 - How gusts move, that a gust stays over its rustle until that fades, and that the later nights really have more of them.
 - That over a whole night, her steps and waiting never change which runs the mice take.
-- The keys and the screen. As she walks, aims and leaps, each cell is compared with a model of what she senses: it has the right glyph, a gust shows wherever it covers one, and no color gives away anything hidden. No two signs look alike without color, even in a gust. The screens fit 80 by 24, even at the widest that her jaws and the kittens' meals get.
+- The keys and the screen. As she walks, aims and leaps, each cell is compared with a model of what she senses: it has the right glyph, a gust shows wherever it covers one, and no color gives away anything hidden. No two signs look alike without color, even in a gust, and none is in the color of its background, with 16 colors or 256. The screens fit 80 by 24, even at the widest that her jaws and the kittens' meals get.
 - That no one key but Ctrl-C loses a game that's under way, and that asking to quit and going back changes nothing.
 - That `w` stops just where a player would who tapped Space and `m` and watched the screen, over four whole nights, and that it does nothing in the air, in the help or after a night has ended.
 - That it can be won by ear. Of meadows 0 to 19, a bot that learns the runs from its marks and hunts both animals wins at least 11. Not every meadow is known to be winnable.

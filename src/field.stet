@@ -25,7 +25,7 @@ pub table Sign      | glyph: Str | color: u8 | is_bold: Bool {
   old_rustle        | "--"       | 144       | false
   rat_rustle        | "##"       | 216       | true
   recent_rat_rustle | "=="       | 180       | false
-  old_rat_rustle    | "~~"       | 138       | false
+  old_rat_rustle    | "~~"       | 145       | false
   den               | "^^"       | 215       | true
   seeds             | "YY"       | 178       | false
   burrow            | "()"       | 173       | false

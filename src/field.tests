@@ -35,11 +35,11 @@ test "no sign is drawn in the color of its background, wherever it is" {
     for cell in row { app.toggle_mark(cell) }
   }
 
-  for sign in Sign.all {
+  invisible = Sign.all.filter(sign => {
     var frame = Frame.new((columns, grid.height))
     for cell in row { draw_cell(edit frame, app, cell, sign) }
-    for run in frame.runs()[den.y] {
-      if not palette.is_visible(run.style) { panic("{sign} can't be seen") }
-    }
-  }
+    frame.runs()[den.y].any(run => not palette.is_visible(run.style))
+  })
+
+  expect invisible.is_empty()
 }
