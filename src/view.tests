@@ -1215,3 +1215,9 @@ test "on every screen, all but the grass differs from its background" {
       or run.text.chars.all(char => char is ' ' | ',' | '\'' | '"')
   }
 }
+
+test "w tells her to go home once she has enough" {
+  var player = Player.new(1208)
+  player.press("pjjljlp pjp w")
+  player.expect_notice("Waited 2 turns. A mouse! Get back to the den before dawn.", 234)
+}
