@@ -1221,3 +1221,26 @@ test "w tells her to go home once she has enough" {
   player.press("pjjljlp pjp w")
   player.expect_notice("Waited 2 turns. A mouse! Get back to the den before dawn.", 234)
 }
+
+test "whatever she has caught, w ends with the last thing that Space would have told her" {
+  (night, prey) = each((Night.first, Haul { mice: 1 }), (Night.third, Haul { rats: 1 }))
+  catches = each(0..=3)
+  var player = Player.at_dusk(each(u32(1), u32(4)), night)
+  for lookout in [Cell { x: 11, y: 5 }, Cell { x: 27, y: 5 }, Cell { x: 27, y: 13 }][..catches] {
+    player.walk_to(den)
+    player.walk_to(lookout)
+    player.catch_by_foresight(prey)
+  }
+
+  // It's busy where she is, and quiet between the grounds.
+  if each(false, true) { player.walk_to(Cell { x: den.x, y: 0 }) }
+  while not player.app.game.is_over() {
+    var listener = copy player.app
+    player.press("w")
+    while listener.game.hunt.turn < player.app.game.hunt.turn { listener.wait() }
+    last_sentence = listener.notice.split_text(". ").last() else ""
+    expect player.captions()[2].trim().ends_with(last_sentence)
+    expect player.screen.contains("Get back") == listener.notice.contains("Get back")
+    player.expect_to_fit()
+  }
+}
