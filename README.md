@@ -24,7 +24,7 @@ Bring one meal for each kitten to the den before the first dawn, two before the 
 
 A rustle shows as `**`, then `++`, then `--`. A mouse runs one cell a turn. Mice don't stop at the seeds: they snatch one and run on, by any run from there, even the one that they came by. A gust (`//`) rustles too. Each miss teaches the mice nearby to favor other runs, and after a few most of them stay underground, so move between the four hunting grounds.
 
-`w` is a shortcut for Space and `m`, turn after turn. She stops as soon as she hears or sees a mouse or a cane rat stir within 6 cells, which is near enough to be in reach by the time that she lands. Otherwise she gives up after 20 turns, or at dawn. The wind doesn't stop her, and nor does an unseen mouse under a gust, which sounds just the same.
+`w` is a shortcut for Space and `m`, turn after turn. She stops as soon as she hears or sees a mouse or a cane rat stir within 6 cells, which is near enough to be in reach by the time that she lands. Otherwise she gives up after 20 turns, or at dawn. The wind doesn't stop her, and nor does an unseen mouse under a gust, which sounds just the same. Once she has caught enough, it reminds you to go home, as Space does.
 
 From the third night, each hunting ground also has a cane rat. It bounds two cells a turn, so aim four cells along its run. Every bound rustles where it comes down, as `##`, then `==`, then `~~`. It takes any landing within 7 cells as an alarm, even a catch, and once it's down a burrow it stays until 80 turns after the last. It's too heavy to leap with, so take it to the den.
 
@@ -60,6 +60,7 @@ The proofs don't cover which key does what, the words of the notices, or the cod
 - The keys and the screen. As she walks, aims and leaps, each cell is compared with a model of what she senses: it has the right glyph, a gust shows wherever it covers one, and no color gives away anything hidden. No two signs look alike without color, even in a gust, and none is in the color of its background, with 16 colors or 256. The screens fit 80 by 24, even at the widest that her jaws and the kittens' meals get.
 - That no one key but Ctrl-C loses a game that's under way, and that asking to quit and going back changes nothing.
 - That `w` stops just where a player would who tapped Space and `m` and watched the screen, over four whole nights, and that it does nothing in the air, in the help or after a night has ended.
+- That `w` reminds her to go home just when Space would.
 - That it can be won by ear. Of meadows 0 to 19, a bot that learns the runs from its marks and hunts both animals wins at least 11. Not every meadow is known to be winnable.
 - That mice alone win less often. The same bot wins 4 at most if it leaps only at mice, and 6 if it also leaves each ground once it has caught all four there.
 - That five ways of playing without learning the runs do badly on those meadows. A bot that leaps at the sound, and one that leaps straight ahead of it, win none. Three lie in wait at the seeds and mark nothing, and each wins 4 at most: one leaps at a patch when a mouse is 1 or 2 steps from it, one only at 2, and one at 2 or when a cane rat comes down 4 steps from it, having been farther off. No other way to play is tested.

@@ -6,6 +6,7 @@ import ./hunt { Action, Haul }
 import ./memory { Memory }
 
 const max_wait_turns = 20
+const go_home = "Get back to the den before dawn."
 
 pub type HelpPage = mice | cane_rats
 
@@ -65,7 +66,7 @@ pub fn App.wait_for_prey(edit self) {
   claim if @game.outcome() is :hunting
       and stir_at_tap(old self, @game.hunt.turn - start) returns stir {
     (stir is not none or @game.hunt.turn == start + 20)
-      and @notice == describe_wait(@game.hunt.turn - start, stir)
+      and @notice == describe_wait(@game.hunt.turn - start, stir, @game)
   }
 
   var turns = 0, prey: Species? = none
@@ -93,7 +94,7 @@ pub fn App.wait_for_prey(edit self) {
     prey = @game.hunt.stirring_prey(seen_before)
   }
 
-  @notice = describe_wait(turns, prey)
+  @notice = describe_wait(turns, prey, @game)
 }
 
 // The model for those claims, which the game never runs: what Space and then `m` do, this many
@@ -207,20 +208,23 @@ fn describe_turn(before: Tally, after: Game) -> Text {
     "{catch_count} at once! "
   }
 
-  short = after.night.appetite * Kitten.all.size - hunt.caught.meals()
-  if short <= 0 {
-    return "{cheer}That's enough for all three. Get back to the den before dawn."
-  }
-
+  short = meals_short(after)
+  if short <= 0 { return "{cheer}That's enough for all three. {go_home}" }
   if catch_count > 0 { "{cheer}The kittens need {short} more." } else { "" }
 }
 
-fn describe_wait(turns: Int, prey: Species?) -> Text {
+// Returns how many more meals she has to catch tonight, which is negative if she has some to spare.
+fn meals_short(game: Game) -> Int {
+  game.night.appetite * Kitten.all.size - game.hunt.caught.meals()
+}
+
+fn describe_wait(turns: Int, prey: Species?, after: Game) -> Text {
   news = match prey {
     some(:mouse) => "A mouse!"
     some(:cane_rat) => "A cane rat!"
     none => "Nothing came."
   }
 
-  "Waited {turns.with_noun("turn", "turns")}. {news}"
+  reminder = if meals_short(after) <= 0 { " {go_home}" } else { "" }
+  "Waited {turns.with_noun("turn", "turns")}. {news}{reminder}"
 }
