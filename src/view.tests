@@ -1244,3 +1244,14 @@ test "whatever she has caught, w ends with the last thing that Space would have 
     player.expect_to_fit()
   }
 }
+
+test "w stops when a mouse that she sees runs off" {
+  var player = Player.new(271)
+  player.press("hhhjjw")
+  here = player.app.game.hunt.serval
+  cell = Cell { x: here.x - 1, y: here.y + 1 }
+  expect player.glyph_at(cell) == "o~"
+  player.press("w")
+  player.expect_notice("Waited 1 turn. A mouse!", 230)
+  expect player.glyph_at(cell) == "++"
+}
