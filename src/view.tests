@@ -1,5 +1,6 @@
 // A Session runs the view with no terminal.
 import random
+import ./animal { Species }
 import ./bot
 import ./grid { Cell }
 import ./hunt { Haul, Hunt }
@@ -1254,4 +1255,48 @@ test "w stops when a mouse that she sees runs off" {
   player.press("w")
   player.expect_notice("Waited 1 turn. A mouse!", 230)
   expect player.glyph_at(cell) == "++"
+}
+
+// Returns the glyph of each cell within 6 of her.
+fn Player.near_glyphs(self) -> Map<Cell, Text> {
+  rows = @screen.lines().map(line => line.pad_end(80).char_list())
+  near = all_cells().filter(cell => @app.game.hunt.serval.distance(cell) <= 6)
+  Map.of(
+    near,
+    cell => (cell, "{rows[2 + cell.y][1 + 2 * cell.x]}{rows[2 + cell.y][2 + 2 * cell.x]}"),
+  )
+}
+
+fn animals_shown(glyphs: Map<Cell, Text>) -> List<(Cell, Species)> {
+  glyphs.filter_map((cell, glyph) => {
+    if shows_rat(glyph) {
+      (cell, :cane_rat)
+    } else if shows_mouse(glyph) {
+      (cell, :mouse)
+    } else {
+      none
+    }
+  })
+}
+
+// Animals come and go most at the burrows, and the fourth night has cane rats and the most gusts.
+fn Player.at_burrow(seed: u32, number: Int) -> Player {
+  var player = Player.at_dusk(seed, :fourth)
+  player.walk_to(player.app.game.sites(:burrow).keys()[number])
+  player
+}
+
+test "w never waits on past a turn on which the screen has news of prey" {
+  (seed, burrow) = (each(u32(1), u32(4)), each(0..8))
+  var waiter = Player.at_burrow(seed, burrow), tapper = Player.at_burrow(seed, burrow)
+  while not waiter.app.game.is_over() {
+    waiter.press("w")
+    while tapper.app.game.hunt.turn + 1 < waiter.app.game.hunt.turn {
+      before = tapper.near_glyphs()
+      tapper.press(" m")
+      expect animals_shown(tapper.near_glyphs()) == animals_shown(before)
+    }
+
+    tapper.press(" m")
+  }
 }
