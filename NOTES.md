@@ -21,7 +21,8 @@
 ## Other rules
 - She hears rustles within 8 cells and leaps up to 4, where a diagonal counts as one and a half. Steps have no diagonals.
 - Aiming, marking and a refused move take no time.
-- `w` stops after the first turn on which she senses prey stir within 6 cells: a cane rat's bound, even in a gust, a mouse's rustle in still grass, or a mouse that she sees in a cell where she saw no animal the turn before. So a frozen mouse doesn't stop her, and nor does one that slips out of sight without a sound.
+- `w` stops after the first turn on which she senses prey stir within 6 cells: a cane rat's bound, even in a gust, a mouse's rustle in still grass, or a mouse that she sees in a cell where she saw no animal the turn before. So a frozen mouse doesn't stop her.
+- It also stops when a cell that showed a mouse or a cane rat no longer shows that kind of animal, whether it ran off or went down a burrow, and names the one that she saw. So a cane rat that leaves a mouse behind stops her, but one of two mice that leaves the other doesn't.
 - Its notice is "Waited 11 turns. A mouse!", "Waited 1 turn. A cane rat!" or "Waited 20 turns. Nothing came." If both animals stir, it names the cane rat, and prey on the 20th turn is still named. Once she has caught enough for the night it ends with "Get back to the den before dawn.", as Space's does, but she waits just as long.
 - A wait that reaches dawn has dawn's notice, whatever stirs. It marks nothing on that last turn, since `m` does nothing once the night has ended.
 - `w` does nothing in the air, in the help, or once the night has ended.

@@ -84,14 +84,14 @@ pub fn App.wait_for_prey(edit self) {
       if stir_at_tap(old self, turn) returns stir { stir is none }
     }
 
-    seen_before = @game.hunt.glimpses()
+    before = copy @game.hunt
     @wait()
     turns += 1
 
     // Dawn keeps its own notice, and it's too late for a player to mark anything.
     if @game.outcome() is not :hunting { return }
     @mark_rustles()
-    prey = @game.hunt.stirring_prey(seen_before)
+    prey = @game.hunt.stirring_prey(before)
   }
 
   @notice = describe_wait(turns, prey, @game)
@@ -109,8 +109,7 @@ fn after_taps(app: App, count: Int) -> App {
 
 // Returns the prey that she senses on the last of those turns.
 fn stir_at_tap(app: App, count: Int) -> Species? {
-  seen_before = after_taps(app, count - 1).game.hunt.glimpses()
-  after_taps(app, count).game.hunt.stirring_prey(seen_before)
+  after_taps(app, count).game.hunt.stirring_prey(after_taps(app, count - 1).game.hunt)
 }
 
 // Her aim starts on the nearest of the freshest rustles in reach.

@@ -377,34 +377,40 @@ pub fn Hunt.rat_glimpses(self) -> List<Cell> {
 }
 
 // Returns the prey that she can tell has stirred near her this turn, or the cane rat if both have.
-// `seen_before` is last turn's glimpses. This goes by her senses alone, since naming a mouse that's
+// `before` is the hunt a turn ago. This goes by her senses alone, since naming a mouse that's
 // silent, or whose rustle could be a gust's, would give away what the grass hides.
-pub fn Hunt.stirring_prey(self, seen_before: [Cell]) -> Species? {
+pub fn Hunt.stirring_prey(self, before: Hunt) -> Species? {
   // She notices every stir within 6 cells that she can sense, and nothing else.
+  spec is_any_gone = any cell in before.glimpses() { not @glimpses().has(cell) }
+  spec is_rat_gone = any cell in before.rat_glimpses() { not @rat_glimpses().has(cell) }
   claim if @landing is none {
-    (result is not none) == any animal in @animals {
-      cell = animal.cell()
-      is_heard = animal.is_rustling and (animal.species is :cane_rat or not @wind.covers(cell))
-      is_seen = animal.is_in(cell) and @serval.distance(cell) <= 1 and not seen_before.has(cell)
-      @serval.distance(cell) <= 6 and (is_heard or is_seen)
-    }
+    (result is not none)
+      == (is_any_gone or is_rat_gone or any animal in @animals {
+        cell = animal.cell()
+        is_heard = animal.is_rustling and (animal.species is :cane_rat or not @wind.covers(cell))
+        is_seen =
+          animal.is_in(cell) and @serval.distance(cell) <= 1 and not before.glimpses().has(cell)
+        @serval.distance(cell) <= 6 and (is_heard or is_seen)
+      })
   }
 
-  claim (result is some(:cane_rat)) == any animal in @animals {
-    animal.species is :cane_rat and animal.is_rustling and @serval.distance(animal.cell()) <= 6
-  }
+  claim (result is some(:cane_rat))
+    == (is_rat_gone or any animal in @animals {
+      animal.species is :cane_rat and animal.is_rustling and @serval.distance(animal.cell()) <= 6
+    })
 
   if @rat_rustles().any(cell => @is_near(cell)) { return :cane_rat }
+  if before.rat_glimpses().any(cell => not @rat_glimpses().has(cell)) { return :cane_rat }
 
   is_heard = @rustles().any(cell => @is_near(cell) and not @wind.covers(cell))
-  is_seen = @glimpses().any(cell => not seen_before.has(cell))
+  is_seen = Set.of(@glimpses()) != Set.of(before.glimpses())
   if is_heard or is_seen { :mouse } else { none }
 }
 
 fn Hunt.is_near(self, cell: Cell) -> Bool { @serval.distance(cell) <= stirring_range }
 
 // She never cries wolf. If she names an animal after listening for a turn, then one of that kind
-// has really just moved, and is within 6 cells.
+// has really just moved or gone down its burrow, and is within 6 cells.
 pub fn stir_is_real(hunt: Hunt) -> ProofOnly<Bool> fails nothing {
   require hunt.landing is none
   claim result
@@ -434,10 +440,12 @@ pub fn stir_is_real(hunt: Hunt) -> ProofOnly<Bool> fails nothing {
     }
   }
 
-  species = next.stirring_prey(seen) else return proof_only(true)
+  species = next.stirring_prey(hunt) else return proof_only(true)
   spec has_moved_near = any i, animal in next.animals {
+    earlier = hunt.animals[i]
     animal.species == species
-      and animal.cell() != hunt.animals[i].cell()
+      and (animal.cell() != earlier.cell()
+        or (animal.is_underground and not earlier.is_underground))
       and hunt.serval.distance(animal.cell()) <= 6
   }
 

@@ -492,7 +492,7 @@ test "she sees a cane rat as she does a mouse, and can tell them apart" {
 }
 
 // Returns the prey that she senses stir if she listens for one more turn.
-fn Hunt.next_stir(self) -> Species? { @after_waiting(1).stirring_prey(@glimpses()) }
+fn Hunt.next_stir(self) -> Species? { @after_waiting(1).stirring_prey(self) }
 
 // Returns a hunt whose one mouse is about to step east, with or without a rustle, and the cell that
 // it will enter.
@@ -557,4 +557,39 @@ test "an animal that's frozen beside her doesn't stir until it runs on" {
   }
 
   expect hunt.next_stir() == species
+}
+
+test "a mouse that slips silently out of her sight is a stir" {
+  (hunt, next) = before_step(is_rustling: false)
+  for behind in 2..=3 {
+    expect Hunt { ..hunt, serval: at(next.x - behind, 4) }.next_stir()
+      == if behind == 2 { :mouse } else { none }
+  }
+}
+
+// Returns an animal that's this many cells before the burrow at the west end of row 4.
+fn homeward(species: Species, gap: Int) -> Animal {
+  run = Run { cells: along_row(4).cells.reversed(), leads_to: :burrow }
+  var animal = placed(species, along_row(4), 12)
+  while animal.cell().x != gap { animal = animal.after_turn([run], 0) }
+  animal
+}
+
+test "an animal that goes down a burrow is a stir only if she saw it" {
+  (species, away) = (each(Species.all), each(0..=2))
+  hunt = Hunt { ..staged([], at(away, 4)), animals: [homeward(species, 0)] }
+  expect hunt.after_waiting(1).animals[0].is_underground
+  expect hunt.next_stir() == if away <= 1 { species } else { none }
+}
+
+test "a cane rat that goes down a burrow is named, even if a mouse goes too or takes its place" {
+  animals: List<Animal> = [homeward(:mouse, each(0, 1, 2)), homeward(:cane_rat, 0)]
+  expect Hunt { ..staged([], at(0, 5)), animals }.next_stir() == :cane_rat
+}
+
+test "she can't tell that an animal has gone if its cell looks just the same" {
+  burrow = at(0, 4)
+  frozen = homeward(each(Species.all), 0).after_footstep(burrow)
+  hunt = Hunt { ..staged([], burrow), animals: [homeward(:mouse, 0), frozen] }
+  expect hunt.after_waiting(1).animals[0].is_underground and hunt.next_stir() is none
 }

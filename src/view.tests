@@ -1013,17 +1013,16 @@ test "w does nothing in the help, or once the night has ended" {
 
 // Does by hand what w does, going only by the screen, and returns the notice that w should give.
 fn Player.tap_until_prey(edit self) -> Text {
-  near = all_cells().filter(cell => @app.game.hunt.serval.distance(cell) <= 6)
   for turns in 1..=20 {
-    before = near.map(cell => @glyph_at(cell))
+    before = @near_glyphs()
     @press(" m")
     if @screen.contains("Dawn finds") { return @app.notice }
 
     var is_rat = false, is_mouse = false
-    for i, cell in near {
-      glyph = @glyph_at(cell)
-      if glyph is "##" | "#/" or (shows_rat(glyph) and not shows_rat(before[i])) { is_rat = true }
-      if glyph == "**" or (shows_mouse(glyph) and not shows_mouse(before[i])) { is_mouse = true }
+    for cell, glyph in @near_glyphs() {
+      earlier = before.get(cell) else panic("she hasn't moved")
+      if glyph is "##" | "#/" or shows_rat(glyph) != shows_rat(earlier) { is_rat = true }
+      if glyph == "**" or shows_mouse(glyph) != shows_mouse(earlier) { is_mouse = true }
     }
 
     waited = if turns == 1 { "Waited 1 turn." } else { "Waited {turns} turns." }
@@ -1063,10 +1062,11 @@ test "a rustle on the turn of dawn isn't named or marked, since m would come too
     var player = Player.new(u32(seed))
     player.press("hhhhhhhhhhkkkkk")
     while player.app.game.hunt.turn < 239 { player.app.wait() }
+    before = player.app.game.hunt
     player.press("w")
     expect player.screen.contains("Dawn finds a kitten hungry")
       and player.app.memory.marks.is_empty()
-    if player.app.game.hunt.stirring_prey([]) is not none { late_rustles += 1 }
+    if player.app.game.hunt.stirring_prey(before) is not none { late_rustles += 1 }
   }
 
   expect late_rustles > 0
@@ -1288,15 +1288,12 @@ fn Player.at_burrow(seed: u32, number: Int) -> Player {
 
 test "w never waits on past a turn on which the screen has news of prey" {
   (seed, burrow) = (each(u32(1), u32(4)), each(0..8))
-  var waiter = Player.at_burrow(seed, burrow), tapper = Player.at_burrow(seed, burrow)
-  while not waiter.app.game.is_over() {
-    waiter.press("w")
-    while tapper.app.game.hunt.turn + 1 < waiter.app.game.hunt.turn {
-      before = tapper.near_glyphs()
-      tapper.press(" m")
-      expect animals_shown(tapper.near_glyphs()) == animals_shown(before)
-    }
-
-    tapper.press(" m")
+  var tapper = Player.at_burrow(seed, burrow), waiter = copy tapper.app
+  var animals = animals_shown(tapper.near_glyphs())
+  while not tapper.app.game.is_over() {
+    if waiter.game.hunt.turn == tapper.app.game.hunt.turn { waiter.wait_for_prey() }
+    tapper.press(" ")
+    before = replace(edit animals, animals_shown(tapper.near_glyphs()))
+    expect animals == before or waiter.game.hunt.turn == tapper.app.game.hunt.turn
   }
 }
