@@ -1297,3 +1297,17 @@ test "w never waits on past a turn on which the screen has news of prey" {
     expect animals == before or waiter.game.hunt.turn == tapper.app.game.hunt.turn
   }
 }
+
+test "w stops when a gust moves off a mouse's ++" {
+  var player = Player.new(228)
+  player.press("hhhjj")
+  for turns_left in [231, 229, 228, 227] {
+    player.press("w")
+    expect player.screen.contains("Dawn in {turns_left} ")
+  }
+
+  player.press("w")
+  player.expect_notice("Waited 4 turns. A mouse!", 223)
+  here = player.app.game.hunt.serval
+  expect player.glyph_at(Cell { x: here.x - 6, y: here.y + 1 }) == "++"
+}
