@@ -1279,6 +1279,16 @@ fn animals_shown(glyphs: Map<Cell, Text>) -> List<(Cell, Species)> {
   })
 }
 
+// Returns each rustle that can't be the wind's, as its cell and the turn on which it was made.
+fn prey_rustles_shown(glyphs: Map<Cell, Text>, turn: Int) -> Set<(Cell, Int)> {
+  by_age = [["**", "##", "#/"], ["++", "==", "=/"], ["--", "~~", "~/"]]
+  Set.of(
+    glyphs.filter_map(
+      (cell, glyph) => (cell, turn - try by_age.find_where(signs => signs.has(glyph)))
+    )
+  )
+}
+
 // Animals come and go most at the burrows, and the fourth night has cane rats and the most gusts.
 fn Player.at_burrow(seed: u32, number: Int) -> Player {
   var player = Player.at_dusk(seed, :fourth)
@@ -1290,11 +1300,18 @@ test "w never waits on past a turn on which the screen has news of prey" {
   (seed, burrow) = (each(u32(1), u32(4)), each(0..8))
   var tapper = Player.at_burrow(seed, burrow), waiter = copy tapper.app
   var animals = animals_shown(tapper.near_glyphs())
+  var rustles = prey_rustles_shown(tapper.near_glyphs(), tapper.app.game.hunt.turn)
   while not tapper.app.game.is_over() {
     if waiter.game.hunt.turn == tapper.app.game.hunt.turn { waiter.wait_for_prey() }
     tapper.press(" ")
-    before = replace(edit animals, animals_shown(tapper.near_glyphs()))
-    expect animals == before or waiter.game.hunt.turn == tapper.app.game.hunt.turn
+    (glyphs, turn) = (tapper.near_glyphs(), tapper.app.game.hunt.turn)
+    if waiter.game.hunt.turn > turn {
+      expect animals_shown(glyphs) == animals
+      expect prey_rustles_shown(glyphs, turn).difference(rustles).is_empty()
+    }
+
+    animals = animals_shown(glyphs)
+    rustles.add_all(prey_rustles_shown(glyphs, turn))
   }
 }
 
