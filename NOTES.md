@@ -1,7 +1,7 @@
 # Notes
 
 ## Open questions about the spec
-- Should `w` stop for a mouse that she can't sense? The ticket stops her when prey "stirs" within 6 cells. But 2 of a mouse's steps in 5 are silent, and under a gust its rustle looks just like the wind's. "A mouse!" would then tell what the grass hides, against rule 7. So she waits on through both, unless she sees the mouse.
+None.
 
 ## Rules that must always hold
 1. **No rustle lies.** Each comes from an animal that has just moved into that cell, or from a gust that I can see there. A cane rat's comes only from a cane rat.
@@ -17,12 +17,14 @@
 11. **A wait is short.** It takes 1 to 20 turns, and never goes on past the end of the night.
 12. **Asking to quit and going back changes nothing.** No turn passes meanwhile, even in the air.
 13. **No sign is drawn in the color of its own background,** with 16 colors or 256. The grass out of earshot is only scenery, and may be.
+14. **`w` never stops for the wind alone, or for anything that she can't sense.** A silent mouse that's out of sight, or one whose rustle is still under a gust, passes unnoticed.
 
 ## Other rules
 - She hears rustles within 8 cells and leaps up to 4, where a diagonal counts as one and a half. Steps have no diagonals.
 - Aiming, marking and a refused move take no time.
 - `w` stops after the first turn on which she senses prey stir within 6 cells: a cane rat's bound, even in a gust, a mouse's rustle in still grass, or a mouse that she sees in a cell where she saw no animal the turn before. So a frozen mouse doesn't stop her.
 - It also stops when a cell that showed a mouse or a cane rat no longer shows that kind of animal, whether it ran off or went down a burrow, and names the one that she saw. So a cane rat that leaves a mouse behind stops her, but one of two mice that leaves the other doesn't.
+- It also stops, for a mouse, when a `++` or `--` within 6 cells is in still grass and a gust covered that cell the turn before. That sign has to show, so a rustle under her or under an animal that she sees doesn't count.
 - Its notice is "Waited 11 turns. A mouse!", "Waited 1 turn. A cane rat!" or "Waited 20 turns. Nothing came." If both animals stir, it names the cane rat, and prey on the 20th turn is still named. Once she has caught enough for the night it ends with "Get back to the den before dawn.", as Space's does, but she waits just as long.
 - A wait that reaches dawn has dawn's notice, whatever stirs. It marks nothing on that last turn, since `m` does nothing once the night has ended.
 - `w` does nothing in the air, in the help, or once the night has ended.

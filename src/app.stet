@@ -91,7 +91,7 @@ pub fn App.wait_for_prey(edit self) {
     // Dawn keeps its own notice, and it's too late for a player to mark anything.
     if @game.outcome() is not :hunting { return }
     @mark_rustles()
-    prey = @game.hunt.stirring_prey(before)
+    prey = @game.hunt.stirring_prey(before, @memory.fading_rustles())
   }
 
   @notice = describe_wait(turns, prey, @game)
@@ -109,7 +109,8 @@ fn after_taps(app: App, count: Int) -> App {
 
 // Returns the prey that she senses on the last of those turns.
 fn stir_at_tap(app: App, count: Int) -> Species? {
-  after_taps(app, count).game.hunt.stirring_prey(after_taps(app, count - 1).game.hunt)
+  (before, after) = (after_taps(app, count - 1), after_taps(app, count))
+  after.game.hunt.stirring_prey(before.game.hunt, after.memory.fading_rustles())
 }
 
 // Her aim starts on the nearest of the freshest rustles in reach.

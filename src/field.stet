@@ -98,6 +98,14 @@ fn sign_at(app: App, cell: Cell, seeds: Set<Cell>, glimpses: [Cell], rats: [Cell
   spec is_rats = app.memory.rat_rustle_age(cell) == app.memory.rustle_age(cell)
   claim if result is :rat_rustle | :recent_rat_rustle | :old_rat_rustle { is_rats }
   claim if result is :rustle | :recent_rustle | :old_rustle { not is_rats }
+
+  // The fading rustles that can stop a wait for prey are just those that show as ++ or --.
+  claim if app.game.hunt.landing is none {
+    is_hidden = cell == app.game.hunt.serval or glimpses.has(cell) or rats.has(cell)
+    (result is :recent_rustle | :old_rustle)
+      == (app.memory.fading_rustles().has(cell) and not is_hidden)
+  }
+
   claim if result is :burrow { app.memory.burrows.has(cell) }
 
   hunt = app.game.hunt

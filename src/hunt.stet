@@ -377,21 +377,29 @@ pub fn Hunt.rat_glimpses(self) -> List<Cell> {
 }
 
 // Returns the prey that she can tell has stirred near her this turn, or the cane rat if both have.
-// `before` is the hunt a turn ago. This goes by her senses alone, since naming a mouse that's
-// silent, or whose rustle could be a gust's, would give away what the grass hides.
-pub fn Hunt.stirring_prey(self, before: Hunt) -> Species? {
+// `before` is the hunt a turn ago, and `fading` is from `Memory.fading_rustles`. This goes by her
+// senses alone, since naming a mouse that's silent, or whose rustle could be a gust's, would give
+// away what the grass hides.
+pub fn Hunt.stirring_prey(self, before: Hunt, fading: [Cell]) -> Species? {
   // She notices every stir within 6 cells that she can sense, and nothing else.
+  spec is_any_sensed = any animal in @animals {
+    cell = animal.cell()
+    is_heard = animal.is_rustling and (animal.species is :cane_rat or not @wind.covers(cell))
+    is_seen = animal.is_in(cell) and @serval.distance(cell) <= 1 and not before.glimpses().has(cell)
+    @serval.distance(cell) <= 6 and (is_heard or is_seen)
+  }
+
   spec is_any_gone = any cell in before.glimpses() { not @glimpses().has(cell) }
   spec is_rat_gone = any cell in before.rat_glimpses() { not @rat_glimpses().has(cell) }
+  spec is_any_uncovered = any cell in fading {
+    1 <= @serval.distance(cell) <= 6
+      and not @glimpses().has(cell)
+      and before.wind.covers(cell)
+      and not @wind.covers(cell)
+  }
+
   claim if @landing is none {
-    (result is not none)
-      == (is_any_gone or is_rat_gone or any animal in @animals {
-        cell = animal.cell()
-        is_heard = animal.is_rustling and (animal.species is :cane_rat or not @wind.covers(cell))
-        is_seen =
-          animal.is_in(cell) and @serval.distance(cell) <= 1 and not before.glimpses().has(cell)
-        @serval.distance(cell) <= 6 and (is_heard or is_seen)
-      })
+    (result is not none) == (is_any_sensed or is_any_gone or is_rat_gone or is_any_uncovered)
   }
 
   claim (result is some(:cane_rat))
@@ -404,13 +412,21 @@ pub fn Hunt.stirring_prey(self, before: Hunt) -> Species? {
 
   is_heard = @rustles().any(cell => @is_near(cell) and not @wind.covers(cell))
   is_seen = Set.of(@glimpses()) != Set.of(before.glimpses())
-  if is_heard or is_seen { :mouse } else { none }
+
+  // A gust stays over its own rustles until they fade, so one that it leaves behind is a mouse's.
+  // She can't make it out if she or an animal is in that cell.
+  is_uncovered = fading.any(cell => {
+    is_hidden = cell == @serval or @glimpses().has(cell) or @wind.covers(cell)
+    @is_near(cell) and before.wind.covers(cell) and not is_hidden
+  })
+
+  if is_heard or is_seen or is_uncovered { :mouse } else { none }
 }
 
 fn Hunt.is_near(self, cell: Cell) -> Bool { @serval.distance(cell) <= stirring_range }
 
-// She never cries wolf. If she names an animal after listening for a turn, then one of that kind
-// has really just moved or gone down its burrow, and is within 6 cells.
+// She never cries wolf. If what she hears or sees on a turn makes her name an animal, then one of
+// that kind has really just moved or gone down its burrow, and is within 6 cells.
 pub fn stir_is_real(hunt: Hunt) -> ProofOnly<Bool> fails nothing {
   require hunt.landing is none
   claim result
@@ -440,7 +456,7 @@ pub fn stir_is_real(hunt: Hunt) -> ProofOnly<Bool> fails nothing {
     }
   }
 
-  species = next.stirring_prey(hunt) else return proof_only(true)
+  species = next.stirring_prey(hunt, []) else return proof_only(true)
   spec has_moved_near = any i, animal in next.animals {
     earlier = hunt.animals[i]
     animal.species == species

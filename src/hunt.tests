@@ -492,7 +492,9 @@ test "she sees a cane rat as she does a mouse, and can tell them apart" {
 }
 
 // Returns the prey that she senses stir if she listens for one more turn.
-fn Hunt.next_stir(self) -> Species? { @after_waiting(1).stirring_prey(self) }
+fn Hunt.next_stir(self, fading: [Cell] = []) -> Species? {
+  @after_waiting(1).stirring_prey(self, fading)
+}
 
 // Returns a hunt whose one mouse is about to step east, with or without a rustle, and the cell that
 // it will enter.
@@ -592,4 +594,37 @@ test "she can't tell that an animal has gone if its cell looks just the same" {
   frozen = homeward(each(Species.all), 0).after_footstep(burrow)
   hunt = Hunt { ..staged([], burrow), animals: [homeward(:mouse, 0), frozen] }
   expect hunt.after_waiting(1).animals[0].is_underground and hunt.next_stir() is none
+}
+
+// Returns a wind whose gust covers this cell, and will have moved off it on the next turn.
+fn gust_leaving(cell: Cell) -> Wind {
+  var wind = Wind.new(10, random.new(1))
+  loop {
+    before = wind
+    wind.blow()
+    if before.covers(cell) and not wind.covers(cell) { return before }
+  }
+}
+
+test "a fading rustle is a stir just as a gust moves off it, within six cells but not under her" {
+  (cell, away) = (at(4, 4), each(0..=8))
+  hunt = staged([], at(4, 4 + away))
+  expect Hunt { ..hunt, wind: gust_leaving(cell) }.next_stir([cell])
+    == if 1 <= away <= 6 { :mouse } else { none }
+  expect Hunt { ..hunt, wind: gust_leaving(cell) }.next_stir([]) is none
+  expect Hunt { ..hunt, wind: gust_over(cell, false) }.next_stir([cell]) is none
+  expect hunt.next_stir([cell]) is none
+}
+
+test "a gust that moves off a frozen mouse beside her shows nothing new" {
+  cell = at(4, 4)
+  var hunt = staged([(:mouse, cell)], at(4, 6))
+  hunt.act(:step(:north))
+  expect Hunt { ..hunt, wind: gust_leaving(cell) }.next_stir([cell]) is none
+}
+
+test "a cane rat that bounds or goes down a burrow is named ahead of an uncovered rustle" {
+  cell = at(3, 7)
+  hunt = Hunt { ..staged([], at(0, 5)), animals: [homeward(:cane_rat, each(0, 6))] }
+  expect Hunt { ..hunt, wind: gust_leaving(cell) }.next_stir([cell]) == :cane_rat
 }

@@ -65,6 +65,19 @@ pub fn Memory.rat_rustle_age(self, cell: Cell) -> Int? {
   @rat_rustles.find_where(cells => cells.has(cell))
 }
 
+// Returns the cells whose freshest rustle is from an earlier turn, and isn't a cane rat's.
+pub fn Memory.fading_rustles(self) -> List<Cell> {
+  claim every cell: Cell {
+    result.has(cell)
+      == (@rustle_age(cell) is some(age) and age > 0 and @rat_rustle_age(cell) != age)
+  }
+
+  @rustles.join([]).filter(cell => {
+    age = @rustle_age(cell)
+    age != 0 and age != @rat_rustle_age(cell)
+  })
+}
+
 // Marks the rustles that haven't faded, apart from those under a gust, which may be only the wind.
 // Returns how many marks are new.
 pub fn Memory.mark_rustles(edit self, hunt: Hunt) -> Int {

@@ -61,3 +61,18 @@ test "a cane rat's rustles are remembered for three turns, and forgotten at dusk
   memory.wake(hunt, Set())
   expect memory.rat_rustles.is_empty()
 }
+
+test "a fading rustle is the freshest in its cell, and isn't a cane rat's even in a tie" {
+  cells = List.filled_by(6, x => Cell { x, y: 0 })
+  [fresh, recent, oldest, tied, under_rat, over_rat] = cells else panic("there are six")
+  memory = Memory {
+    rustles: [
+      [fresh],
+      [fresh, recent, tied, tied, under_rat, over_rat],
+      [oldest, under_rat, over_rat],
+    ],
+    rat_rustles: [[], [tied, under_rat], [over_rat]],
+  }
+
+  expect Set.of(memory.fading_rustles()) == Set.of([recent, oldest, over_rat])
+}

@@ -1023,6 +1023,11 @@ fn Player.tap_until_prey(edit self) -> Text {
       earlier = before.get(cell) else panic("she hasn't moved")
       if glyph is "##" | "#/" or shows_rat(glyph) != shows_rat(earlier) { is_rat = true }
       if glyph == "**" or shows_mouse(glyph) != shows_mouse(earlier) { is_mouse = true }
+      if glyph is "++" | "--" and earlier.ends_with("/") { is_mouse = true }
+
+      // She hears a second mouse join one that she sees, though its ** is behind the first.
+      is_joined = glyph is "o~" | "@~" | "O~" | "@O" and @app.game.hunt.rustles().has(cell)
+      if is_joined { is_mouse = true }
     }
 
     waited = if turns == 1 { "Waited 1 turn." } else { "Waited {turns} turns." }
@@ -1042,6 +1047,9 @@ test "all night, w does just what a player would who tapped Space and m and watc
     (2, :second, "hhhkk"),
     (1, :third, "hhhhhhhhhhkkkkk"),
     (4, :fourth, "llljjpl"),
+    (228, :first, "hhhjj"),
+    (271, :first, "hhhjj"),
+    (1, :fourth, "hhhhhhhhk"),
   )
 
   var waiter = Player.at_dusk(seed, night), tapper = Player.at_dusk(seed, night)
@@ -1066,7 +1074,7 @@ test "a rustle on the turn of dawn isn't named or marked, since m would come too
     player.press("w")
     expect player.screen.contains("Dawn finds a kitten hungry")
       and player.app.memory.marks.is_empty()
-    if player.app.game.hunt.stirring_prey(before) is not none { late_rustles += 1 }
+    if player.app.game.hunt.stirring_prey(before, []) is not none { late_rustles += 1 }
   }
 
   expect late_rustles > 0
