@@ -456,14 +456,43 @@ pub fn stir_is_real(hunt: Hunt) -> ProofOnly<Bool> fails nothing {
     }
   }
 
+  proof lost_sightings_are_real(hunt, next)
   species = next.stirring_prey(hunt, []) else return proof_only(true)
-  spec has_moved_near = any i, animal in next.animals {
-    earlier = hunt.animals[i]
-    animal.species == species
-      and (animal.cell() != earlier.cell()
-        or (animal.is_underground and not earlier.is_underground))
-      and hunt.serval.distance(animal.cell()) <= 6
+  proof_only(has_stirred_near(hunt, next, species))
+}
+
+// While she keeps still, she loses sight of an animal only if it has stirred, and it's still near.
+proof fn lost_sightings_are_real(before: Hunt, after: Hunt) {
+  require before.landing is none and after.landing is none and after.serval == before.serval
+  require after.animals.size == before.animals.size
+  require every i, animal in after.animals { can_follow(before.animals[i], animal) }
+
+  claim every cell in before.rat_glimpses() {
+    after.rat_glimpses().has(cell) or has_stirred_near(before, after, :cane_rat)
   }
 
-  proof_only(has_moved_near)
+  claim every cell in before.glimpses() {
+    after.glimpses().has(cell)
+      or before.rat_glimpses().has(cell)
+      or has_stirred_near(before, after, :mouse)
+  }
+
+  prove every i, earlier in before.animals {
+    if not earlier.is_underground and before.serval.distance(earlier.cell()) <= 1 {
+      after.animals[i].is_in(earlier.cell()) or has_stirred_near(before, after, earlier.species)
+    }
+  }
+}
+
+spec fn has_stirred(earlier: Animal, later: Animal) -> Bool {
+  later.cell() != earlier.cell() or (later.is_underground and not earlier.is_underground)
+}
+
+spec fn has_stirred_near(before: Hunt, after: Hunt, species: Species) -> Bool {
+  any i, animal in after.animals {
+    animal.species == species
+      and i < before.animals.size
+      and has_stirred(before.animals[i], animal)
+      and before.serval.distance(animal.cell()) <= 6
+  }
 }

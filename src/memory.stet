@@ -72,7 +72,7 @@ pub fn Memory.fading_rustles(self) -> List<Cell> {
       == (@rustle_age(cell) is some(age) and age > 0 and @rat_rustle_age(cell) != age)
   }
 
-  @rustles.join([]).filter(cell => {
+  @rustles.flat_map(cells => cells).filter(cell => {
     age = @rustle_age(cell)
     age != 0 and age != @rat_rustle_age(cell)
   })
