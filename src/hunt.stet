@@ -496,3 +496,28 @@ spec fn has_stirred_near(before: Hunt, after: Hunt, species: Species) -> Bool {
       and before.serval.distance(animal.cell()) <= 6
   }
 }
+
+// The wind can't fool her. Whatever she does for the next two turns, a rustle that's in still
+// grass on either of them, and didn't sound like a cane rat, was really a mouse's.
+pub fn uncovered_rustle_is_real(
+  hunt: Hunt,
+  cell: Cell,
+  first: Action,
+  second: Action,
+) -> ProofOnly<Bool> fails nothing {
+  require hunt.rustles().has(cell) and not hunt.rat_rustles().has(cell)
+  claim result
+
+  spec is_mouse = any animal in hunt.animals {
+    animal.species is :mouse and animal.is_rustling and animal.cell() == cell
+  }
+
+  prove is_mouse or hunt.wind.stays_over(cell, 2)
+  var later = copy hunt
+  later.act(first) catch _ { return proof_only(true) }
+  prove is_mouse or later.wind.stays_over(cell, 1)
+  if not later.wind.covers(cell) { return proof_only(is_mouse) }
+  later.act(second) catch _ { return proof_only(true) }
+  prove is_mouse or later.wind.stays_over(cell, 0)
+  proof_only(is_mouse or later.wind.covers(cell))
+}

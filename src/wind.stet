@@ -12,12 +12,17 @@ const rustle_depth = 3
 
 // A gust is shaped like an arrowhead, whose tip is in column `front` of `row`.
 pub type Gust { front: Size, row: Row, pub readonly rustle: Cell? = none }
-  // It rustles only where it can be seen.
-  claim if @rustle is some(cell) { is_under(cell, @front, @row) }
+  // It rustles only where it can be seen, and where it will still be in two turns.
+  claim if @rustle is some(cell) { is_under_for(cell, @front, @row, 2) }
 
 fn is_under(cell: Cell, front: Size, row: Row) -> Bool {
   off_center = (cell.y - row).abs()
   off_center <= gust_half_height and 0 <= front - off_center - cell.x < gust_depth
+}
+
+// Whether it's under that gust now, and will be for this many more turns.
+spec fn is_under_for(cell: Cell, front: Size, row: Row, turns: Int) -> Bool {
+  is_under(cell, front, row) and front + turns - (cell.y - row).abs() - cell.x < gust_depth
 }
 
 pub fn Gust.covers(self, cell: Cell) -> Bool { is_under(cell, @front, @row) }
@@ -38,7 +43,15 @@ pub type Wind { pub readonly gusts: List<Gust> = [], pub readonly gust_percent: 
 
 pub fn Wind.new(gust_percent: Int, take dice: Rng) -> Wind { Wind { gust_percent, dice } }
 
+pub spec fn Wind.stays_over(self, cell: Cell, turns: Int) -> Bool {
+  any gust in @gusts { is_under_for(cell, gust.front, gust.row, turns) }
+}
+
 pub fn Wind.blow(edit self) {
+  claim every cell: Cell, turns: Size {
+    if (old self).stays_over(cell, turns + 1) { @stays_over(cell, turns) }
+  }
+
   for edit gust in @gusts { gust.blow(edit @dice) }
   @gusts.retain(gust => not gust.has_passed())
   if @dice.below(100) < @gust_percent {
@@ -49,7 +62,7 @@ pub fn Wind.blow(edit self) {
 pub fn Wind.covers(self, cell: Cell) -> Bool { @gusts.any(gust => gust.covers(cell)) }
 
 pub fn Wind.rustles(self) -> List<Cell> {
-  claim every cell in result { @covers(cell) }
+  claim every cell in result { @covers(cell) and @stays_over(cell, 2) }
   claim every gust in @gusts {
     if gust.rustle is some(cell) { result.has(cell) }
   }
