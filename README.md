@@ -39,7 +39,7 @@ From the third night, each hunting ground also has a cane rat. It bounds two cel
 - **Kittens.** She keeps each catch until she's at the den, or the night ends. The meals eaten and in her jaws always equal the mice caught tonight, plus three for each cane rat. The kittens eat all that she brings, and none gets two meals more than another. A night is won exactly when each has had enough, and otherwise lost once it's dawn and she's on the ground. The game is over exactly when a night is lost or the fourth is won. Each night has a higher chance of gusts than the last.
 - **What she knows.** She sees just the animals that are above ground within 1 cell, or from the air within 2 of her target, and knows where one is a cane rat. She knows of every burrow within 2 cells of her, even at dusk, and finds none farther off. Marking adds just the remembered rustles that no gust covers.
 - **Waiting for prey.** A wait takes 1 to 20 turns. It ends on the first turn that she senses a stir, on the 20th, or at dawn, whichever comes first. Apart from the notice, the game is then exactly as if she had listened and marked once for each turn, with no marking once it's dawn.
-- **Stirs.** She senses a cane rat's bound within 6 cells, a mouse's rustle within 6 cells that no gust covers, an animal that she sees in a cell where she saw none the turn before, one that she saw in a cell where she now sees none, a cane rat that she saw where she now sees only a mouse, and a `++` or `--` within 6 cells that a gust has just moved off. Nothing else counts, so a mouse can pass unnoticed. She takes a stir for a cane rat exactly when one has bounded within 6 cells or gone from a cell where she saw it, and otherwise for a mouse. Unless it's for a `++` or `--`, an animal of that kind has always really just moved or gone down its burrow, and is within 6 cells. Nor can the wind fool her: a gust stays over its own rustle for two more turns, so one that's in still grass by then, and didn't sound like a cane rat, was really a mouse's.
+- **Stirs.** She senses a cane rat's bound within 6 cells, a mouse's rustle within 6 cells that no gust covers, an animal that she sees in a cell where she saw none the turn before, one that she saw in a cell where she now sees none, a cane rat that she saw where she now sees only a mouse, and a `++` or `--` within 6 cells that a gust has just moved off. Nothing else counts, so a mouse can pass unnoticed. She takes a stir for a cane rat exactly when one has bounded within 6 cells or gone from a cell where she saw it, and otherwise for a mouse. Unless it's for a `++` or `--`, an animal of that kind has always really just moved or gone down its burrow, and is within 6 cells. Nor can the wind fool her: a gust stays over its own rustle for two more turns, so one that's in still grass by then, and didn't sound like a cane rat, was really a mouse's. It's only tested that no `++` or `--` outlasts those two turns.
 - **The screen.** Its code can't read the animals, and asks for the runs only once the game is over. It could still play a copy of the game ahead, and it's only tested that nothing like that shows.
 - **Signs.** Given what she sees, a cell gets a cane rat's sign exactly where she sees one, and a mouse's exactly where she sees only mice. If a cell gets a rustle's sign, that matches the age and the kind of rustle that she remembers there. It's only tested that rustles show when they should, and that she remembers their true ages.
 
@@ -59,8 +59,8 @@ The proofs don't cover which key does what, the words of the notices, or the cod
 - That over a whole night, her steps and waiting never change which runs the mice take.
 - The keys and the screen. As she walks, aims and leaps, each cell is compared with a model of what she senses: it has the right glyph, a gust shows wherever it covers one, and no color gives away anything hidden. No two signs look alike without color, even in a gust, and none is in the color of its background, with 16 colors or 256. The screens fit 80 by 24, even at the widest that her jaws and the kittens' meals get.
 - That no one key but Ctrl-C loses a game that's under way, and that asking to quit and going back changes nothing.
-- That `w` stops just where a player would who tapped Space and `m` and watched the screen, over seven whole nights. That over sixteen more it never waits on while the screen has news of prey within 6 cells, and that it does nothing in the air, in the help or after a night has ended.
-- That `w` reminds her to go home just when Space would.
+- That `w` stops just where a player would who tapped Space and `m` and watched the screen, over seven whole nights, and that over sixteen more it never waits on while the screen has news of prey within 6 cells.
+- That `w` reminds her to go home just when Space would, and does nothing in the air, in the help or after a night has ended.
 - That it can be won by ear. Of meadows 0 to 19, a bot that learns the runs from its marks and hunts both animals wins at least 11. Not every meadow is known to be winnable.
 - That mice alone win less often. The same bot wins 4 at most if it leaps only at mice, and 6 if it also leaves each ground once it has caught all four there.
 - That five ways of playing without learning the runs do badly on those meadows. A bot that leaps at the sound, and one that leaps straight ahead of it, win none. Three lie in wait at the seeds and mark nothing, and each wins 4 at most: one leaps at a patch when a mouse is 1 or 2 steps from it, one only at 2, and one at 2 or when a cane rat comes down 4 steps from it, having been farther off. No other way to play is tested.
