@@ -1,42 +1,10 @@
-// A Session runs the view with no terminal.
 import random
 import ./animal { Species }
 import ./bot
 import ./grid { Cell }
 import ./hunt { Haul, Hunt }
 import ./palette
-
-type Player { app: App, session: ui.Session, screen: Text = "", runs: List<List<Run>> = [] }
-
-fn Player.new(seed: u32, size: (Int, Int) = (80, 24)) -> Player {
-  var player = Player { app: App.new(seed), session: ui.Session.new(size) }
-  player.press("\r")
-  player
-}
-
-fn Player.at_dusk(seed: u32, night: Night) -> Player {
-  var player = Player { app: bot.at_dusk(seed, night), session: ui.Session.new((80, 24)) }
-  player.press("\r")
-  player
-}
-
-fn Player.press(edit self, keys: Str) {
-  @session.send_keys(keys)
-  frame = @session.render((edit provider) => with ui.View = edit provider { show(edit @app) })
-  (@screen, @runs) = (frame.text(), frame.runs())
-}
-
-// The two characters that show a cell on a screen of 80 by 24.
-fn Player.glyph_at(self, cell: Cell) -> Text {
-  row = @screen.lines()[2 + cell.y].pad_end(80).char_list()
-  "{row[1 + 2 * cell.x]}{row[2 + 2 * cell.x]}"
-}
-
-fn key_toward(from: Cell, to: Cell) -> Str { ["k", "l", "j", "h"][Int(bot.heading(from, to))] }
-
-fn all_cells() -> List<Cell> {
-  List.filled_by(grid.width * grid.height, i => Cell { x: i % grid.width, y: i / grid.width })
-}
+import ./player { Keystroke, Player, Scene, all_cells, key_toward }
 
 test "she starts at the den, with three hungry kittens" {
   player = Player.new(1)
@@ -64,8 +32,7 @@ test "a fresh rustle on the screen is a real one, and shows a gust if one is the
   for _ in 0..80 {
     player.press(" ")
     hunt = player.app.game.hunt
-    for cell in all_cells() {
-      glyph = player.glyph_at(cell)
+    for cell, glyph in player.glyphs(all_cells()) {
       expect glyph.ends_with("/") == hunt.wind.covers(cell)
       is_fresh = hunt.rustles().has(cell) and cell != hunt.serval and not hunt.glimpses().has(cell)
       expect glyph.starts_with("*") == is_fresh
@@ -77,10 +44,9 @@ test "a fresh rustle on the screen is a real one, and shows a gust if one is the
 }
 
 test "apart from their seed heads, two meadows look the same at first" {
-  (one, other) = (Player.new(1), Player.new(2))
-  for cell in all_cells() {
-    glyphs = [one.glyph_at(cell), other.glyph_at(cell)]
-    expect glyphs[0] == glyphs[1] or glyphs.has("YY")
+  other = Player.new(2).glyphs(all_cells())
+  for cell, glyph in Player.new(1).glyphs(all_cells()) {
+    expect glyph == other.get(cell) or glyph == "YY" or other.get(cell) == "YY"
   }
 }
 
@@ -95,22 +61,22 @@ test "she sees a burrow beside the den at dusk, and remembers it when she walks 
 
 test "a cell where she senses nothing keeps its grass, whatever runs through it" {
   var player = Player.new(u32(each(1..4)))
-  at_dusk = all_cells().map(cell => player.glyph_at(cell))
+  at_dusk = player.glyphs(all_cells())
   player.press("hhhhhhhhkkkk")
   for _ in 0..40 {
     player.press(" ")
     (hunt, memory) = (player.app.game.hunt, player.app.memory)
-    for i, cell in all_cells() {
+    for cell, glyph in player.glyphs(all_cells()) {
       is_seen = cell.distance(hunt.serval) <= 1 or cell == den or hunt.wind.covers(cell)
       if is_seen or memory.burrows.has(cell) or memory.rustle_age(cell) is not none { continue }
-      expect player.glyph_at(cell) == at_dusk[i]
+      expect glyph == at_dusk.get(cell)
     }
   }
 }
 
 test "a terminal that's too small says so, and no turn is played blind" {
-  var player = Player.new(1, each((79, 24), (80, 23)))
-  player.press("h ")
+  var player = Player.of(App.new(1), each((79, 24), (80, 23)))
+  player.press("\rh ")
   expect player.screen.contains("80 by 24") and player.app.game.hunt.turn == 0
   player.press("q")
   expect player.session.has_quit()
@@ -190,8 +156,8 @@ test "a hungry dawn ends the game and reveals the runs" {
   expect player.screen.contains("Meadow 1: 0 of 0 pounces struck, and you marked 0% of the runs.")
   expect player.glyph_at(Cell { x: 20, y: 9 }) == "░░"
   runs = player.app.game.revealed_runs()
-  for cell in all_cells() {
-    expect runs.has(cell) == (player.glyph_at(cell) is "::" | "YY" | "()")
+  for cell, glyph in player.glyphs(all_cells()) {
+    expect runs.has(cell) == (glyph is "::" | "YY" | "()")
   }
 
   player.press("n")
@@ -221,24 +187,6 @@ test "feeding them on the fourth night wins" {
   expect player.app.game.night is :fourth
 }
 
-type Keystroke =
-  | north
-  | east
-  | south
-  | west
-  | space
-  | enter
-  | mark
-  | toggle
-  | escape
-  | new
-  | help
-  | wait
-
-fn Keystroke.text(self) -> Str {
-  ["k", "l", "j", "h", " ", "\r", "m", "x", "\x1b", "n", "?", "w"][Int(self)]
-}
-
 test "no keys break the game or show too much, at any hour" (
   seed: u32,
   is_late: Bool,
@@ -260,7 +208,7 @@ test "no keys break the game or show too much, at any hour" (
 }
 
 test "the game opens with its rules, and ? shows them again without taking a turn" {
-  var player = Player { app: App.new(1), session: ui.Session.new((80, 24)) }
+  var player = Player.of(App.new(1))
   player.press("")
   expect player.screen.contains("You are a serval") and player.screen.contains("under one.")
   player.press("\r?hh")
@@ -324,12 +272,6 @@ test "the second page has the cane rat's rules, where to aim and the other signs
 
   expect player.screen.contains("takes the right half of a cell.")
     and player.screen.contains("q quit")
-}
-
-// The lines above and below the field.
-fn Player.captions(self) -> List<Text> {
-  lines = @screen.lines()
-  [0, 1, 21, 22, 23].map(row => "{lines[row]}")
 }
 
 test "nothing around the field hints at what she's aiming at" {
@@ -442,8 +384,8 @@ test "the ending counts her misses, and tells the runs that she marked from the 
   expect player.screen.contains("0 of 2 pounces struck, and you marked {percent}% of the runs.")
 
   (seeds, burrows) = (player.app.game.sites(:seeds), player.app.game.sites(:burrow))
-  for cell in runs.keys() {
-    expect player.glyph_at(cell)
+  for cell, glyph in player.glyphs(runs.keys()) {
+    expect glyph
       == if seeds.has(cell) {
         "YY"
       } else if burrows.has(cell) {
@@ -503,26 +445,22 @@ fn Witness.press(edit self, key: Str) {
   if app.help is not none or app.game.is_over() { return }
 
   signs = expected_signs(app, @heard, @rats_heard)
-  for y in 0..grid.height {
-    chars = @player.screen.lines()[2 + y].pad_end(80).char_list()
-    styles = @player.runs[2 + y].flat_map(run => List.filled(run.text.char_count(), run.style))
-    for x in 0..grid.width {
-      cell = Cell { x, y }
-      senses = Senses {
-        glyph: signs.get(cell),
-        is_heard: hunt.serval.distance(cell) <= 8,
-        is_in_reach: app.aim is not none and hunt.serval.distance(cell) <= 4,
-        is_aim: app.aim == cell,
-        is_marked: app.memory.marks.has(cell),
-        is_windy: hunt.wind.covers(cell),
-      }
-
-      @check_glyph(cell, senses, "{chars[1 + 2 * x]}{chars[2 + 2 * x]}")
-
-      // Cells that she senses alike have the same colors, whatever is hidden in them.
-      colors = (styles[1 + 2 * x], styles[2 + 2 * x])
-      expect @colors.get_or_insert(senses, colors) == colors
+  cell_colors = @player.colors(all_cells())
+  for cell, glyph in @player.glyphs(all_cells()) {
+    senses = Senses {
+      glyph: signs.get(cell),
+      is_heard: hunt.serval.distance(cell) <= 8,
+      is_in_reach: app.aim is not none and hunt.serval.distance(cell) <= 4,
+      is_aim: app.aim == cell,
+      is_marked: app.memory.marks.has(cell),
+      is_windy: hunt.wind.covers(cell),
     }
+
+    @check_glyph(cell, senses, glyph)
+
+    // Cells that she senses alike have the same colors, whatever is hidden in them.
+    colors = cell_colors.get(cell) else panic("every cell is drawn")
+    expect @colors.get_or_insert(senses, colors) == colors
   }
 }
 
@@ -664,24 +602,6 @@ test "? shows the rules after the game is over, and then the ending again" {
   expect player.screen.contains("Dawn finds a kitten hungry")
 }
 
-type Scene = walking | aiming | leaping | fed | lost | won
-
-fn Player.in_scene(scene: Scene) -> Player {
-  var player = Player.new(1)
-  match scene {
-    :walking => player.press("hh")
-    :aiming => player.press("pll")
-    :leaping => player.press("pllp")
-    :fed => bot.play_night(edit player.app, :along_marks)
-    :lost => player.press(" ".repeat(240))
-    :won => player.app = bot.play_game(1, :along_marks)
-  }
-
-  player.app.help = none
-  player.press("")
-  player
-}
-
 test "on every screen, ? shows the rules while the game waits, and q quits or asks to" {
   scene = each(Scene.all)
   var player = Player.in_scene(scene)
@@ -767,10 +687,6 @@ test "a cane rat and a mouse in one leap are four meals, shared from the eldest"
   expect player.screen.contains("Moja ●●○  =o.o= Mbili ●○○  =o.o= Tatu ●○○")
 }
 
-fn Player.expect_to_fit(self) {
-  expect @screen.lines().size == 24 and not @screen.contains("…")
-}
-
 test "the kittens' line fits, however much she catches" {
   (mice, kittens) = each(
     (9, "Moja ●●●●●●●  =^.^= Mbili ●●●●●●●  =^.^= Tatu ●●●●●●● "),
@@ -837,7 +753,7 @@ fn listen_until(is_found: fn(App) -> Bool) -> Player {
   for seed in 0..10 {
     dusk = Player.at_dusk(u32(seed), :third)
     for ground in Ground.all {
-      var player = Player { app: dusk.app, session: ui.Session.new((80, 24)) }
+      var player = Player.of(dusk.app)
       player.app.help = none
       player.walk_to(Cell { x: ground.left + 8, y: ground.top + 4 })
       while player.app.game.outcome() is :hunting {
@@ -897,18 +813,6 @@ test "three bounds show as ~~, == and ##, and m marks just those cells, unless a
   player.press("m")
   expect cells.filter(cell => player.app.memory.marks.has(cell))
     == if is_windy { [] } else { [cells[0], cells[2], cells[4]] }
-}
-
-fn Player.expect_notice(self, notice: Str, turns_left: Int) {
-  captions = @captions()
-  expect captions[2].trim() == notice and captions[0].contains("Dawn in {turns_left} ")
-}
-
-fn Player.expect_to_ignore(edit self, key: Str) {
-  (before, screen) = (@app, @screen)
-  @press(key)
-  expect @screen == screen and @app.notice == before.notice and @app.aim == before.aim
-  expect @app.game.hunt.turn == before.game.hunt.turn and @app.memory == before.memory
 }
 
 test "w waits until a mouse rustles within six cells, and marks the rustles on the way" {
@@ -1011,6 +915,11 @@ test "w does nothing in the help, or once the night has ended" {
   player.expect_to_ignore("w")
 }
 
+// Returns the glyph of each cell within 6 of her.
+fn Player.near_glyphs(self) -> Map<Cell, Text> {
+  @glyphs(all_cells().filter(cell => @app.game.hunt.serval.distance(cell) <= 6))
+}
+
 // Does by hand what w does, going only by the screen, and returns the notice that w should give.
 fn Player.tap_until_prey(edit self) -> Text {
   for turns in 1..=20 {
@@ -1099,10 +1008,6 @@ test "both key lines and the help tell of w, and fit" {
   player.expect_to_fit()
 }
 
-fn Player.is_asked(self) -> Bool {
-  @screen.contains("Quit, and lose this game?") and not @session.has_quit()
-}
-
 test "a slip from w onto q only asks, and then n goes back and y quits" {
   var player = Player.new(16)
   player.press("wp")
@@ -1137,7 +1042,7 @@ test "she hangs in the air while q asks, and lands as ever after Esc" {
 
 test "q quits at once before the first turn, and once the game is over" {
   lost = "\r" + " ".repeat(240)
-  var player = Player { app: App.new(16), session: ui.Session.new((80, 24)) }
+  var player = Player.of(App.new(16))
   player.press(each("", "\r", "\rplxm", lost, lost + "?", lost + "n"))
   player.press("q")
   expect player.session.has_quit()
@@ -1162,7 +1067,7 @@ test "no one key loses a game that's under way, even if it's held down, apart fr
   specials = ["A", "B", "C", "D", "F", "H", "2~", "3~", "5~", "6~"].map(code => "\x1b[{code}")
   for key in List.filled_by(128, code => "{Char(u8(code))}") + specials {
     if key == "\x03" { continue }
-    var player = Player { app: start.app, session: ui.Session.new((80, 24)) }
+    var player = Player.of(start.app)
     player.press(key.repeat(3))
     expect (key, player.session.has_quit(), player.app.seed) == (key, false, start.app.seed)
   }
@@ -1212,8 +1117,8 @@ test "a cane rat's ~~ shows on a marked cell, with 16 colors as with 256" {
   here = player.app.game.hunt.serval
   cell = Cell { x: here.x + 2, y: here.y + 3 }
   expect player.glyph_at(cell) == "~~" and player.app.memory.marks.has(cell)
-  [run] = player.runs[2 + cell.y].filter(each => each.text == "~~") else panic("it isn't alone")
-  expect palette.is_visible(run.style)
+  (left, right) = player.colors([cell]).values()[0]
+  expect left == right and palette.is_visible(left)
 }
 
 test "on every screen, all but the grass differs from its background" {
@@ -1263,16 +1168,6 @@ test "w stops when a mouse that she sees runs off" {
   player.press("w")
   player.expect_notice("Waited 1 turn. A mouse!", 230)
   expect player.glyph_at(cell) == "++"
-}
-
-// Returns the glyph of each cell within 6 of her.
-fn Player.near_glyphs(self) -> Map<Cell, Text> {
-  rows = @screen.lines().map(line => line.pad_end(80).char_list())
-  near = all_cells().filter(cell => @app.game.hunt.serval.distance(cell) <= 6)
-  Map.of(
-    near,
-    cell => (cell, "{rows[2 + cell.y][1 + 2 * cell.x]}{rows[2 + cell.y][2 + 2 * cell.x]}"),
-  )
 }
 
 fn animals_shown(glyphs: Map<Cell, Text>) -> List<(Cell, Species)> {
