@@ -5,6 +5,7 @@ import ./grid { Cell }
 import ./hunt { Haul, Hunt }
 import ./palette
 import ./player { Keystroke, Player, Scene, all_cells, key_toward }
+import ./walks
 
 test "she starts at the den, with three hungry kittens" {
   player = Player.new(1)
@@ -28,7 +29,7 @@ test "a step off the edge is explained" {
 
 test "a fresh rustle on the screen is a real one, and shows a gust if one is there" {
   var player = Player.new(u32(each(1..4))), seen = 0
-  player.press("hhhhhhhhkkkk")
+  player.press(walks.into_fig_tree)
   for _ in 0..80 {
     player.press(" ")
     hunt = player.app.game.hunt
@@ -62,7 +63,7 @@ test "she sees a burrow beside the den at dusk, and remembers it when she walks 
 test "a cell where she senses nothing keeps its grass, whatever runs through it" {
   var player = Player.new(u32(each(1..4)))
   at_dusk = player.glyphs(all_cells())
-  player.press("hhhhhhhhkkkk")
+  player.press(walks.into_fig_tree)
   for _ in 0..40 {
     player.press(" ")
     (hunt, memory) = (player.app.game.hunt, player.app.memory)
@@ -125,9 +126,9 @@ test "a miss shows for as long as the mice remember it" {
 
 test "m marks the rustles, and the marks outlast them" {
   var player = Player.new(1)
-  player.press("hhhhhhhhkkkk" + "   m".repeat(10))
+  player.press(walks.into_fig_tree + "   m".repeat(10))
   expect player.app.game.hunt.turn == 42
-  player.press("jjjjllllllll")
+  player.press("jjjjllllllll")  // back to the den
   expect player.screen.count("░░") > 5
 }
 
@@ -276,7 +277,7 @@ test "the second page has the cane rat's rules, where to aim and the other signs
 
 test "nothing around the field hints at what she's aiming at" {
   var player = Player.new(u32(each(1..3)))
-  player.press("hhhhhhhhhhkkkkk     p" + "h".repeat(12) + "k".repeat(12))
+  player.press(walks.to_middle_of_fig_tree + "     p" + "h".repeat(12) + "k".repeat(12))
   captions = player.captions()
   for key in ["l".repeat(17), "j", "h".repeat(17), "j"].join("").repeat(5).chars {
     player.press("{key}")
@@ -286,7 +287,7 @@ test "nothing around the field hints at what she's aiming at" {
 
 test "her aim starts on the nearest of the freshest rustles in reach, or else on herself" {
   var player = Player.new(u32(each(1..4))), on_rustle = 0
-  player.press("hhhhhhhhhhkkkkk")
+  player.press(walks.to_middle_of_fig_tree)
   for _ in 0..40 {
     player.press(" p")
     (here, memory) = (player.app.game.hunt.serval, player.app.memory)
@@ -318,7 +319,7 @@ fn sure_catch(app: App, prey: Haul = Haul { mice: 1 }) -> Cell? {
 
 test "a catch shows in her jaws, and then as the eldest kitten's meal" {
   var player = Player.new(1)
-  player.press("hhhhhhhhkkkk")
+  player.press(walks.into_fig_tree)
   while sure_catch(player.app) is none { player.press(" ") }
   player.app.leap(sure_catch(player.app) else panic("it was there"))
   player.press(" ")
@@ -337,7 +338,7 @@ test "a catch shows in her jaws, and then as the eldest kitten's meal" {
 
 test "a miss is by a whisker only if she sees a mouse as she lands" {
   var player = Player.new(1), notices = Set<Text>()
-  player.press("hhhhhhhhkkkk" + " ".repeat(10))
+  player.press(walks.into_fig_tree + " ".repeat(10))
   hunt = player.app.game.hunt
   for cell in all_cells().filter(each => hunt.can_reach(each)) {
     var trial = copy player.app
@@ -355,7 +356,7 @@ test "a miss is by a whisker only if she sees a mouse as she lands" {
 
 test "a mouse that she sees on the seeds from the air is missed by a whisker" {
   var player = Player.new(1)
-  player.press("hhhhhhhhkkkk")
+  player.press(walks.into_fig_tree)
   patch = player.app.game.sites(:seeds)
       .keys()
       .first_where(cell => { player.app.game.hunt.can_reach(cell) })
@@ -377,7 +378,7 @@ test "a mouse that she sees on the seeds from the air is missed by a whisker" {
 
 test "the ending counts her misses, and tells the runs that she marked from the rest" {
   var player = Player.new(1)
-  player.press("pp pp hhhhhhhhkkkk" + "  m".repeat(20) + " ".repeat(240))
+  player.press("pp pp " + walks.into_fig_tree + "  m".repeat(20) + " ".repeat(240))
   (runs, marks) = (player.app.game.revealed_runs(), player.app.memory.marks)
   percent = 100 * runs.intersection(marks).size / runs.size
   expect percent > 0
@@ -526,7 +527,7 @@ fn Witness.press_each(edit self, keys: Str) {
 
 test "the field shows all that she senses and nothing else, as she walks, aims and leaps" {
   var witness = Witness { player: Player.new(0) }, rng = random.new(1), seen_from_air = 0
-  for seed, walk in ["hhhhhhhhhhkkkkk", "lllllllllljjjjj"] {
+  for seed, walk in [walks.to_middle_of_fig_tree, walks.to_middle_of_dry_creek] {
     witness.player = Player.new(u32(seed))
     witness.press_each(walk)
     for _ in 0..8 {
@@ -720,7 +721,7 @@ test "the kittens' line fits, however much she catches" {
 
 test "the field shows cane rats and their rustles, ahead of mice unless a mouse's is fresher" {
   var witness = Witness { player: Player.at_dusk(1, :third) }, ties = 0, fresher_mice = 0
-  witness.press_each("hhhhhhhhhhkkkkk")
+  witness.press_each(walks.to_middle_of_fig_tree)
   for _ in 0..80 {
     witness.press(" ")
     (hunt, memory) = (witness.player.app.game.hunt, witness.player.app.memory)
@@ -951,16 +952,17 @@ fn shows_mouse(glyph: Str) -> Bool { glyph is "o~" | "o/" | "@~" | "&/" }
 fn shows_rat(glyph: Str) -> Bool { glyph is "O~" | "O/" | "@O" | "%/" }
 
 test "all night, w does just what a player would who tapped Space and m and watched the screen" {
-  (seed, night, walk) = each(
-    (u32(16), Night.first, ""),
-    (2, :second, "hhhkk"),
-    (1, :third, "hhhhhhhhhhkkkkk"),
-    (4, :fourth, "llljjpl"),
-    (228, :first, "hhhjj"),
-    (271, :first, "hhhjj"),
-    (1, :fourth, "hhhhhhhhk"),
-  )
+  cases: List<(u32, Night, Text)> = [
+    (16, :first, ""),
+    (2, :second, "hhhkk"),  // to the corner of Fig Tree Flat
+    (1, :third, walks.to_middle_of_fig_tree),
+    (4, :fourth, "llljjpl"),  // to the corner of Dry Creek, where she takes aim
+    (228, :first, walks.to_corner_of_reed_bed),
+    (271, :first, walks.to_corner_of_reed_bed),
+    (1, :fourth, "hhhhhhhhk"),  // to the south edge of Fig Tree Flat
+  ]
 
+  (seed, night, walk) = each(cases)
   var waiter = Player.at_dusk(seed, night), tapper = Player.at_dusk(seed, night)
   waiter.press(walk)
   tapper.press(walk)
@@ -977,7 +979,7 @@ test "a rustle on the turn of dawn isn't named or marked, since m would come too
   var late_rustles = 0
   for seed in 0..5 {
     var player = Player.new(u32(seed))
-    player.press("hhhhhhhhhhkkkkk")
+    player.press(walks.to_middle_of_fig_tree)
     while player.app.game.hunt.turn < 239 { player.app.wait() }
     before = player.app.game.hunt
     player.press("w")
@@ -1110,8 +1112,7 @@ test "q quits at once if the terminal is too small, even in mid-game or once it 
 
 test "a cane rat's ~~ shows on a marked cell, with 16 colors as with 256" {
   var player = Player.new(1208)
-  keys = "pjjljlp_pjp_kkkhkhphhhpp_pjhp_kpkkhp_kkkphp_pjjp_hhhpkhkhkhp_ljljljljljljljlpw__"
-  player.press(keys.replace("_", " "))
+  player.press(walks.to_third_night_on_1208 + "w  ")
   expect player.screen.contains("Night 3 of 4") and player.screen.contains("Dawn in 275 ")
 
   here = player.app.game.hunt.serval
@@ -1132,7 +1133,7 @@ test "on every screen, all but the grass differs from its background" {
 
 test "w tells her to go home once she has enough" {
   var player = Player.new(1208)
-  player.press("pjjljlp pjp w")
+  player.press(walks.first_catches_on_1208 + "w")
   player.expect_notice("Waited 2 turns. A mouse! Get back to the den before dawn.", 234)
 }
 
@@ -1161,7 +1162,7 @@ test "whatever she has caught, w ends with the last thing that Space would have 
 
 test "w stops when a mouse that she sees runs off" {
   var player = Player.new(271)
-  player.press("hhhjjw")
+  player.press(walks.to_corner_of_reed_bed + "w")
   here = player.app.game.hunt.serval
   cell = Cell { x: here.x - 1, y: here.y + 1 }
   expect player.glyph_at(cell) == "o~"
@@ -1220,7 +1221,7 @@ test "w never waits on past a turn on which the screen has news of prey" {
 
 test "w stops when a gust moves off a mouse's ++" {
   var player = Player.new(228)
-  player.press("hhhjj")
+  player.press(walks.to_corner_of_reed_bed)
   for turns_left in [231, 229, 228, 227] {
     player.press("w")
     expect player.screen.contains("Dawn in {turns_left} ")
