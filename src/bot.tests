@@ -96,7 +96,7 @@ pub fn at_dusk(seed: u32, night: Night) -> App {
   app
 }
 
-fn middle_of(ground: Ground) -> Cell { Cell { x: ground.left + 8, y: ground.top + 4 } }
+pub fn middle_of(ground: Ground) -> Cell { Cell { x: ground.left + 8, y: ground.top + 4 } }
 
 // Returns the ground's seed patch that's fewest steps from the den, or the western one in a tie.
 fn nearest_patch(app: App, ground: Ground) -> Cell {

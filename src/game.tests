@@ -1,40 +1,12 @@
+import ./bot { middle_of }
+import ./foresight { Hunter, catch_at, lookouts }
 import ./grid { Cell }
-
-// Waits where she is until a pounce would catch just this, which it learns by trying each.
-fn Game.catch_by_foresight(edit self, prey: Haul = Haul { mice: 1 }) {
-  wanted = Haul { mice: @hunt.caught.mice + prey.mice, rats: @hunt.caught.rats + prey.rats }
-  loop {
-    for run in copy @meadow.runs {
-      for cell in run.cells.filter(each => @hunt.can_reach(each)) {
-        var trial = copy self
-        trial.act(:pounce(cell))
-        trial.act(:wait)
-        if trial.hunt.caught == wanted {
-          self = trial
-          return
-        }
-      }
-    }
-
-    @act(:wait)
-  }
-}
-
-fn Game.walk_to(edit self, goal: Cell) {
-  while @hunt.serval.x != goal.x {
-    @act(:step(if @hunt.serval.x < goal.x { :east } else { :west }))
-  }
-
-  while @hunt.serval.y != goal.y {
-    @act(:step(if @hunt.serval.y < goal.y { :south } else { :north }))
-  }
-}
 
 test "she carries her catch home, and the night is won when the last kitten has eaten" {
   var game = Game.new(1)
   for meals in [[1, 0, 0], [1, 1, 0], [1, 1, 1]] {
     expect game.outcome() is :hunting
-    game.walk_to(Cell { x: 11, y: 5 })
+    game.walk_to(lookouts[0])
     game.catch_by_foresight()
     expect game.carried() == 1
     game.walk_to(den)
@@ -50,7 +22,7 @@ test "she carries her catch home, and the night is won when the last kitten has 
 
 test "mice that are still in her jaws at dawn feed nobody" {
   var game = Game.new(1)
-  game.walk_to(Cell { x: 11, y: 5 })
+  game.walk_to(lookouts[0])
   while game.carried() < 3 { game.catch_by_foresight() }
   while game.outcome() is :hunting { game.act(:wait) }
   expect game.outcome() is :hungry and game.hunt.turn == Night.first.turns
@@ -64,8 +36,6 @@ test "a pounce on the last turn still lands" {
   game.act(:wait)
   expect game.outcome() is :hungry and game.pounces == 1 and game.misses == 1
 }
-
-const lookouts = [Cell { x: 11, y: 5 }, Cell { x: 27, y: 5 }, Cell { x: 27, y: 13 }]
 
 // Catches this many meals tonight, and takes them home. They're mice, three to a hunting ground,
 // apart from two cane rats to start the fourth night.
@@ -131,23 +101,16 @@ test "with 14 meals home by the fourth dawn, she loses" {
   expect game.delivered.meals() == 14 and game.outcome() is :hungry and game.is_over()
 }
 
-fn would_catch(hunt: Hunt, target: Cell) -> Bool {
-  var trial = copy hunt
-  trial.act(:pounce(target))
-  trial.act(:wait)
-  trial.caught != hunt.caught
-}
-
 // Walks into Fig Tree Flat, and listens until dawn. She leaps at a random cell in reach if that
 // would catch something, and on every 50th turn. Returns her catch, and a checksum of each turn's
 // gusts, rustles and catches.
 fn replay(night: Night, seed: Int) -> (Int, u32) {
   var game = game_on(night, seed), rng = random.new(seed), checksum: u32 = 0
-  game.walk_to(Cell { x: 9, y: 4 })
+  game.play_all(List.filled(10, Action.step(:west)) + List.filled(5, Action.step(:north)))
   while game.outcome() is :hunting {
     target = Cell { x: rng.between(7, 10), y: rng.between(3, 5) }
-    is_leaping =
-      game.hunt.landing is none and (game.hunt.turn % 50 == 0 or would_catch(game.hunt, target))
+    is_leaping = game.hunt.landing is none
+      and (game.hunt.turn % 50 == 0 or catch_at(game.hunt, target).count() > 0)
     game.act(if is_leaping { :pounce(target) } else { :wait })
 
     hunt = game.hunt
@@ -172,7 +135,7 @@ test replay {
 test "she hears cane rats on the last two nights, and none on the first two" {
   night = each(Night.all)
   var game = game_on(night, each(0..3)), bounds = 0
-  game.walk_to(Cell { x: 9, y: 4 })
+  game.walk_to(middle_of(:fig_tree))
   for _ in 0..60 {
     game.act(:wait)
     bounds += game.hunt.rat_rustles().size
@@ -183,7 +146,7 @@ test "she hears cane rats on the last two nights, and none on the first two" {
 
 test "a cane rat is too heavy to leap with, until she has been to the den" {
   var game = game_on(:third, 1)
-  game.walk_to(Cell { x: 11, y: 5 })
+  game.walk_to(lookouts[0])
   game.catch_by_foresight(Haul { rats: 1 })
   expect game.carried() == 3 and game.is_carrying_rat()
 
@@ -200,7 +163,7 @@ test "a cane rat is too heavy to leap with, until she has been to the den" {
 test "five mice aren't too heavy to leap with" {
   var game = game_on(:third, 1)
   while game.carried() < 5 {
-    game.walk_to(Cell { x: if game.carried() < 3 { 11 } else { 27 }, y: 5 })
+    game.walk_to(lookouts[game.carried() / 3])
     game.catch_by_foresight()
   }
 

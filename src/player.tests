@@ -3,8 +3,11 @@ import extra/term_ui as ui
 import extra/tui { Run, Style }
 import ./app { App }
 import ./bot
+import ./foresight { Hunter }
 import ./game { Night }
 import ./grid { Cell }
+import ./hunt { Action, Hunt }
+import ./meadow { Ground }
 import ./view
 
 // `screen` and `runs` are the last frame, without and with its colors.
@@ -43,11 +46,50 @@ pub fn Player.in_scene(scene: Scene) -> Player {
   player
 }
 
+// Listens in each ground of each meadow in turn, on the third night, until `is_found`.
+pub fn listen_until(is_found: fn(App) -> Bool) -> Player {
+  for seed in 0..10 {
+    dusk = Player.at_dusk(u32(seed), :third)
+    for ground in Ground.all {
+      var player = Player.of(dusk.app)
+      player.app.help = none
+      player.walk_to(bot.middle_of(ground))
+      while player.app.game.outcome() is :hunting {
+        if is_found(player.app) {
+          player.press("")
+          return player
+        }
+
+        player.app.wait()
+      }
+    }
+  }
+
+  panic("it never happened")
+}
+
 // With no keys, this just draws the screen again.
 pub fn Player.press(edit self, keys: Str) {
   @session.send_keys(keys)
   frame = @session.render((edit provider) => with ui.View = edit provider { view.show(edit @app) })
   (@screen, @runs) = (frame.text(), frame.runs())
+}
+
+// This skips the keys, and draws only the last screen.
+pub Player is Hunter {
+  fn current_hunt(self) -> Hunt { @app.game.hunt }
+
+  fn play_all(edit self, actions: [Action]) {
+    for action in actions {
+      match action {
+        :wait => @app.wait()
+        :step(direction) => @app.move(direction)
+        :pounce(target) => @app.leap(target)
+      }
+    }
+
+    @press("")
+  }
 }
 
 pub type Keystroke =
@@ -91,10 +133,6 @@ pub fn Player.glyph_at(self, cell: Cell) -> Text { @glyphs([cell]).values()[0] }
 pub fn Player.colors(self, cells: [Cell]) -> Map<Cell, (Style, Style)> {
   rows = @runs.map(row => row.flat_map(run => List.filled(run.text.char_count(), run.style)))
   Map.of(cells, cell => (cell, halves(rows, cell)))
-}
-
-pub fn all_cells() -> List<Cell> {
-  List.filled_by(grid.width * grid.height, i => Cell { x: i % grid.width, y: i / grid.width })
 }
 
 // The lines above and below the field.

@@ -1,10 +1,11 @@
 import random
 import ./animal { Species }
-import ./bot
-import ./grid { Cell }
+import ./bot { middle_of }
+import ./foresight { Hunter, lookouts }
+import ./grid { Cell, all_cells }
 import ./hunt { Haul, Hunt }
 import ./palette
-import ./player { Keystroke, Player, Scene, all_cells, key_toward }
+import ./player { Keystroke, Player, Scene, key_toward, listen_until }
 import ./walks
 
 test "she starts at the den, with three hungry kittens" {
@@ -306,23 +307,10 @@ test "her aim starts on the nearest of the freshest rustles in reach, or else on
   expect on_rustle > 0
 }
 
-// Returns a cell in reach where a pounce would catch just this, which it learns by trying each.
-fn sure_catch(app: App, prey: Haul = Haul { mice: 1 }) -> Cell? {
-  caught = app.game.hunt.caught
-  all_cells().filter(cell => app.game.hunt.can_reach(cell)).first_where(cell => {
-    var trial = copy app
-    trial.leap(cell)
-    trial.wait()
-    trial.game.hunt.caught == Haul { mice: caught.mice + prey.mice, rats: caught.rats + prey.rats }
-  })
-}
-
 test "a catch shows in her jaws, and then as the eldest kitten's meal" {
   var player = Player.new(1)
   player.press(walks.into_fig_tree)
-  while sure_catch(player.app) is none { player.press(" ") }
-  player.app.leap(sure_catch(player.app) else panic("it was there"))
-  player.press(" ")
+  player.catch_by_foresight()
   expect player.screen.contains("Got it! The kittens need 2 more.")
   expect player.screen.contains("In her jaws: 1") and not player.screen.contains("●")
 
@@ -548,7 +536,7 @@ test "the field shows all that she senses and nothing else, as she walks, aims a
 
 // Walks to the mouse that she last saw or heard, and steps on and off it, which keeps it frozen.
 fn Witness.stalk(edit self, turns: Int) {
-  var goal = Cell { x: 9, y: 4 }
+  var goal = middle_of(:fig_tree)
   for _ in 0..turns {
     hunt = @player.app.game.hunt
     clues = hunt.glimpses() + hunt.rustles().filter(cell => not hunt.wind.covers(cell))
@@ -624,18 +612,6 @@ test "on every screen, ? shows the rules while the game waits, and q quits or as
   expect player.session.has_quit()
 }
 
-fn Player.walk_to(edit self, goal: Cell) {
-  while @app.game.hunt.serval != goal { @app.move(bot.heading(@app.game.hunt.serval, goal)) }
-  @press("")
-}
-
-// Listens until a leap would catch just this, and makes it.
-fn Player.catch_by_foresight(edit self, prey: Haul) {
-  while sure_catch(@app, prey) is none { @app.wait() }
-  @app.leap(sure_catch(@app, prey) else panic("it was there"))
-  @press(" ")
-}
-
 test "each dusk counts meals, the third warns of cane rats, and the legend names them if they're out" {
   (night, notice) = each(
     (Night.first, "Dusk. Walk toward some seed heads, then keep still and listen."),
@@ -652,7 +628,7 @@ test "each dusk counts meals, the third warns of cane rats, and the legend names
 
 test "a cane rat is three meals in her jaws, and too heavy to leap with until she's home" {
   var player = Player.at_dusk(1, :third)
-  player.walk_to(Cell { x: 11, y: 5 })
+  player.walk_to(lookouts[0])
   player.catch_by_foresight(Haul { rats: 1 })
   expect player.screen.contains("Got it! The kittens need 6 more.")
   expect player.screen.contains("In her jaws: 3 (rat)") and player.app.game.hunt.misses.is_empty()
@@ -680,7 +656,7 @@ test "a cane rat is three meals in her jaws, and too heavy to leap with until sh
 
 test "a cane rat and a mouse in one leap are four meals, shared from the eldest" {
   var player = Player.at_dusk(1, :third)
-  player.walk_to(Cell { x: 9, y: 4 })
+  player.walk_to(middle_of(:fig_tree))
   player.catch_by_foresight(Haul { mice: 1, rats: 1 })
   expect player.screen.contains("2 at once! The kittens need 5 more.")
   expect player.screen.contains("In her jaws: 4 (rat)")
@@ -697,7 +673,6 @@ test "the kittens' line fits, however much she catches" {
 
   // In most meadows, dawn would come before she had caught this much.
   var player = Player.at_dusk(4, :fourth)
-  lookouts = [Cell { x: 11, y: 5 }, Cell { x: 27, y: 5 }, Cell { x: 27, y: 13 }]
   for lookout in lookouts {
     player.walk_to(lookout)
     player.catch_by_foresight(Haul { rats: 1 })
@@ -706,7 +681,7 @@ test "the kittens' line fits, however much she catches" {
 
   for i in 0..mice {
     player.walk_to(lookouts[i / 4])
-    player.catch_by_foresight(Haul { mice: 1 })
+    player.catch_by_foresight()
   }
 
   player.walk_to(Cell { x: 11, y: 13 })
@@ -735,9 +710,8 @@ test "the field shows cane rats and their rustles, ahead of mice unless a mouse'
 
 test "a cane rat that she misses by a whisker shows from the air, and beside her" {
   var player = Player.at_dusk(1, :third)
-  player.walk_to(Cell { x: 9, y: 4 })
-  while sure_catch(player.app, Haul { rats: 1 }) is none { player.app.wait() }
-  fourth = sure_catch(player.app, Haul { rats: 1 }) else panic("it was there")
+  player.walk_to(middle_of(:fig_tree))
+  fourth = player.wait_for_chance(Haul { rats: 1 })
 
   var trial = copy player.app
   trial.leap(fourth)
@@ -747,28 +721,6 @@ test "a cane rat that she misses by a whisker shows from the air, and beside her
   expect player.glyph_at(second).starts_with("O")
   player.press(" ")
   expect player.screen.contains("Missed by a whisker!") and player.glyph_at(fourth).starts_with("O")
-}
-
-// Listens in each ground of each meadow in turn, on the third night, until `is_found`.
-fn listen_until(is_found: fn(App) -> Bool) -> Player {
-  for seed in 0..10 {
-    dusk = Player.at_dusk(u32(seed), :third)
-    for ground in Ground.all {
-      var player = Player.of(dusk.app)
-      player.app.help = none
-      player.walk_to(Cell { x: ground.left + 8, y: ground.top + 4 })
-      while player.app.game.outcome() is :hunting {
-        if is_found(player.app) {
-          player.press("")
-          return player
-        }
-
-        player.app.wait()
-      }
-    }
-  }
-
-  panic("it never happened")
 }
 
 test "a cane rat under her paws shows ahead of a mouse, even in a gust" {
@@ -1141,7 +1093,7 @@ test "whatever she has caught, w ends with the last thing that Space would have 
   (night, prey) = each((Night.first, Haul { mice: 1 }), (Night.third, Haul { rats: 1 }))
   catches = each(0..=3)
   var player = Player.at_dusk(each(u32(1), u32(4)), night)
-  for lookout in [Cell { x: 11, y: 5 }, Cell { x: 27, y: 5 }, Cell { x: 27, y: 13 }][..catches] {
+  for lookout in lookouts[..catches] {
     player.walk_to(den)
     player.walk_to(lookout)
     player.catch_by_foresight(prey)
