@@ -86,7 +86,7 @@ fn Hunt.after_pounce(self, target: Cell) -> Hunt {
 
 // Returns a hunt with just one mouse, which will move on each of the next four turns. The serval
 // has been put on the mouse's cell without a sound.
-fn ambush(seed: Int) -> Hunt {
+fn lone_mouse(seed: Int) -> Hunt {
   var hunt = hunt_for(seed)
   hunt.animals.truncate(1)
   while hunt.animals[0].is_underground { hunt.act(:wait) }
@@ -97,7 +97,7 @@ fn ambush(seed: Int) -> Hunt {
 fn Hunt.mouse_in(self, turns: Int) -> Cell { @after_waiting(turns).animals[0].cell() }
 
 test "a pounce catches where the mouse will be in two turns, and nowhere else" (seed: Int) {
-  hunt = ambush(seed)
+  hunt = lone_mouse(seed)
   for turns in 0..=4 {
     target = hunt.mouse_in(turns)
     landed = hunt.after_pounce(target)
@@ -107,7 +107,7 @@ test "a pounce catches where the mouse will be in two turns, and nowhere else" (
 }
 
 test "two mice in the landing cell are both caught" {
-  var hunt = ambush(1)
+  var hunt = lone_mouse(1)
   hunt.animals.push(hunt.animals[0])
   expect hunt.after_pounce(hunt.mouse_in(2)).caught.mice == 2
 }
@@ -122,7 +122,7 @@ test "a mouse that's down its burrow is safe" {
 // Returns a hunt whose one mouse is `gap` cells before this kind of site, and the site's cell. The
 // serval has been put there without a sound.
 fn nearing(site: Site, gap: Int, seed: Int) -> (Hunt, Cell) {
-  var hunt = ambush(seed)
+  var hunt = lone_mouse(seed)
   loop {
     run = hunt.animals[0].run
     if run.leads_to == site and hunt.animals[0].is_in(run.cells[run.cells.size - 1 - gap]) {
@@ -196,7 +196,7 @@ test "a mouse can be caught as it enters a burrow, and then it's down for 2 to 6
 }
 
 test "a frozen mouse runs on when she springs" {
-  var hunt = ambush(1)
+  var hunt = lone_mouse(1)
   (now, ahead) = (hunt.mouse_in(0), hunt.mouse_in(2))
   hunt.act(:step(:east))
   expect hunt.mouse_in(2) == now
@@ -239,7 +239,7 @@ test "she can leap four cells, and can't change her mind in the air" {
 }
 
 test "a miss alarms the mice within seven cells, and a catch alarms none" (seed: Int) {
-  var hunt = ambush(seed)
+  var hunt = lone_mouse(seed)
   (behind, ahead) = (hunt.mouse_in(0), hunt.mouse_in(2))
   hunt.animals.extend(hunt_for(seed).animals.filter(mouse => mouse.cell().distance(behind) > 2))
   expect hunt.after_pounce(ahead).animals.all(mouse => mouse.heard.is_empty())
@@ -308,7 +308,7 @@ test "with no mice she hears only gusts, and with no wind either she hears nothi
 }
 
 test "she sees a mouse only beside her, or near her target from the air" {
-  var hunt = ambush(1)
+  var hunt = lone_mouse(1)
   mouse = hunt.mouse_in(0)
   side = if mouse.x < 10 { 1 } else { -1 }
   for away in 0..=3 {
@@ -504,14 +504,24 @@ fn before_step(is_rustling: Bool) -> (Hunt, Cell) {
   (hunt, hunt.mouse_in(1))
 }
 
-// Returns a wind whose gust will cover this cell on the next turn, and rustle there or not.
-fn gust_over(cell: Cell, is_rustling: Bool) -> Wind {
+// Lets the wind blow until `is_found` accepts it on one turn and the next, and returns the first.
+fn wind_where(is_found: fn(Wind, Wind) -> Bool) -> Wind {
   var wind = Wind.new(10, random.new(1))
   loop {
     before = wind
     wind.blow()
-    if wind.covers(cell) and wind.rustles().has(cell) == is_rustling { return before }
+    if is_found(before, wind) { return before }
   }
+}
+
+// Returns a wind whose gust will cover this cell on the next turn, and rustle there or not.
+fn gust_over(cell: Cell, is_rustling: Bool) -> Wind {
+  wind_where((_, next) => next.covers(cell) and next.rustles().has(cell) == is_rustling)
+}
+
+// Returns a wind whose gust covers this cell, and will have moved off it on the next turn.
+fn gust_leaving(cell: Cell) -> Wind {
+  wind_where((now, next) => now.covers(cell) and not next.covers(cell))
 }
 
 test "a mouse's rustle and a cane rat's bound are stirs within six cells, and no farther" {
@@ -594,16 +604,6 @@ test "she can't tell that an animal has gone if its cell looks just the same" {
   frozen = homeward(each(Species.all), 0).after_footstep(burrow)
   hunt = Hunt { ..staged([], burrow), animals: [homeward(:mouse, 0), frozen] }
   expect hunt.after_waiting(1).animals[0].is_underground and hunt.next_stir() is none
-}
-
-// Returns a wind whose gust covers this cell, and will have moved off it on the next turn.
-fn gust_leaving(cell: Cell) -> Wind {
-  var wind = Wind.new(10, random.new(1))
-  loop {
-    before = wind
-    wind.blow()
-    if before.covers(cell) and not wind.covers(cell) { return before }
-  }
 }
 
 test "a fading rustle is a stir just as a gust moves off it, within six cells but not under her" {
