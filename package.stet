@@ -5,7 +5,7 @@ limits src/main.stet
   may run nothing
 
   // The screen can't dig the same meadow again, and plays a turn only through App. Nothing here
-  // stops it from playing a copy of App ahead, so the Witness in src/view.tests checks what it shows.
+  // stops it from playing a copy of App ahead, so src/witness.tests checks what it shows.
   only src/game may use src/meadow.Meadow.new
   only src/game may use src/hunt.Hunt.act
   only src/app may use src/game.Game.act

@@ -1,11 +1,8 @@
-import random
-import ./animal { Species }
 import ./bot { middle_of }
 import ./foresight { Hunter, lookouts }
 import ./grid { Cell, all_cells }
-import ./hunt { Haul, Hunt }
-import ./palette
-import ./player { Keystroke, Player, Scene, key_toward, listen_until }
+import ./hunt { Haul }
+import ./player { Player, Scene, key_toward, listen_until }
 import ./walks
 
 test "she starts at the den, with three hungry kittens" {
@@ -189,26 +186,6 @@ test "feeding them on the fourth night wins" {
   expect player.app.game.night is :fourth
 }
 
-test "no keys break the game or show too much, at any hour" (
-  seed: u32,
-  is_late: Bool,
-  keys: List<Keystroke>,
-) {
-  var witness = Witness { player: Player.new(seed) }
-  if is_late {
-    for _ in 0..235 {
-      witness.player.app.wait()
-      witness.listen(witness.player.app.game.hunt)
-    }
-  }
-
-  for key in keys {
-    witness.press(key.text())
-    screen = witness.player.screen
-    expect screen.lines().size == 24 and not screen.contains("…")
-  }
-}
-
 test "the game opens with its rules, and ? shows them again without taking a turn" {
   var player = Player.of(App.new(1))
   player.press("")
@@ -387,202 +364,6 @@ test "the ending counts her misses, and tells the runs that she marked from the 
   }
 }
 
-// All that may affect a cell's colors.
-data Senses {
-  glyph: Text?,
-  is_heard: Bool,
-  is_in_reach: Bool,
-  is_aim: Bool,
-  is_marked: Bool,
-  is_windy: Bool,
-}
-
-// Checks the whole field after each key, against what README.md says that she senses.
-type Witness {
-  player: Player,
-  // The rustles of each turn tonight.
-  heard: List<List<Cell>> = [],
-  // Those of them that were a cane rat's.
-  rats_heard: List<List<Cell>> = [],
-  grass: Map<Cell, Text> = Map(),
-  colors: Map<Senses, (Style, Style)> = Map(),
-  // The signs that have been on the screen, so that a test can tell what it has covered.
-  shown: Set<Text> = Set(),
-}
-
-fn Witness.listen(edit self, hunt: Hunt) {
-  if hunt.turn < @heard.size { (@heard, @rats_heard) = ([], []) }
-  if hunt.turn > @heard.size {
-    @heard.push(hunt.rustles())
-    @rats_heard.push(hunt.rat_rustles())
-  }
-}
-
-fn Witness.press(edit self, key: Str) {
-  var watcher = copy @player.app
-  @player.press(key)
-  app = @player.app
-  hunt = app.game.hunt
-
-  // She hears the turns that w passes over, too.
-  while watcher.game.hunt.turn + 1 < hunt.turn and key == "w" {
-    watcher.wait()
-    @listen(watcher.game.hunt)
-  }
-
-  @listen(hunt)
-  if app.help is not none or app.game.is_over() { return }
-
-  signs = expected_signs(app, @heard, @rats_heard)
-  cell_colors = @player.colors(all_cells())
-  for cell, glyph in @player.glyphs(all_cells()) {
-    senses = Senses {
-      glyph: signs.get(cell),
-      is_heard: hunt.serval.distance(cell) <= 8,
-      is_in_reach: app.aim is not none and hunt.serval.distance(cell) <= 4,
-      is_aim: app.aim == cell,
-      is_marked: app.memory.marks.has(cell),
-      is_windy: hunt.wind.covers(cell),
-    }
-
-    @check_glyph(cell, senses, glyph)
-
-    // Cells that she senses alike have the same colors, whatever is hidden in them.
-    colors = cell_colors.get(cell) else panic("every cell is drawn")
-    expect @colors.get_or_insert(senses, colors) == colors
-  }
-}
-
-fn Witness.check_glyph(edit self, cell: Cell, senses: Senses, glyph: Str) {
-  if senses.glyph is some(sign) {
-    in_gust = match sign {
-      "@~" => "&/"
-      "@O" => "%/"
-      "/\\" => "\\/"
-      else => "{sign.char_list()[0]}/"
-    }
-
-    expect glyph == if senses.is_windy { in_gust } else { sign }
-    @shown.add(sign)
-  } else if senses.is_windy {
-    expect glyph == "//"
-  } else if senses.is_in_reach {
-    expect glyph == "· "
-  } else {
-    expect glyph.chars.all(char => char is ' ' | ',' | '\'' | '"')
-    expect glyph == @grass.get_or_insert(cell, glyph)
-  }
-}
-
-// Paints the signs from the least pressing to the most. The glyphs are spelled out, and not taken
-// from `Sign`, so that a slip there is caught.
-fn expected_signs(app: App, heard: [List<Cell>], rats_heard: [List<Cell>]) -> Map<Cell, Text> {
-  hunt = app.game.hunt
-  var signs = Map<Cell, Text>()
-  if app.aim is some(aim) { signs[aim] = "[]" }
-  for cell in app.memory.marks { signs[cell] = "░░" }
-  for miss in hunt.misses.filter(each => hunt.turn < each.turn + 80) { signs[miss.cell] = "xx" }
-  for cell in app.memory.burrows { signs[cell] = "()" }
-  for cell in app.game.sites(:seeds) { signs[cell] = "YY" }
-  signs[den] = "^^"
-  for age, cells in reverse heard.last_items(3).reversed() {
-    for cell in cells { signs[cell] = ["**", "++", "--"][age] }
-    for cell in rats_heard[rats_heard.size - 1 - age] { signs[cell] = ["##", "==", "~~"][age] }
-  }
-
-  if hunt.landing is some(target) {
-    from = hunt.serval
-    signs[Cell { x: (from.x + target.x) / 2, y: (from.y + target.y) / 2 }] = "/\\"
-    signs[target] = "><"
-  } else {
-    signs[hunt.serval] = "@ "
-  }
-
-  for cell in hunt.glimpses() {
-    signs[cell] = if hunt.landing is none and cell == hunt.serval { "@~" } else { "o~" }
-  }
-
-  for cell in hunt.rat_glimpses() {
-    signs[cell] = if hunt.landing is none and cell == hunt.serval { "@O" } else { "O~" }
-  }
-
-  signs
-}
-
-fn Witness.press_each(edit self, keys: Str) {
-  for key in keys.chars { @press("{key}") }
-}
-
-test "the field shows all that she senses and nothing else, as she walks, aims and leaps" {
-  var witness = Witness { player: Player.new(0) }, rng = random.new(1), seen_from_air = 0
-  for seed, walk in [walks.to_middle_of_fig_tree, walks.to_middle_of_dry_creek] {
-    witness.player = Player.new(u32(seed))
-    witness.press_each(walk)
-    for _ in 0..8 {
-      witness.press_each("    mp   ")
-      for _ in 0..2 { witness.press(["h", "j", "k", "l", "x"][rng.below(5)]) }
-      witness.press("p")
-      hunt = witness.player.app.game.hunt
-      if hunt.landing is not none { seen_from_air += hunt.glimpses().size }
-      witness.press(if hunt.landing is none { "\x1b" } else { " " })
-    }
-  }
-
-  expect seen_from_air > 0
-  for sign in ["**", "++", "--", "o~", "><", "/\\", "[]", "xx", "░░"] {
-    expect witness.shown.has(sign)
-  }
-}
-
-// Walks to the mouse that she last saw or heard, and steps on and off it, which keeps it frozen.
-fn Witness.stalk(edit self, turns: Int) {
-  var goal = middle_of(:fig_tree)
-  for _ in 0..turns {
-    hunt = @player.app.game.hunt
-    clues = hunt.glimpses() + hunt.rustles().filter(cell => not hunt.wind.covers(cell))
-    goal = clues.min_by(cell => hunt.serval.steps_to(cell)) else goal
-    is_quiet = hunt.serval == goal and clues.is_empty()
-    @press(if is_quiet { " " } else { key_toward(hunt.serval, goal) })
-  }
-}
-
-test "the field shows a mouse under her paws, and a burrow that she has passed" {
-  var witness = Witness { player: Player.new(0) }
-  for seed in 1..4 {
-    witness.player = Player.new(u32(seed))
-    witness.stalk(30)
-  }
-
-  expect witness.shown.has("@~") and witness.shown.has("()")
-}
-
-test "a gust doesn't hide a mouse that's under her paws" {
-  var witness = Witness { player: Player.new(0) }, seed: u32 = 0
-  loop {
-    hunt = witness.player.app.game.hunt
-    if hunt.glimpses().has(hunt.serval) and hunt.wind.covers(hunt.serval) { break }
-    if hunt.turn == 100 {
-      seed += 1
-      witness.player = Player.new(seed)
-    }
-
-    expect seed < 10
-    witness.stalk(1)
-  }
-
-  expect witness.player.glyph_at(witness.player.app.game.hunt.serval) == "&/"
-}
-
-test "a gust doesn't hide her in mid-leap" {
-  var witness = Witness { player: Player.new(1) }
-  halfway = Cell { x: 21, y: 9 }
-  while not witness.player.app.game.hunt.wind.covers(halfway) { witness.press(" ") }
-  witness.player.app.leap(Cell { x: 23, y: 9 })
-  witness.press("")
-  expect witness.player.app.game.hunt.wind.covers(halfway)
-  expect witness.player.glyph_at(halfway) == "\\/"
-}
-
 test "? shows the rules after the game is over, and then the ending again" {
   var player = Player.new(1)
   player.press(" ".repeat(240) + "?")
@@ -694,20 +475,6 @@ test "the kittens' line fits, however much she catches" {
   player.expect_to_fit()
 }
 
-test "the field shows cane rats and their rustles, ahead of mice unless a mouse's is fresher" {
-  var witness = Witness { player: Player.at_dusk(1, :third) }, ties = 0, fresher_mice = 0
-  witness.press_each(walks.to_middle_of_fig_tree)
-  for _ in 0..80 {
-    witness.press(" ")
-    (hunt, memory) = (witness.player.app.game.hunt, witness.player.app.memory)
-    ties += hunt.rat_rustles().count(cell => hunt.rustles().count(each => each == cell) > 1)
-    fresher_mice += hunt.rustles().count(cell => memory.rat_rustle_age(cell) is 1 | 2)
-  }
-
-  expect ties > 0 and fresher_mice > 0
-  for sign in ["##", "==", "~~", "O~"] { expect witness.shown.has(sign) }
-}
-
 test "a cane rat that she misses by a whisker shows from the air, and beside her" {
   var player = Player.at_dusk(1, :third)
   player.walk_to(middle_of(:fig_tree))
@@ -766,421 +533,4 @@ test "three bounds show as ~~, == and ##, and m marks just those cells, unless a
   player.press("m")
   expect cells.filter(cell => player.app.memory.marks.has(cell))
     == if is_windy { [] } else { [cells[0], cells[2], cells[4]] }
-}
-
-test "w waits until a mouse rustles within six cells, and marks the rustles on the way" {
-  var player = Player.new(16)
-  player.press("w")
-  player.expect_notice("Waited 11 turns. A mouse!", 229)
-
-  (mouse, marks) = (Cell { x: den.x + 6, y: den.y + 1 }, player.app.memory.marks)
-  expect player.glyph_at(mouse) == "**" and marks.has(mouse)
-  expect marks.size == 6 and marks.count(cell => den.distance(cell) is 7 | 8) == 5
-}
-
-test "w gives up after 20 turns, and the next one counts afresh" {
-  var player = Player.new(6)
-  player.press("w")
-  player.expect_notice("Waited 20 turns. Nothing came.", 220)
-  expect player.app.memory.marks.size == 5
-  player.press("w")
-  player.expect_notice("Waited 6 turns. A mouse!", 214)
-  expect player.app.memory.marks.size == 7
-}
-
-test "a gust that rustles all around her doesn't stop w" {
-  var player = Player.new(3), near_rustles = 0
-  player.press(" ".repeat(49))
-  var watcher = copy player.app
-  for _ in 0..20 {
-    watcher.wait()
-    near_rustles += watcher.game.hunt.rustles().count(cell => den.distance(cell) <= 6)
-  }
-
-  player.press("w")
-  player.expect_notice("Waited 20 turns. Nothing came.", 171)
-  expect near_rustles > 2
-}
-
-test "w works while she aims, and she keeps her aim" {
-  var player = Player.new(16), walker = Player.new(16)
-  player.press("pllw")
-  walker.press("w")
-  player.expect_notice("Waited 11 turns. A mouse!", 229)
-  expect player.app.memory.marks == walker.app.memory.marks
-  aim = Cell { x: den.x + 2, y: den.y }
-  expect player.app.aim == aim and player.glyph_at(aim) == "[]"
-}
-
-test "w stops at dawn, and then does nothing" {
-  var player = Player.new(16)
-  player.press(" ".repeat(235))
-  expect player.screen.contains("Dawn in 5 ")
-  player.press("w")
-  expect player.app.game.hunt.turn == 240
-  expect player.captions()[2].trim()
-    == "Dawn finds a kitten hungry, and she must lead them to another meadow."
-  player.expect_to_ignore("w")
-}
-
-// Returns next turn's rustles if they're all in still grass, and are just a cane rat's 6 cells from
-// her and a mouse's 2 cells from her.
-fn rat_and_mouse(app: App) -> List<Cell>? {
-  var next = copy app
-  next.wait()
-  hunt = next.game.hunt
-  [mouse, rat] = hunt.rustles() else return none
-  if hunt.rat_rustles() != [rat] or hunt.wind.covers(mouse) or hunt.wind.covers(rat) { return none }
-  if hunt.serval.distance(rat) == 6 and hunt.serval.distance(mouse) == 2 {
-    [mouse, rat]
-  } else {
-    none
-  }
-}
-
-test "w names the cane rat if a nearer mouse stirs too, and marks both" {
-  var player = listen_until(app => rat_and_mouse(app) is not none)
-  cells = rat_and_mouse(player.app) else panic("they were there")
-  for mark in copy player.app.memory.marks { player.app.toggle_mark(mark) }
-  turns_left = 280 - player.app.game.hunt.turn
-  player.press("w")
-  player.expect_notice("Waited 1 turn. A cane rat!", turns_left - 1)
-  expect cells.all(cell => player.app.memory.marks.has(cell))
-}
-
-test "w does nothing in the air, and she lands as soon as ever" {
-  var player = Player.new(16)
-  player.press(" ".repeat(11) + "pp")
-  expect player.screen.contains("She soars") and player.screen.contains("++")
-
-  player.session.advance(800ms)
-  player.expect_to_ignore("w")
-  player.session.advance(100ms)
-  player.press("")
-  expect player.app.game.hunt.landing is none and player.app.game.hunt.turn == 13
-  expect player.app.memory.marks.is_empty()
-}
-
-test "w does nothing in the help, or once the night has ended" {
-  (scene, keys) = each((Scene.walking, "?"), (:aiming, "?l"), (:fed, ""), (:lost, ""), (:won, ""))
-  var player = Player.in_scene(scene)
-  player.press(keys)
-  player.expect_to_ignore("w")
-}
-
-// Returns the glyph of each cell within 6 of her.
-fn Player.near_glyphs(self) -> Map<Cell, Text> {
-  @glyphs(all_cells().filter(cell => @app.game.hunt.serval.distance(cell) <= 6))
-}
-
-// Does by hand what w does, going only by the screen, and returns the notice that w should give.
-fn Player.tap_until_prey(edit self) -> Text {
-  for turns in 1..=20 {
-    before = @near_glyphs()
-    @press(" m")
-    if @screen.contains("Dawn finds") { return @app.notice }
-
-    var is_rat = false, is_mouse = false
-    for cell, glyph in @near_glyphs() {
-      earlier = before.get(cell) else panic("she hasn't moved")
-      if glyph is "##" | "#/" or shows_rat(glyph) != shows_rat(earlier) { is_rat = true }
-      if glyph == "**" or shows_mouse(glyph) != shows_mouse(earlier) { is_mouse = true }
-      if glyph is "++" | "--" and earlier.ends_with("/") { is_mouse = true }
-
-      // She hears a second mouse join one that she sees, though its ** is behind the first.
-      is_joined = glyph is "o~" | "@~" | "O~" | "@O" and @app.game.hunt.rustles().has(cell)
-      if is_joined { is_mouse = true }
-    }
-
-    waited = if turns == 1 { "Waited 1 turn." } else { "Waited {turns} turns." }
-    if is_rat { return "{waited} A cane rat!" }
-    if is_mouse { return "{waited} A mouse!" }
-  }
-
-  "Waited 20 turns. Nothing came."
-}
-
-fn shows_mouse(glyph: Str) -> Bool { glyph is "o~" | "o/" | "@~" | "&/" }
-fn shows_rat(glyph: Str) -> Bool { glyph is "O~" | "O/" | "@O" | "%/" }
-
-test "all night, w does just what a player would who tapped Space and m and watched the screen" {
-  cases: List<(u32, Night, Text)> = [
-    (16, :first, ""),
-    (2, :second, "hhhkk"),  // to the corner of Fig Tree Flat
-    (1, :third, walks.to_middle_of_fig_tree),
-    (4, :fourth, "llljjpl"),  // to the corner of Dry Creek, where she takes aim
-    (228, :first, walks.to_corner_of_reed_bed),
-    (271, :first, walks.to_corner_of_reed_bed),
-    (1, :fourth, "hhhhhhhhk"),  // to the south edge of Fig Tree Flat
-  ]
-
-  (seed, night, walk) = each(cases)
-  var waiter = Player.at_dusk(seed, night), tapper = Player.at_dusk(seed, night)
-  waiter.press(walk)
-  tapper.press(walk)
-  while not waiter.app.game.is_over() {
-    waiter.press("w")
-    expect waiter.app.notice == tapper.tap_until_prey()
-    expect waiter.app.game.hunt.turn == tapper.app.game.hunt.turn
-    expect waiter.app.memory == tapper.app.memory and waiter.app.aim == tapper.app.aim
-    expect waiter.runs[..21] == tapper.runs[..21]
-  }
-}
-
-test "a rustle on the turn of dawn isn't named or marked, since m would come too late" {
-  var late_rustles = 0
-  for seed in 0..5 {
-    var player = Player.new(u32(seed))
-    player.press(walks.to_middle_of_fig_tree)
-    while player.app.game.hunt.turn < 239 { player.app.wait() }
-    before = player.app.game.hunt
-    player.press("w")
-    expect player.screen.contains("Dawn finds a kitten hungry")
-      and player.app.memory.marks.is_empty()
-    if player.app.game.hunt.stirring_prey(before, []) is not none { late_rustles += 1 }
-  }
-
-  expect late_rustles > 0
-}
-
-test "prey that stirs on the 20th turn is named" {
-  var player = Player.new(6)
-  player.press(" ".repeat(6) + "w")
-  player.expect_notice("Waited 20 turns. A mouse!", 214)
-}
-
-test "both key lines and the help tell of w, and fit" {
-  (keys, line) = each(
-    ("", "arrows step  space listen  w wait  m mark rustles  enter aim  ? help  q quit"),
-    ("p", "arrows aim  enter LEAP  space listen  w wait  m mark  x mark/erase  esc back"),
-    ("?", "w waits up to 20 turns for prey to stir"),
-  )
-
-  var player = Player.new(1)
-  player.press(keys)
-  expect player.screen.contains(line)
-  player.expect_to_fit()
-}
-
-test "a slip from w onto q only asks, and then n goes back and y quits" {
-  var player = Player.new(16)
-  player.press("wp")
-  expect player.screen.contains("Dawn in 229 ") and player.app.aim is not none
-  before = player.runs
-  player.press("q")
-  expect player.is_asked() and player.screen.contains("y quit  n go back")
-  player.expect_to_fit()
-
-  for key in ["q", "w", " ", "\r"] { player.expect_to_ignore(key) }
-  player.press("n")
-  expect player.runs == before and not player.session.has_quit()
-  player.press("qy")
-  expect player.session.has_quit()
-}
-
-test "she hangs in the air while q asks, and lands as ever after Esc" {
-  var player = Player.new(16), unasked = Player.new(16)
-  player.press("plp")
-  player.press("q")
-  player.session.advance(3s)
-  player.press("")
-  expect player.is_asked()
-
-  player.press("\x1b")
-  player.expect_notice("She soars above the seed heads...", 239)
-  player.session.advance(900ms)
-  player.press("")
-  unasked.press("plp ")
-  expect player.screen.contains("Dawn in 238 ") and player.runs == unasked.runs
-}
-
-test "q quits at once before the first turn, and once the game is over" {
-  lost = "\r" + " ".repeat(240)
-  var player = Player.of(App.new(16))
-  player.press(each("", "\r", "\rplxm", lost, lost + "?", lost + "n"))
-  player.press("q")
-  expect player.session.has_quit()
-}
-
-test "q asks in the help, and n goes back to the same page" {
-  var player = Player.new(16)
-  player.press(each(" ?", " ?l"))
-  page = player.screen
-  player.press("q")
-  expect player.is_asked()
-  player.press("n")
-  expect player.screen == page
-}
-
-test "no one key loses a game that's under way, even if it's held down, apart from Ctrl-C" {
-  (scene, keys) =
-    each((Scene.walking, ""), (:aiming, " "), (:leaping, ""), (:fed, ""), (:fed, "\r"))
-
-  var start = Player.in_scene(scene)
-  start.press(keys + each("", "?", "?l"))
-  specials = ["A", "B", "C", "D", "F", "H", "2~", "3~", "5~", "6~"].map(code => "\x1b[{code}")
-  for key in List.filled_by(128, code => "{Char(u8(code))}") + specials {
-    if key == "\x03" { continue }
-    var player = Player.of(start.app)
-    player.press(key.repeat(3))
-    expect (key, player.session.has_quit(), player.app.seed) == (key, false, start.app.seed)
-  }
-}
-
-test "asking to quit and going back changes nothing, whatever is pressed meanwhile" (
-  seed: u32,
-  steps: List<(Keystroke, Keystroke)>,
-) {
-  var asked = Player.new(seed), unasked = Player.new(seed)
-  for (key, stray) in [(Keystroke.space, Keystroke.escape)] + steps {
-    asked.press(key.text())
-    unasked.press(key.text())
-    if asked.app.game.is_over() { break }
-
-    asked.press("q")
-    asked.session.advance(5s)
-    asked.press("")
-    expect asked.is_asked()
-    if stray is :new | :escape {
-      asked.press(stray.text())
-    } else {
-      asked.expect_to_ignore(stray.text())
-      asked.press("n")
-    }
-
-    expect asked.runs == unasked.runs and asked.app.memory == unasked.app.memory
-  }
-}
-
-test "q quits at once if the terminal is too small, even in mid-game or once it has asked" {
-  var player = Player.new(16)
-  player.press(each("w", "wq"))
-  player.session.resize(each((79, 24), (80, 23), (1, 1)))
-  player.press("y")
-  expect not player.session.has_quit()
-  player.press("q")
-  expect player.session.has_quit()
-}
-
-test "a cane rat's ~~ shows on a marked cell, with 16 colors as with 256" {
-  var player = Player.new(1208)
-  player.press(walks.to_third_night_on_1208 + "w  ")
-  expect player.screen.contains("Night 3 of 4") and player.screen.contains("Dawn in 275 ")
-
-  here = player.app.game.hunt.serval
-  cell = Cell { x: here.x + 2, y: here.y + 3 }
-  expect player.glyph_at(cell) == "~~" and player.app.memory.marks.has(cell)
-  (left, right) = player.colors([cell]).values()[0]
-  expect left == right and palette.is_visible(left)
-}
-
-test "on every screen, all but the grass differs from its background" {
-  var player = Player.in_scene(each(Scene.all))
-  player.press(each("", "?", "?l", " q"))
-  for run in player.runs.join([]) {
-    expect palette.is_visible(run.style)
-      or run.text.chars.all(char => char is ' ' | ',' | '\'' | '"')
-  }
-}
-
-test "w tells her to go home once she has enough" {
-  var player = Player.new(1208)
-  player.press(walks.first_catches_on_1208 + "w")
-  player.expect_notice("Waited 2 turns. A mouse! Get back to the den before dawn.", 234)
-}
-
-test "whatever she has caught, w ends with the last thing that Space would have told her" {
-  (night, prey) = each((Night.first, Haul { mice: 1 }), (Night.third, Haul { rats: 1 }))
-  catches = each(0..=3)
-  var player = Player.at_dusk(each(u32(1), u32(4)), night)
-  for lookout in lookouts[..catches] {
-    player.walk_to(den)
-    player.walk_to(lookout)
-    player.catch_by_foresight(prey)
-  }
-
-  // It's busy where she is, and quiet between the grounds.
-  if each(false, true) { player.walk_to(Cell { x: den.x, y: 0 }) }
-  while not player.app.game.is_over() {
-    var listener = copy player.app
-    player.press("w")
-    while listener.game.hunt.turn < player.app.game.hunt.turn { listener.wait() }
-    last_sentence = listener.notice.split_text(". ").last() else ""
-    expect player.captions()[2].trim().ends_with(last_sentence)
-    expect player.screen.contains("Get back") == listener.notice.contains("Get back")
-    player.expect_to_fit()
-  }
-}
-
-test "w stops when a mouse that she sees runs off" {
-  var player = Player.new(271)
-  player.press(walks.to_corner_of_reed_bed + "w")
-  here = player.app.game.hunt.serval
-  cell = Cell { x: here.x - 1, y: here.y + 1 }
-  expect player.glyph_at(cell) == "o~"
-  player.press("w")
-  player.expect_notice("Waited 1 turn. A mouse!", 230)
-  expect player.glyph_at(cell) == "++"
-}
-
-fn animals_shown(glyphs: Map<Cell, Text>) -> List<(Cell, Species)> {
-  glyphs.filter_map((cell, glyph) => {
-    if shows_rat(glyph) {
-      (cell, :cane_rat)
-    } else if shows_mouse(glyph) {
-      (cell, :mouse)
-    } else {
-      none
-    }
-  })
-}
-
-// Returns each rustle that can't be the wind's, as its cell and the turn on which it was made.
-fn prey_rustles_shown(glyphs: Map<Cell, Text>, turn: Int) -> Set<(Cell, Int)> {
-  by_age = [["**", "##", "#/"], ["++", "==", "=/"], ["--", "~~", "~/"]]
-  Set.of(
-    glyphs.filter_map(
-      (cell, glyph) => (cell, turn - try by_age.find_where(signs => signs.has(glyph)))
-    )
-  )
-}
-
-// Animals come and go most at the burrows, and the fourth night has cane rats and the most gusts.
-fn Player.at_burrow(seed: u32, number: Int) -> Player {
-  var player = Player.at_dusk(seed, :fourth)
-  player.walk_to(player.app.game.sites(:burrow).keys()[number])
-  player
-}
-
-test "w never waits on past a turn on which the screen has news of prey" {
-  (seed, burrow) = (each(u32(1), u32(4)), each(0..8))
-  var tapper = Player.at_burrow(seed, burrow), waiter = copy tapper.app
-  var animals = animals_shown(tapper.near_glyphs())
-  var rustles = prey_rustles_shown(tapper.near_glyphs(), tapper.app.game.hunt.turn)
-  while not tapper.app.game.is_over() {
-    if waiter.game.hunt.turn == tapper.app.game.hunt.turn { waiter.wait_for_prey() }
-    tapper.press(" ")
-    (glyphs, turn) = (tapper.near_glyphs(), tapper.app.game.hunt.turn)
-    if waiter.game.hunt.turn > turn {
-      expect animals_shown(glyphs) == animals
-      expect prey_rustles_shown(glyphs, turn).difference(rustles).is_empty()
-    }
-
-    animals = animals_shown(glyphs)
-    rustles.add_all(prey_rustles_shown(glyphs, turn))
-  }
-}
-
-test "w stops when a gust moves off a mouse's ++" {
-  var player = Player.new(228)
-  player.press(walks.to_corner_of_reed_bed)
-  for turns_left in [231, 229, 228, 227] {
-    player.press("w")
-    expect player.screen.contains("Dawn in {turns_left} ")
-  }
-
-  player.press("w")
-  player.expect_notice("Waited 4 turns. A mouse!", 223)
-  here = player.app.game.hunt.serval
-  expect player.glyph_at(Cell { x: here.x - 6, y: here.y + 1 }) == "++"
 }
