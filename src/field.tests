@@ -1,4 +1,7 @@
+import ./grid { all_cells }
 import ./palette
+import ./player { Player }
+import ./walks
 
 // The two characters that are drawn for this sign, or for grass, at the den.
 fn drawn(app: App, sign: Sign?) -> Text {
@@ -42,4 +45,60 @@ test "no sign is drawn in the color of its background, wherever it is" {
   })
 
   expect invisible.is_empty()
+}
+
+test "apart from their seed heads, two meadows look the same at first" {
+  other = Player.new(2).glyphs(all_cells())
+  for cell, glyph in Player.new(1).glyphs(all_cells()) {
+    expect glyph == other.get(cell) or glyph == "YY" or other.get(cell) == "YY"
+  }
+}
+
+test "a cell where she senses nothing keeps its grass, whatever runs through it" {
+  var player = Player.new(u32(each(1..4)))
+  at_dusk = player.glyphs(all_cells())
+  player.press(walks.into_fig_tree)
+  for _ in 0..40 {
+    player.press(" ")
+    (hunt, memory) = (player.app.game.hunt, player.app.memory)
+    for cell, glyph in player.glyphs(all_cells()) {
+      is_seen = cell.distance(hunt.serval) <= 1 or cell == den or hunt.wind.covers(cell)
+      if is_seen or memory.burrows.has(cell) or memory.rustle_age(cell) is not none { continue }
+      expect glyph == at_dusk.get(cell)
+    }
+  }
+}
+
+test "a fresh rustle on the screen is a real one, and shows a gust if one is there" {
+  var player = Player.new(u32(each(1..4))), seen = 0
+  player.press(walks.into_fig_tree)
+  for _ in 0..80 {
+    player.press(" ")
+    hunt = player.app.game.hunt
+    for cell, glyph in player.glyphs(all_cells()) {
+      expect glyph.ends_with("/") == hunt.wind.covers(cell)
+      is_fresh = hunt.rustles().has(cell) and cell != hunt.serval and not hunt.glimpses().has(cell)
+      expect glyph.starts_with("*") == is_fresh
+      if is_fresh { seen += 1 }
+    }
+  }
+
+  expect seen > 0
+}
+
+test "she sees a burrow beside the den at dusk, and remembers it when she walks the other way" {
+  var player = Player.new(41)
+  burrow = Cell { x: 21, y: 10 }
+  expect player.app.game.sites(:burrow).has(burrow) and den.distance(burrow) == 2
+  expect player.glyph_at(burrow) == "()"
+  player.press("hh")
+  expect player.glyph_at(burrow) == "()"
+}
+
+test "a miss shows for as long as the mice remember it" {
+  var player = Player.new(1)
+  player.press("pllp h" + " ".repeat(78))
+  expect player.glyph_at(Cell { x: 21, y: 9 }).starts_with("x")
+  player.press(" ")
+  expect not player.glyph_at(Cell { x: 21, y: 9 }).starts_with("x")
 }

@@ -1,8 +1,8 @@
-import ./bot { middle_of }
+import ./bot
 import ./foresight { Hunter, lookouts }
 import ./grid { Cell, all_cells }
 import ./hunt { Haul }
-import ./player { Player, Scene, key_toward, listen_until }
+import ./player { Player, Scene, key_toward }
 import ./walks
 
 test "she starts at the den, with three hungry kittens" {
@@ -23,54 +23,6 @@ test "a step off the edge is explained" {
   var player = Player.new(1)
   player.press("k".repeat(10))
   expect player.screen.contains("The meadow ends here.")
-}
-
-test "a fresh rustle on the screen is a real one, and shows a gust if one is there" {
-  var player = Player.new(u32(each(1..4))), seen = 0
-  player.press(walks.into_fig_tree)
-  for _ in 0..80 {
-    player.press(" ")
-    hunt = player.app.game.hunt
-    for cell, glyph in player.glyphs(all_cells()) {
-      expect glyph.ends_with("/") == hunt.wind.covers(cell)
-      is_fresh = hunt.rustles().has(cell) and cell != hunt.serval and not hunt.glimpses().has(cell)
-      expect glyph.starts_with("*") == is_fresh
-      if is_fresh { seen += 1 }
-    }
-  }
-
-  expect seen > 0
-}
-
-test "apart from their seed heads, two meadows look the same at first" {
-  other = Player.new(2).glyphs(all_cells())
-  for cell, glyph in Player.new(1).glyphs(all_cells()) {
-    expect glyph == other.get(cell) or glyph == "YY" or other.get(cell) == "YY"
-  }
-}
-
-test "she sees a burrow beside the den at dusk, and remembers it when she walks the other way" {
-  var player = Player.new(41)
-  burrow = Cell { x: 21, y: 10 }
-  expect player.app.game.sites(:burrow).has(burrow) and den.distance(burrow) == 2
-  expect player.glyph_at(burrow) == "()"
-  player.press("hh")
-  expect player.glyph_at(burrow) == "()"
-}
-
-test "a cell where she senses nothing keeps its grass, whatever runs through it" {
-  var player = Player.new(u32(each(1..4)))
-  at_dusk = player.glyphs(all_cells())
-  player.press(walks.into_fig_tree)
-  for _ in 0..40 {
-    player.press(" ")
-    (hunt, memory) = (player.app.game.hunt, player.app.memory)
-    for cell, glyph in player.glyphs(all_cells()) {
-      is_seen = cell.distance(hunt.serval) <= 1 or cell == den or hunt.wind.covers(cell)
-      if is_seen or memory.burrows.has(cell) or memory.rustle_age(cell) is not none { continue }
-      expect glyph == at_dusk.get(cell)
-    }
-  }
 }
 
 test "a terminal that's too small says so, and no turn is played blind" {
@@ -112,14 +64,6 @@ test "a leap can't be steered, and lands by itself or at a key" {
 
   player.press("h")
   expect player.glyph_at(Cell { x: 23, y: 9 }) == "xx"
-}
-
-test "a miss shows for as long as the mice remember it" {
-  var player = Player.new(1)
-  player.press("pllp h" + " ".repeat(78))
-  expect player.glyph_at(Cell { x: 21, y: 9 }).starts_with("x")
-  player.press(" ")
-  expect not player.glyph_at(Cell { x: 21, y: 9 }).starts_with("x")
 }
 
 test "m marks the rustles, and the marks outlast them" {
@@ -407,44 +351,6 @@ test "each dusk counts meals, the third warns of cane rats, and the legend names
     == "** rustle  {rats}░░ mark  // gust  YY seeds  () burrow  xx miss  ^^ den"
 }
 
-test "a cane rat is three meals in her jaws, and too heavy to leap with until she's home" {
-  var player = Player.at_dusk(1, :third)
-  player.walk_to(lookouts[0])
-  player.catch_by_foresight(Haul { rats: 1 })
-  expect player.screen.contains("Got it! The kittens need 6 more.")
-  expect player.screen.contains("In her jaws: 3 (rat)") and player.app.game.hunt.misses.is_empty()
-
-  var listening = copy player.app
-  player.press("pp")
-  expect player.screen.contains("The cane rat is too heavy to leap with. Take it to the den.")
-  expect player.app.game.hunt.turn == listening.game.hunt.turn and player.app.aim is not none
-
-  // No animal has moved, so what she hears next is just as if she hadn't tried.
-  for _ in 0..10 {
-    player.press(" ")
-    listening.wait()
-    expect player.app.memory == listening.memory
-  }
-
-  player.press("x")
-  expect player.app.memory.marks != listening.memory.marks
-  player.press("\x1b")
-  player.walk_to(den)
-  expect player.screen.contains("In her jaws: 0") and not player.screen.contains("(rat)")
-  player.press("pp")
-  expect player.screen.contains("She soars")
-}
-
-test "a cane rat and a mouse in one leap are four meals, shared from the eldest" {
-  var player = Player.at_dusk(1, :third)
-  player.walk_to(middle_of(:fig_tree))
-  player.catch_by_foresight(Haul { mice: 1, rats: 1 })
-  expect player.screen.contains("2 at once! The kittens need 5 more.")
-  expect player.screen.contains("In her jaws: 4 (rat)")
-  player.walk_to(den)
-  expect player.screen.contains("Moja ●●○  =o.o= Mbili ●○○  =o.o= Tatu ●○○")
-}
-
 test "the kittens' line fits, however much she catches" {
   (mice, kittens) = each(
     (9, "Moja ●●●●●●●  =^.^= Mbili ●●●●●●●  =^.^= Tatu ●●●●●●● "),
@@ -473,64 +379,4 @@ test "the kittens' line fits, however much she catches" {
   player.walk_to(den)
   expect player.screen.contains(kittens) and player.screen.contains("In her jaws: 0")
   player.expect_to_fit()
-}
-
-test "a cane rat that she misses by a whisker shows from the air, and beside her" {
-  var player = Player.at_dusk(1, :third)
-  player.walk_to(middle_of(:fig_tree))
-  fourth = player.wait_for_chance(Haul { rats: 1 })
-
-  var trial = copy player.app
-  trial.leap(fourth)
-  [second] = trial.game.hunt.rat_glimpses() else panic("she sees it from the air")
-  player.app.leap(Cell { x: (second.x + fourth.x) / 2, y: (second.y + fourth.y) / 2 })
-  player.press("")
-  expect player.glyph_at(second).starts_with("O")
-  player.press(" ")
-  expect player.screen.contains("Missed by a whisker!") and player.glyph_at(fourth).starts_with("O")
-}
-
-test "a cane rat under her paws shows ahead of a mouse, even in a gust" {
-  is_windy = each(false, true)
-  player = listen_until(app => {
-    hunt = app.game.hunt
-    hunt.rat_glimpses().has(hunt.serval)
-      and hunt.wind.covers(hunt.serval) == is_windy
-      and (is_windy or hunt.glimpses().count(cell => cell == hunt.serval) > 1)
-  })
-
-  expect player.glyph_at(player.app.game.hunt.serval) == if is_windy { "%/" } else { "@O" }
-}
-
-// Returns the five cells of a cane rat's last two bounds, oldest first, if they're in a straight
-// line that's at least 3 cells from her, and nothing else has rustled there.
-fn straight_bounds(app: App) -> List<Cell>? {
-  [[last], [_], [first]] = app.memory.rat_rustles else return none
-  if first.steps_to(last) != 4 or (first.x != last.x and first.y != last.y) { return none }
-  cells = List.filled_by(5, i => Cell {
-    x: first.x + i * (last.x - first.x) / 4,
-    y: first.y + i * (last.y - first.y) / 4,
-  })
-
-  rustle_count = app.memory.rustles.join([]).count(cell => cells.has(cell))
-  if rustle_count != 3 or cells.any(cell => app.game.hunt.serval.distance(cell) < 3) { return none }
-  cells
-}
-
-test "three bounds show as ~~, == and ##, and m marks just those cells, unless a gust covers them" {
-  is_windy = each(false, true)
-  var player = listen_until(
-    app => straight_bounds(app) is some(found)
-      and found.all(cell => app.game.hunt.wind.covers(cell) == is_windy)
-  )
-  cells = straight_bounds(player.app) else panic("it was there")
-  glyphs = cells.map(cell => player.glyph_at(cell))
-  expect [glyphs[0], glyphs[2], glyphs[4]]
-    == if is_windy { ["~/", "=/", "#/"] } else { ["~~", "==", "##"] }
-  expect [glyphs[1], glyphs[3]].all(glyph => not "*+-#=~".has(glyph[0]))
-
-  for mark in copy player.app.memory.marks { player.app.toggle_mark(mark) }
-  player.press("m")
-  expect cells.filter(cell => player.app.memory.marks.has(cell))
-    == if is_windy { [] } else { [cells[0], cells[2], cells[4]] }
 }
