@@ -1,7 +1,6 @@
 // For tests of what a terminal really shows, which is the nearest of the colors that it has.
 import colors { ColorSupport }
 import extra/tui { Run, Style }
-import ./grid { Cell }
 import ./player { Player, Scene }
 import ./walks
 
@@ -22,8 +21,7 @@ test "a cane rat's ~~ shows on a marked cell, with 16 colors as with 256" {
   player.press(walks.to_third_night_on_1208 + "w  ")
   expect player.screen.contains("Night 3 of 4") and player.screen.contains("Dawn in 275 ")
 
-  here = player.app.game.hunt.serval
-  cell = Cell { x: here.x + 2, y: here.y + 3 }
+  cell = player.cell_from_her(2, 3)
   expect player.glyph_at(cell) == "~~" and player.app.memory.marks.has(cell)
   (left, right) = player.colors([cell]).values()[0]
   expect left == right and is_visible(left)

@@ -129,6 +129,12 @@ pub fn Player.glyphs(self, cells: [Cell]) -> Map<Cell, Text> {
 
 pub fn Player.glyph_at(self, cell: Cell) -> Text { @glyphs([cell]).values()[0] }
 
+// Returns the cell that's this far east and south of her.
+pub fn Player.cell_from_her(self, east: Int, south: Int) -> Cell {
+  here = @app.game.hunt.serval
+  Cell { x: here.x + east, y: here.y + south }
+}
+
 // Returns the styles of those two characters.
 pub fn Player.colors(self, cells: [Cell]) -> Map<Cell, (Style, Style)> {
   rows = @runs.map(row => row.flat_map(run => List.filled(run.text.char_count(), run.style)))

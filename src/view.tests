@@ -25,6 +25,47 @@ test "a step off the edge is explained" {
   expect player.screen.contains("The meadow ends here.")
 }
 
+test "the top line names the place" (seed: u32) {
+  (keys, place) = each(
+    ("k", "Between grounds"),
+    ("ll", "Between grounds"),
+    ("llk", "Termite Hill"),
+    ("llj", "Dry Creek"),
+    ("hhj", "Reed Bed"),
+  )
+
+  var player = Player.new(seed)
+  player.press(keys)
+  expect player.captions()[0].contains("Night 1 of 4  {place} ")
+}
+
+// Returns the style of the first text on the top line that has these words.
+fn Player.top_style(self, words: Str) -> Style {
+  run = @runs[0].first_where(each => each.text.contains(words)) else panic("it isn't there")
+  run.style
+}
+
+test "the clock warns of dawn for the last 40 turns, and waits for her to land" {
+  var player = Player.new(16)
+  player.press(" ".repeat(199))
+  expect player.captions()[0].trim().ends_with("Dawn in 41  {"━".repeat(4)}{"·".repeat(16)}")
+  calm = player.top_style("Dawn in")
+  expect not calm.bold and player.top_style("━") == calm
+
+  player.press(" ")
+  warning = player.top_style("Dawn in 40")
+  expect warning.bold and warning.color != calm.color and player.top_style("━") == warning
+
+  player.press(" ".repeat(39) + "pllp")
+  expect player.captions()[0].trim().ends_with("Dawn in 0  {"·".repeat(20)}")
+  expect player.app.game.hunt.landing is not none
+  player.press("q")
+  expect player.is_asked()
+  player.press("n ")
+  expect player.captions()[0].trim()
+    == "Meadow 16: 0 of 1 pounce struck, and you marked 0% of the runs."
+}
+
 test "a terminal that's too small says so, and no turn is played blind" {
   var player = Player.of(App.new(1), each((79, 24), (80, 23)))
   player.press("\rh ")
@@ -49,6 +90,19 @@ test "she keeps her aim while she listens, and when a leap is too far" {
   expect player.app.aim == Cell { x: 24, y: 9 }
 }
 
+test "her aim stops at the meadow's edge, and Esc takes away the aim and the notice" {
+  var player = Player.new(16)
+  player.press("p" + "k".repeat(12))
+  expect player.app.aim == Cell { x: den.x, y: 0 } and player.app.aim == player.cell_from_her(0, -9)
+  player.expect_notice("", 240)
+  player.press("jp")
+  expect player.glyph_at(player.cell_from_her(0, -8)) == "[]"
+  player.expect_notice("That's too far to leap.", 240)
+  player.press("\x1b")
+  expect player.app.aim is none and not player.screen.contains("[]")
+  player.expect_notice("", 240)
+}
+
 test "a leap can't be steered, and lands by itself or at a key" {
   var player = Player.new(1)
   player.press("pllllp")
@@ -66,12 +120,35 @@ test "a leap can't be steered, and lands by itself or at a key" {
   expect player.glyph_at(Cell { x: 23, y: 9 }) == "xx"
 }
 
+test "on a leap of one cell, she shows in the air going east, and only her landing going west" {
+  var east = Player.new(16), west = Player.new(16)
+  east.press("plp")
+  expect east.glyph_at(den) == "/\\" and east.glyph_at(east.cell_from_her(1, 0)) == "><"
+  expect east.captions()[4].trim() == "space land"
+  west.press("php")
+  expect west.glyph_at(den) == "^^" and west.glyph_at(west.cell_from_her(-1, 0)) == "><"
+  expect not west.screen.contains("/\\")
+}
+
 test "m marks the rustles, and the marks outlast them" {
   var player = Player.new(1)
   player.press(walks.into_fig_tree + "   m".repeat(10))
   expect player.app.game.hunt.turn == 42
   player.press("jjjjllllllll")  // back to the den
   expect player.screen.count("░░") > 5
+}
+
+test "m says how many marks are new" {
+  nothing_new = "There's no new rustle in still grass to mark."
+  var player = Player.new(16)
+  player.press("m")
+  player.expect_notice(nothing_new, 240)
+  player.press(" ".repeat(11) + "m")
+  player.expect_notice("Marked 4 rustles.", 229)
+  player.press("m")
+  player.expect_notice(nothing_new, 229)
+  player.press(" m")
+  player.expect_notice("Marked 1 rustle.", 228)
 }
 
 test "x marks the cell that she's aiming at, and erases it again" {
@@ -228,6 +305,26 @@ test "her aim starts on the nearest of the freshest rustles in reach, or else on
   expect on_rustle > 0
 }
 
+test "her aim starts on a mouse's rustle ahead of a gust's that's just as near" {
+  var player = Player.new(9)
+  player.press(walks.to_corner_of_reed_bed + " ".repeat(24))
+  (mouse, gust) = (player.cell_from_her(-1, 4), player.cell_from_her(1, -4))
+  expect player.screen.contains("Dawn in 211 ")
+  expect player.glyph_at(mouse) == "**" and player.glyph_at(gust) == "*/"
+  player.press("p")
+  expect player.app.aim == mouse
+}
+
+test "her aim starts on a mouse's rustle ahead of a cane rat's that's just as near" {
+  var player = Player.new(1208)
+  player.press(walks.to_third_night_on_1208 + "lllkk    ")
+  (mouse, rat) = (player.cell_from_her(3, -1), player.cell_from_her(-1, 3))
+  expect player.screen.contains("Night 3 of 4") and player.screen.contains("Dawn in 271 ")
+  expect player.glyph_at(mouse) == "**" and player.glyph_at(rat) == "##"
+  player.press("p")
+  expect player.app.aim == mouse
+}
+
 test "a catch shows in her jaws, and then as the eldest kitten's meal" {
   var player = Player.new(1)
   player.press(walks.into_fig_tree)
@@ -243,6 +340,16 @@ test "a catch shows in her jaws, and then as the eldest kitten's meal" {
   expect player.screen.contains("=^.^= Moja ●  =o.o= Mbili ○  =o.o= Tatu ○")
   expect player.screen.contains("In her jaws: 0")
   expect player.screen.contains("Dawn in {240 - player.app.game.hunt.turn} ")
+}
+
+test "with enough in her jaws she's told to go home, and there the kittens fall asleep" {
+  var player = Player.new(1208)
+  player.press(walks.first_catches_on_1208)
+  expect player.captions()[2].trim()
+    == "2 at once! That's enough for all three. Get back to the den before dawn."
+  player.press("kkkhkh")  // back to the den
+  player.expect_notice("All three are fed, and fall asleep in a heap.", 230)
+  expect player.captions()[4].trim() == "enter sleep till dusk  q quit"
 }
 
 test "a miss is by a whisker only if she sees a mouse as she lands" {

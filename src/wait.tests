@@ -22,8 +22,7 @@ test "w waits until a mouse rustles within six cells, and marks the rustles on t
 test "w stops when a mouse that she sees runs off" {
   var player = Player.new(271)
   player.press(walks.to_corner_of_reed_bed + "w")
-  here = player.app.game.hunt.serval
-  cell = Cell { x: here.x - 1, y: here.y + 1 }
+  cell = player.cell_from_her(-1, 1)
   expect player.glyph_at(cell) == "o~"
   player.press("w")
   player.expect_notice("Waited 1 turn. A mouse!", 230)
@@ -40,8 +39,7 @@ test "w stops when a gust moves off a mouse's ++" {
 
   player.press("w")
   player.expect_notice("Waited 4 turns. A mouse!", 223)
-  here = player.app.game.hunt.serval
-  expect player.glyph_at(Cell { x: here.x - 6, y: here.y + 1 }) == "++"
+  expect player.glyph_at(player.cell_from_her(-6, 1)) == "++"
 }
 
 test "a gust that rustles all around her doesn't stop w" {
