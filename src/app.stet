@@ -19,8 +19,8 @@ pub type App {
   // A line about what has just happened.
   pub readonly notice: Text,
   // The page of the help that's open, if one is.
-  pub help: HelpPage? = :mice,
-  pub is_asking_to_quit: Bool = false,
+  pub readonly help: HelpPage? = :mice,
+  pub readonly is_asking_to_quit: Bool = false,
 }
   // However she got where she is, she knows of each burrow within two cells.
   claim every burrow in @game.sites(:burrow) {
@@ -144,6 +144,20 @@ pub fn App.mark_rustles(edit self) {
 }
 
 pub fn App.toggle_mark(edit self, cell: Cell) { @memory.toggle_mark(cell) }
+
+// The help always opens at its first page.
+pub fn App.toggle_help(edit self) {
+  @help = if @help is none { :mice } else { none }
+}
+
+pub fn App.turn_help(edit self, direction: Direction) {
+  @help = if direction is :east | :south { :cane_rats } else { :mice }
+}
+
+pub fn App.close_help(edit self) { @help = none }
+
+pub fn App.ask_to_quit(edit self) { @is_asking_to_quit = true }
+pub fn App.stop_asking_to_quit(edit self) { @is_asking_to_quit = false }
 
 // After a night has ended, starts the next one, or a new meadow if the game is over.
 pub fn App.carry_on(edit self) {

@@ -41,7 +41,7 @@ pub fn Player.in_scene(scene: Scene) -> Player {
     :won => player.app = bot.play_game(1, :along_marks)
   }
 
-  player.app.help = none
+  player.app.close_help()
   player.press("")
   player
 }
@@ -52,7 +52,7 @@ pub fn listen_until(is_found: fn(App) -> Bool) -> Player {
     dusk = Player.at_dusk(u32(seed), :third)
     for ground in Ground.all {
       var player = Player.of(dusk.app)
-      player.app.help = none
+      player.app.close_help()
       player.walk_to(bot.middle_of(ground))
       while player.app.game.outcome() is :hunting {
         if is_found(player.app) {

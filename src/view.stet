@@ -51,12 +51,9 @@ pub fn show(edit app: App) {
         hunt_screen(edit app)
       }
 
-      if ui.is_pressed(:char('?')) {
-        app.help = if app.help is none { :mice } else { none }
-      }
-
+      if ui.is_pressed(:char('?')) { app.toggle_help() }
       if ui.is_pressed(:char('q')) {
-        if app.game.is_under_way() { app.is_asking_to_quit = true } else { ui.quit() }
+        if app.game.is_under_way() { app.ask_to_quit() } else { ui.quit() }
       }
     })
   })
@@ -68,7 +65,7 @@ fn quit_screen(edit app: App) {
   ui.spacer()
   key_line("y quit, n go back")
   if ui.is_pressed(:char('y')) { ui.quit() }
-  if ui.is_pressed(:char('n')) or ui.is_pressed(:escape) { app.is_asking_to_quit = false }
+  if ui.is_pressed(:char('n')) or ui.is_pressed(:escape) { app.stop_asking_to_quit() }
 }
 
 const story = """
@@ -112,15 +109,8 @@ fn help_screen(edit app: App, page: HelpPage) {
   ui.spacer()
   turn_key = if page is :mice { "→ page 2" } else { "← page 1" }
   key_line("enter hunt, {turn_key}, ? help, hjkl work as arrows, p works as enter, q quit")
-  for direction in Direction.all {
-    for key in keys_for(direction) {
-      if ui.is_pressed(key) {
-        app.help = if direction is :east | :south { :cane_rats } else { :mice }
-      }
-    }
-  }
-
-  if is_confirmed() or ui.is_pressed(:escape) or ui.is_pressed(:char(' ')) { app.help = none }
+  if pressed_arrow() is some(direction) { app.turn_help(direction) }
+  if is_confirmed() or ui.is_pressed(:escape) or ui.is_pressed(:char(' ')) { app.close_help() }
 }
 
 fn mouse_page() {
@@ -247,12 +237,7 @@ fn ending_screen(edit app: App) {
 }
 
 fn ground_keys(edit app: App) {
-  for direction in Direction.all {
-    for key in keys_for(direction) {
-      if ui.is_pressed(key) { app.move(direction) }
-    }
-  }
-
+  if pressed_arrow() is some(direction) { app.move(direction) }
   if ui.is_pressed(:char(' ')) or ui.is_pressed(:char('.')) { app.wait() }
   if ui.is_pressed(:char('w')) { app.wait_for_prey() }
   if ui.is_pressed(:char('m')) { app.mark_rustles() }
@@ -275,6 +260,10 @@ fn air_keys(edit app: App) {
 }
 
 fn is_confirmed() -> Bool { ui.is_pressed(:enter) or ui.is_pressed(:char('p')) }
+
+fn pressed_arrow() -> Direction? {
+  Direction.all.first_where(direction => keys_for(direction).any(key => ui.is_pressed(key)))
+}
 
 fn night_line(game: Game) {
   // A pounce may land just after dawn.

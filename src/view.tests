@@ -201,7 +201,7 @@ test "feeding them on the third night reveals nothing, and the fourth begins wit
 test "feeding them on the fourth night wins" {
   var player = Player.new(1)
   player.app = bot.play_game(1, :along_marks)
-  player.app.help = none
+  player.app.close_help()
   player.press("")
   expect player.screen.contains("You win!") and player.screen.count("▓▓") > 50
   expect player.app.game.night is :fourth
