@@ -1,11 +1,13 @@
 // What the screen shows around the meadow, and what each key does.
 import extra/term_ui as ui
-import extra/tui { Key, Run, Style }
-import ./app { App, HelpPage }
+import extra/tui { Style }
+import ./app { App }
 import ./field { Sign }
 import ./game { Game, Kitten, Night }
-import ./grid { Direction }
+import ./grid
+import ./help
 import ./meadow { Ground, den }
+import ./widgets { bright, is_confirmed, key_line, legend, muted, pressed_arrow }
 
 const screen_columns = 80
 const screen_rows = 24
@@ -17,16 +19,7 @@ const max_meal_dots = 7
 const hang_time = 900ms
 
 const plain = Style { color: :numbered(250), background: field.night_sky }
-const muted = Style { color: :numbered(244) }
-const bright = Style { color: :numbered(230), bold: true }
 const urgent = Style { color: :numbered(209), bold: true }
-
-table keys_for(direction: Direction) -> [Key; 2] {
-  :north => [:up, :char('k')]
-  :east  => [:right, :char('l')]
-  :south => [:down, :char('j')]
-  :west  => [:left, :char('h')]
-}
 
 // This runs again after every key or timer, so the state changes only inside a handler.
 pub fn show(edit app: App) {
@@ -44,7 +37,7 @@ pub fn show(edit app: App) {
       if app.is_asking_to_quit { return quit_screen(edit app) }
 
       if app.help is some(page) {
-        help_screen(edit app, page)
+        help.show(edit app, page)
       } else if app.game.is_over() {
         ending_screen(edit app)
       } else {
@@ -66,125 +59,6 @@ fn quit_screen(edit app: App) {
   key_line("y quit, n go back")
   if ui.is_pressed(:char('y')) { ui.quit() }
   if ui.is_pressed(:char('n')) or ui.is_pressed(:escape) { app.stop_asking_to_quit() }
-}
-
-const story = """
-  You are a serval, and your three kittens must be fed before dawn. Mice follow
-  hidden runs between burrows and seed heads. You can't see them, so listen.
-  """
-
-const advice = """
-  Mice don't stop at the seeds. They snatch one and run on, by any run from
-  there, even the one that they came by.
-
-  Steps freeze the mice within five cells for a while, and they run on as you
-  spring. Be still, and let them come: w waits up to 20 turns for prey to stir
-  within six cells, and marks the rustles on the way, as m does.
-  A gust // rustles too. m skips whatever is under one.
-
-  Each miss teaches the mice nearby to favor other runs. After a few, most stay
-  underground, so try another of the four hunting grounds.
-  """
-
-const rat_story = """
-  From the third night, each hunting ground has a cane rat. It keeps to the runs
-  and freezes as a mouse does, but it bounds two cells a turn, and is never in
-  the cell between. Every bound rustles, only where it comes down.
-  """
-
-const rat_advice = """
-  It's wary. Any landing within seven cells alarms it for 80 turns, even a
-  catch. Once it's down a burrow, it stays until it has forgotten them all.
-
-  It's big: three meals, where a mouse is one. But it's too heavy to leap with,
-  so take it to the den.
-  """
-
-fn help_screen(edit app: App, page: HelpPage) {
-  match page {
-    :mice => mouse_page()
-    :cane_rats => rat_page()
-  }
-
-  ui.spacer()
-  turn_key = if page is :mice { "→ page 2" } else { "← page 1" }
-  key_line("enter hunt, {turn_key}, ? help, hjkl work as arrows, p works as enter, q quit")
-  if pressed_arrow() is some(direction) { app.turn_help(direction) }
-  if is_confirmed() or ui.is_pressed(:escape) or ui.is_pressed(:char(' ')) { app.close_help() }
-}
-
-fn mouse_page() {
-  ui.label("A B O V E   T H E   S E E D   H E A D S", style: Sign.serval.style(), align: :center)
-  ui.column(gap: 1, padding: (0, 1), () => {
-    ui.text(story)
-    ui.column(() => {
-      legend([
-        (:old_rustle, "two turns ago"),
-        (:recent_rustle, "last turn"),
-        (:rustle, "a rustle now"),
-      ])
-      ui.label("Mark the rustles to map a run. A mouse runs one cell a turn, and a pounce")
-      ui.label("takes two turns, so aim two cells along the run:")
-    })
-
-    ui.column(padding: (24, 0), () => {
-      picture([:mark, :old_rustle, :recent_rustle, :rustle, :mark], 0)
-      picture([:aim, :mark, :mark], 4)
-    })
-
-    ui.text(advice)
-  })
-}
-
-fn rat_page() {
-  ui.label("C A N E   R A T S", style: Sign.rat.style(), align: :center)
-  ui.column(gap: 1, padding: (0, 1), () => {
-    ui.column(() => {
-      ui.text(rat_story)
-      legend([
-        (:old_rat_rustle, "two turns ago"),
-        (:recent_rat_rustle, "last turn"),
-        (:rat_rustle, "a bound now"),
-      ])
-      ui.label("A pounce takes two turns, so aim four cells along the run:")
-    })
-
-    ui.column(padding: (24, 0), () => {
-      picture([:old_rat_rustle, :mark, :recent_rat_rustle, :mark, :rat_rustle, :mark, :mark], 0)
-      picture([:mark], 6)
-      picture([:aim, :mark, :mark], 6)
-    })
-
-    ui.text(rat_advice)
-    ui.column(() => {
-      gust_legend([
-        (:mouse, "a mouse that she sees"),
-        (:serval_over_mouse, "a mouse under her paws"),
-      ])
-      gust_legend([
-        (:rat, "a cane rat that she sees"),
-        (:serval_over_rat, "a cane rat under her paws"),
-      ])
-      gust_legend([(:leaping, "the serval in mid-leap"), (:landing, "where she will land")])
-      ui.label("The second of each pair is in a gust, which takes the right half of a cell.")
-    })
-  })
-}
-
-// Shows each sign in still air and then in a gust, in columns.
-fn gust_legend(signs: [(Sign, Str)]) {
-  var runs = List<Run>()
-  for (sign, meaning) in signs {
-    runs.extend(labeled("{sign.glyph} {sign.beside_gust()}/", sign.style(), meaning.pad_end(28)))
-  }
-
-  ui.styled_text(runs, wraps: false)
-}
-
-// Shows a row of cells, after `indent` empty ones.
-fn picture(signs: [Sign], indent: Size) {
-  cells = signs.map(sign => Run { text: sign.glyph, style: sign.style() })
-  ui.styled_text([Run { text: "  ".repeat(indent) }] + cells, wraps: false)
 }
 
 fn hunt_screen(edit app: App) {
@@ -259,12 +133,6 @@ fn air_keys(edit app: App) {
   if ui.after("land", hang_time) or ui.is_pressed(:char(' ')) { app.wait() }
 }
 
-fn is_confirmed() -> Bool { ui.is_pressed(:enter) or ui.is_pressed(:char('p')) }
-
-fn pressed_arrow() -> Direction? {
-  Direction.all.first_where(direction => keys_for(direction).any(key => ui.is_pressed(key)))
-}
-
 fn night_line(game: Game) {
   // A pounce may land just after dawn.
   left = max(game.night.turns - game.hunt.turn, 0)
@@ -311,25 +179,4 @@ fn kitten_line(game: Game) {
       style: if game.carried() > 0 { Sign.mouse.style() } else { muted },
     )
   })
-}
-
-fn legend(signs: [(Sign, Str)]) {
-  var runs = List<Run>()
-  for (sign, meaning) in signs { runs.extend(labeled(sign.glyph, sign.style(), meaning)) }
-  ui.styled_text(runs, wraps: false)
-}
-
-// Shows a list such as "space listen, q quit", with the keys in bold.
-fn key_line(keys: Str) {
-  var runs = List<Run>()
-  for item in keys.split_text(", ") {
-    (key, some(effect)) = item.cut(' ') else panic("a key is followed by what it does")
-    runs.extend(labeled(key, Style { bold: true }, effect))
-  }
-
-  ui.styled_text(runs, wraps: false)
-}
-
-fn labeled(symbol: Str, style: Style, meaning: Str) -> [Run; 2] {
-  [Run { text: symbol, style }, Run { text: " {meaning}  ", style: muted }]
 }
