@@ -1,11 +1,13 @@
 import ./bot { Tactic }
 
-// How many of 20 games are won this way.
-fn wins(tactic: Tactic) -> Int {
+// Returns those of meadows 0 to 19 that are won this way.
+fn meadows_won(tactic: Tactic) -> List<Int> {
   List
-    .filled_by(20, seed => u32(seed))
-    .count(seed => bot.play_game(seed, tactic).game.outcome() is :fed)
+    .filled_by(20, seed => seed)
+    .filter(seed => bot.play_game(u32(seed), tactic).game.outcome() is :fed)
 }
+
+fn wins(tactic: Tactic) -> Int { meadows_won(tactic).size }
 
 test "a player who learns the runs and hunts both animals usually wins" {
   expect wins(:along_marks) >= 11
@@ -24,6 +26,17 @@ test "a player who leaps at the sound, or straight ahead of it, loses" {
 
 test "a player who only lies in wait at the seeds seldom wins" {
   expect wins(each(Tactic.ambush, Tactic.patient_ambush, Tactic.rat_ambush)) <= 4
+}
+
+// This is only a record, which shows whether an edit has changed how a bot plays. After a change to
+// the rules, bring it up to date. The tests above say what has to stay true.
+test meadows_won {
+  :along_marks    => [0, 1, 6, 7, 8, 9, 11, 12, 13, 15, 16, 17, 18, 19]
+  :mice_only      => []
+  :counting_mice  => [1, 6, 8, 13, 16, 18]
+  :ambush         => []
+  :patient_ambush => []
+  :rat_ambush     => [5]
 }
 
 // An ambusher that never leaped would seldom win either.
