@@ -1,5 +1,5 @@
 // One night's hunt, a turn at a time. The animals are private, so that the screen can show only
-// what the serval senses.
+// what the serval senses. This file plays a turn, and its two parts say what she senses of it.
 import random { Rng }
 import ./alarm { Alarm }
 import ./grid { Cell, Direction }
@@ -7,13 +7,9 @@ import ./meadow { Ground, Meadow, Run, den }
 import ./animal { Animal, Species, cells_per_move, feels_footstep }
 import ./wind { Wind }
 
-pub const hearing_range = 8
-pub const leap_range = 4
+part senses, stirs
 
-// Prey that stirs this near can be in her reach by the time that she lands.
-const stirring_range = 6
-const standing_sight_range = 1
-const airborne_sight_range = 2
+pub const leap_range = 4
 const mice_per_ground = 4
 const meals_per_rat = 3
 
@@ -302,222 +298,4 @@ fn Hunt.pass_turn(edit self) {
   @turn += 1
   @wind.blow()
   @animals = @animals.map(animal => animal.after_turn(@runs, @turn))
-}
-
-pub fn Hunt.can_hear(self, cell: Cell) -> Bool { @serval.distance(cell) <= hearing_range }
-
-// Returns the cells where she hears a rustle this turn.
-pub fn Hunt.rustles(self) -> List<Cell> {
-  // No rustle lies.
-  claim every cell in result {
-    @wind.covers(cell) or any animal in @animals { animal.is_rustling and animal.cell() == cell }
-  }
-
-  // She hears nothing beyond 8 cells, and misses no animal or gust that rustles within them.
-  claim every cell in result { @serval.distance(cell) <= 8 }
-  claim every animal in @animals {
-    if animal.is_rustling and @serval.distance(animal.cell()) <= 8 { result.has(animal.cell()) }
-  }
-
-  claim every cell in @wind.rustles() {
-    if @serval.distance(cell) <= 8 { result.has(cell) }
-  }
-
-  of_animals = @animals.filter(animal => animal.is_rustling).map(animal => animal.cell())
-  (of_animals + @wind.rustles()).filter(cell => @can_hear(cell))
-}
-
-// Returns those of this turn's rustles that are a cane rat's, which she can tell from the rest.
-pub fn Hunt.rat_rustles(self) -> List<Cell> {
-  // Neither a mouse nor a gust ever sounds like one.
-  claim every cell: Cell {
-    result.has(cell)
-      == (@serval.distance(cell) <= 8 and any animal in @animals {
-        animal.species is :cane_rat and animal.is_rustling and animal.cell() == cell
-      })
-  }
-
-  @animals
-    .filter(animal => animal.species is :cane_rat and animal.is_rustling)
-    .map(rat => rat.cell())
-    .filter(cell => @can_hear(cell))
-}
-
-// Returns the cells where she sees an animal. On the ground, that's only at her paws. From above
-// the seed heads she sees a little more, around where she will land, but by then she's committed.
-pub fn Hunt.glimpses(self) -> List<Cell> {
-  claim every cell: Cell {
-    is_in_sight = if @landing is some(target) {
-      target.distance(cell) <= 2
-    } else {
-      @serval.distance(cell) <= 1
-    }
-
-    result.has(cell) == (is_in_sight and any animal in @animals { animal.is_in(cell) })
-  }
-
-  in_open = @animals.filter(animal => not animal.is_underground).map(animal => animal.cell())
-  if @landing is some(target) {
-    in_open.filter(cell => target.distance(cell) <= airborne_sight_range)
-  } else {
-    in_open.filter(cell => @serval.distance(cell) <= standing_sight_range)
-  }
-}
-
-// Returns those of her glimpses that are of a cane rat.
-pub fn Hunt.rat_glimpses(self) -> List<Cell> {
-  claim every cell: Cell {
-    result.has(cell)
-      == (@glimpses().has(cell)
-        and any animal in @animals { animal.species is :cane_rat and animal.is_in(cell) })
-  }
-
-  @glimpses()
-    .filter(cell => @animals.any(animal => animal.species is :cane_rat and animal.is_in(cell)))
-}
-
-// Returns the prey that she can tell has stirred near her this turn, or the cane rat if both have.
-// `before` is the hunt a turn ago, and `fading` is from `Memory.fading_rustles`. This goes by her
-// senses alone, since naming a mouse that's silent, or whose rustle could be a gust's, would give
-// away what the grass hides.
-pub fn Hunt.stirring_prey(self, before: Hunt, fading: [Cell]) -> Species? {
-  // She notices every stir within 6 cells that she can sense, and nothing else.
-  spec is_any_sensed = any animal in @animals {
-    cell = animal.cell()
-    is_heard = animal.is_rustling and (animal.species is :cane_rat or not @wind.covers(cell))
-    is_seen = animal.is_in(cell) and @serval.distance(cell) <= 1 and not before.glimpses().has(cell)
-    @serval.distance(cell) <= 6 and (is_heard or is_seen)
-  }
-
-  spec is_any_gone = any cell in before.glimpses() { not @glimpses().has(cell) }
-  spec is_rat_gone = any cell in before.rat_glimpses() { not @rat_glimpses().has(cell) }
-  spec is_any_uncovered = any cell in fading {
-    1 <= @serval.distance(cell) <= 6
-      and not @glimpses().has(cell)
-      and before.wind.covers(cell)
-      and not @wind.covers(cell)
-  }
-
-  claim if @landing is none {
-    (result is not none) == (is_any_sensed or is_any_gone or is_rat_gone or is_any_uncovered)
-  }
-
-  claim (result is some(:cane_rat))
-    == (is_rat_gone or any animal in @animals {
-      animal.species is :cane_rat and animal.is_rustling and @serval.distance(animal.cell()) <= 6
-    })
-
-  if @rat_rustles().any(cell => @is_near(cell)) { return :cane_rat }
-  if before.rat_glimpses().any(cell => not @rat_glimpses().has(cell)) { return :cane_rat }
-
-  is_heard = @rustles().any(cell => @is_near(cell) and not @wind.covers(cell))
-  is_seen = Set.of(@glimpses()) != Set.of(before.glimpses())
-
-  // A gust stays over its own rustles until they fade, so one that it leaves behind is a mouse's.
-  // She can't make it out if she or an animal is in that cell.
-  is_uncovered = fading.any(cell => {
-    is_hidden = cell == @serval or @glimpses().has(cell) or @wind.covers(cell)
-    @is_near(cell) and before.wind.covers(cell) and not is_hidden
-  })
-
-  if is_heard or is_seen or is_uncovered { :mouse } else { none }
-}
-
-fn Hunt.is_near(self, cell: Cell) -> Bool { @serval.distance(cell) <= stirring_range }
-
-// She never cries wolf. If what she hears or sees on a turn makes her name an animal, then one of
-// that kind has really just moved or gone down its burrow, and is within 6 cells.
-pub fn stir_is_real(hunt: Hunt) -> ProofOnly<Bool> fails nothing {
-  require hunt.landing is none
-  claim result
-
-  var next = copy hunt
-  next.act(:wait) catch _ { return proof_only(false) }
-  prove next.animals.size == hunt.animals.size and next.serval == hunt.serval
-  prove every i, animal in next.animals {
-    identical(animal, hunt.animals[i].after_turn(next.runs, next.turn))
-  }
-
-  // An animal that stays put makes no sound and doesn't come into sight, and no bound is silent.
-  prove every i, animal in next.animals {
-    if animal.cell() == hunt.animals[i].cell() {
-      not animal.is_rustling and (animal.is_underground or not hunt.animals[i].is_underground)
-    } else {
-      animal.species is :mouse or animal.is_rustling
-    }
-  }
-
-  seen = hunt.glimpses()
-  prove every i, animal in next.animals {
-    if animal.is_in(animal.cell())
-        and hunt.serval.distance(animal.cell()) <= 1
-        and not seen.has(animal.cell()) {
-      animal.cell() != hunt.animals[i].cell()
-    }
-  }
-
-  proof lost_sightings_are_real(hunt, next)
-  species = next.stirring_prey(hunt, []) else return proof_only(true)
-  proof_only(has_stirred_near(hunt, next, species))
-}
-
-// While she keeps still, she loses sight of an animal only if it has stirred, and it's still near.
-proof fn lost_sightings_are_real(before: Hunt, after: Hunt) {
-  require before.landing is none and after.landing is none and after.serval == before.serval
-  require after.animals.size == before.animals.size
-  require every i, animal in after.animals { can_follow(before.animals[i], animal) }
-
-  claim every cell in before.rat_glimpses() {
-    after.rat_glimpses().has(cell) or has_stirred_near(before, after, :cane_rat)
-  }
-
-  claim every cell in before.glimpses() {
-    after.glimpses().has(cell)
-      or before.rat_glimpses().has(cell)
-      or has_stirred_near(before, after, :mouse)
-  }
-
-  prove every i, earlier in before.animals {
-    if not earlier.is_underground and before.serval.distance(earlier.cell()) <= 1 {
-      after.animals[i].is_in(earlier.cell()) or has_stirred_near(before, after, earlier.species)
-    }
-  }
-}
-
-spec fn has_stirred(earlier: Animal, later: Animal) -> Bool {
-  later.cell() != earlier.cell() or (later.is_underground and not earlier.is_underground)
-}
-
-spec fn has_stirred_near(before: Hunt, after: Hunt, species: Species) -> Bool {
-  any i, animal in after.animals {
-    animal.species == species
-      and i < before.animals.size
-      and has_stirred(before.animals[i], animal)
-      and before.serval.distance(animal.cell()) <= 6
-  }
-}
-
-// The wind can't fool her. Whatever she does for the next two turns, a rustle that's in still
-// grass on either of them, and didn't sound like a cane rat, was really a mouse's.
-pub fn uncovered_rustle_is_real(
-  hunt: Hunt,
-  cell: Cell,
-  first: Action,
-  second: Action,
-) -> ProofOnly<Bool> fails nothing {
-  require hunt.rustles().has(cell) and not hunt.rat_rustles().has(cell)
-  claim result
-
-  spec is_mouse = any animal in hunt.animals {
-    animal.species is :mouse and animal.is_rustling and animal.cell() == cell
-  }
-
-  prove is_mouse or hunt.wind.stays_over(cell, 2)
-  var later = copy hunt
-  later.act(first) catch _ { return proof_only(true) }
-  prove is_mouse or later.wind.stays_over(cell, 1)
-  if not later.wind.covers(cell) { return proof_only(is_mouse) }
-  later.act(second) catch _ { return proof_only(true) }
-  prove is_mouse or later.wind.stays_over(cell, 0)
-  proof_only(is_mouse or later.wind.covers(cell))
 }
