@@ -116,7 +116,8 @@ fn stir_at_tap(app: App, count: Int) -> Species? {
 // Her aim starts on the nearest of the freshest rustles in reach.
 pub fn App.take_aim(edit self) {
   hunt = @game.hunt
-  nearest = @memory.rustles.filter_map(cells => {
+  nearest = @memory.rustles.filter_map(heard => {
+    cells = heard.map(rustle => rustle.cell)
     cells.filter(cell => hunt.can_reach(cell)).min_by(cell => hunt.serval.distance(cell))
   })
 

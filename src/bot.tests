@@ -3,6 +3,7 @@
 import ./app { App }
 import ./game { Kitten, Night }
 import ./grid { Cell, Direction }
+import ./hunt { Rustle }
 import ./meadow { Ground, den }
 
 pub type Tactic =
@@ -165,16 +166,21 @@ pub fn heading(from: Cell, to: Cell) -> Direction {
   }
 }
 
-// Returns the cells where she hears a mouse in still grass this turn.
+// Returns the cells that show a mouse's rustle in still grass this turn.
 fn mice_heard(app: App) -> List<Cell> {
   hunt = app.game.hunt
-  hunt.rustles().filter(cell => not hunt.wind.covers(cell) and not hunt.rat_rustles().has(cell))
+  hunt.rustles().map(rustle => rustle.cell).filter(cell => {
+    app.memory.echo_in(cell)?.sounds_like is some(:mouse) and not hunt.wind.covers(cell)
+  })
 }
 
 // Returns each step of a mouse that she has just heard from end to end, as its two cells.
 fn steps(app: App) -> List<(Cell, Cell)> {
   [_, earlier, ..] = app.memory.rustles else return []
-  mice_heard(app).filter_map(now => (try earlier.first_where(cell => cell.steps_to(now) == 1), now))
+  mice_heard(app).filter_map(now => {
+    before = try earlier.first_where(rustle => rustle.cell.steps_to(now) == 1)
+    (before.cell, now)
+  })
 }
 
 // Returns where those mice would be in two turns, if they kept going straight.
@@ -188,9 +194,14 @@ fn mice_along_marks(app: App) -> List<Cell> {
   steps(app).filter_map(((before, now)) => follow_marks(app, before, now, 2))
 }
 
+// Returns where the cane rats came down, among one turn's rustles.
+pub fn rat_cells(heard: [Rustle]) -> List<Cell> {
+  heard.filter(rustle => rustle.sounds_like is :cane_rat).map(rustle => rustle.cell)
+}
+
 // Returns each bound that she has just heard from end to end, as where it began and came down.
 fn bounds(app: App) -> List<(Cell, Cell)> {
-  [fresh, earlier, ..] = app.memory.rat_rustles else return []
+  [fresh, earlier, ..] = app.memory.rustles.map(rat_cells) else return []
   fresh.filter_map(now => (try earlier.first_where(cell => cell.steps_to(now) == 2), now))
 }
 
@@ -220,9 +231,7 @@ fn only_way_on(app: App, from: Cell, here: Cell) -> Cell? {
 // Returns the cells where she hears a mouse in still grass this turn, or sees one.
 fn sensed_mice(app: App) -> List<Cell> {
   hunt = app.game.hunt
-  rats = hunt.rat_rustles() + hunt.rat_glimpses()
-  sensed = hunt.rustles().filter(cell => not hunt.wind.covers(cell)) + hunt.glimpses()
-  sensed.filter(cell => not rats.has(cell))
+  (mice_heard(app) + hunt.glimpses()).filter(cell => not hunt.rat_glimpses().has(cell))
 }
 
 // Returns the seed patches that a mouse is one of these `gaps` from, in steps. A mouse doesn't

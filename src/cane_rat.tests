@@ -1,6 +1,6 @@
 // Tests of how a cane rat shows on the screen, and of carrying one home.
 import ./app { App }
-import ./bot { middle_of }
+import ./bot { middle_of, rat_cells }
 import ./foresight { Hunter, lookouts }
 import ./grid { Cell }
 import ./hunt { Haul }
@@ -10,14 +10,14 @@ import ./player { Player, listen_until }
 // Returns the five cells of a cane rat's last two bounds, oldest first, if they're in a straight
 // line that's at least 3 cells from her, and nothing else has rustled there.
 fn straight_bounds(app: App) -> List<Cell>? {
-  [[last], [_], [first]] = app.memory.rat_rustles else return none
+  [[last], [_], [first]] = app.memory.rustles.map(rat_cells) else return none
   if first.steps_to(last) != 4 or (first.x != last.x and first.y != last.y) { return none }
   cells = List.filled_by(5, i => Cell {
     x: first.x + i * (last.x - first.x) / 4,
     y: first.y + i * (last.y - first.y) / 4,
   })
 
-  rustle_count = app.memory.rustles.join([]).count(cell => cells.has(cell))
+  rustle_count = app.memory.rustles.join([]).count(rustle => cells.has(rustle.cell))
   if rustle_count != 3 or cells.any(cell => app.game.hunt.serval.distance(cell) < 3) { return none }
   cells
 }

@@ -1,5 +1,6 @@
 // Draws the meadow as the serval senses it. Everything has its own glyph, so color isn't needed.
 import extra/tui { Color, Frame, Style }
+import ./animal { Species }
 import ./app { App }
 import ./grid { Cell }
 import ./meadow { den }
@@ -47,8 +48,10 @@ pub fn Sign.beside_gust(self) -> Text {
   }
 }
 
-const rustles_by_age: [Sign; 3] = [:rustle, :recent_rustle, :old_rustle]
-const rat_rustles_by_age: [Sign; 3] = [:rat_rustle, :recent_rat_rustle, :old_rat_rustle]
+table rustles_by_age(sounds_like: Species) -> [Sign; 3] {
+  :mouse    => [:rustle, :recent_rustle, :old_rustle]
+  :cane_rat => [:rat_rustle, :recent_rat_rustle, :old_rat_rustle]
+}
 
 pub fn draw(edit frame: Frame, app: App) {
   seeds = app.game.sites(:seeds)
@@ -90,12 +93,13 @@ fn sign_at(app: App, cell: Cell, seeds: Set<Cell>, glimpses: [Cell], rats: [Cell
   claim (result is :mouse | :serval_over_mouse) == (glimpses.has(cell) and not rats.has(cell))
 
   // A rustle's sign tells its true age, which is how a player knows which way an animal is going.
-  claim if result is :rustle | :rat_rustle { app.memory.rustle_age(cell) == 0 }
-  claim if result is :recent_rustle | :recent_rat_rustle { app.memory.rustle_age(cell) == 1 }
-  claim if result is :old_rustle | :old_rat_rustle { app.memory.rustle_age(cell) == 2 }
+  spec freshest = app.memory.echo_in(cell)
+  claim if result is :rustle | :rat_rustle { freshest?.age == 0 }
+  claim if result is :recent_rustle | :recent_rat_rustle { freshest?.age == 1 }
+  claim if result is :old_rustle | :old_rat_rustle { freshest?.age == 2 }
 
   // It's a cane rat's sign just when a cane rat made the freshest rustle there.
-  spec is_rats = app.memory.rat_rustle_age(cell) == app.memory.rustle_age(cell)
+  spec is_rats = freshest?.sounds_like is some(:cane_rat)
   claim if result is :rat_rustle | :recent_rat_rustle | :old_rat_rustle { is_rats }
   claim if result is :rustle | :recent_rustle | :old_rustle { not is_rats }
 
@@ -124,14 +128,7 @@ fn sign_at(app: App, cell: Cell, seeds: Set<Cell>, glimpses: [Cell], rats: [Cell
     if glimpses.has(cell) { return :mouse }
   }
 
-  if app.memory.rustle_age(cell) is some(age) {
-    return if app.memory.rat_rustle_age(cell) == age {
-      rat_rustles_by_age[age]
-    } else {
-      rustles_by_age[age]
-    }
-  }
-
+  if app.memory.echo_in(cell) is some(echo) { return rustles_by_age(echo.sounds_like)[echo.age] }
   if cell == den { return :den }
   if seeds.has(cell) { return :seeds }
   if app.memory.burrows.has(cell) { return :burrow }

@@ -63,7 +63,7 @@ test "a cell where she senses nothing keeps its grass, whatever runs through it"
     (hunt, memory) = (player.app.game.hunt, player.app.memory)
     for cell, glyph in player.glyphs(all_cells()) {
       is_seen = cell.distance(hunt.serval) <= 1 or cell == den or hunt.wind.covers(cell)
-      if is_seen or memory.burrows.has(cell) or memory.rustle_age(cell) is not none { continue }
+      if is_seen or memory.burrows.has(cell) or memory.echo_in(cell) is not none { continue }
       expect glyph == at_dusk.get(cell)
     }
   }
@@ -75,9 +75,10 @@ test "a fresh rustle on the screen is a real one, and shows a gust if one is the
   for _ in 0..80 {
     player.press(" ")
     hunt = player.app.game.hunt
+    heard = hunt.rustles().map(rustle => rustle.cell)
     for cell, glyph in player.glyphs(all_cells()) {
       expect glyph.ends_with("/") == hunt.wind.covers(cell)
-      is_fresh = hunt.rustles().has(cell) and cell != hunt.serval and not hunt.glimpses().has(cell)
+      is_fresh = heard.has(cell) and cell != hunt.serval and not hunt.glimpses().has(cell)
       expect glyph.starts_with("*") == is_fresh
       if is_fresh { seen += 1 }
     }

@@ -115,7 +115,7 @@ fn replay(night: Night, seed: Int) -> (Int, u32) {
 
     hunt = game.hunt
     gusts = List.filled_by(19, y => hunt.wind.covers(Cell { x: 9, y }))
-    line = "{gusts} {hunt.rustles().map(cell => (cell.x, cell.y))} {game.carried()}"
+    line = "{gusts} {hunt.rustles().map(each => (each.cell.x, each.cell.y))} {game.carried()}"
     for byte in line.bytes { checksum = checksum *% 31 +% u32(byte) }
   }
 
@@ -138,7 +138,7 @@ test "she hears cane rats on the last two nights, and none on the first two" {
   game.walk_to(middle_of(:fig_tree))
   for _ in 0..60 {
     game.act(:wait)
-    bounds += game.hunt.rat_rustles().size
+    bounds += game.hunt.rustles().count(rustle => rustle.sounds_like is :cane_rat)
   }
 
   expect (bounds > 0) == (Int(night) >= 2)

@@ -1,3 +1,4 @@
+import ./bot { rat_cells }
 import ./meadow { Site }
 
 fn hunt_for(seed: Int, has_rats: Bool = false) -> Hunt {
@@ -26,7 +27,7 @@ fn check_turn(before: Hunt, after: Hunt) {
     if steps == 1 { moved_to.push(mouse.cell()) }
   }
 
-  for cell in after.rustles() {
+  for cell in after.rustles().map(rustle => rustle.cell) {
     expect (moved_to.has(cell) or after.wind.covers(cell)) and after.serval.distance(cell) <= 8
   }
 }
@@ -424,7 +425,8 @@ test "a step keeps a cane rat on the seeds for four turns, and otherwise it boun
   }
 
   hunt.act(:wait)
-  expect hunt.animals[0].is_in(at(10, 4)) and hunt.rustles() == [at(10, 4)]
+  expect hunt.animals[0].is_in(at(10, 4))
+  expect hunt.rustles() == [Rustle { cell: at(10, 4), sounds_like: :cane_rat }]
 }
 
 // Checks the cane rats against what can be seen from outside them, over any turn.
@@ -438,8 +440,7 @@ fn check_rats(before: Hunt, after: Hunt) {
     if rat.cell() != earlier.cell() { came_down.push(rat.cell()) }
   }
 
-  expect after.rat_rustles() == came_down.filter(cell => after.serval.distance(cell) <= 8)
-  expect after.rat_rustles().all(cell => after.rustles().has(cell))
+  expect rat_cells(after.rustles()) == came_down.filter(cell => after.serval.distance(cell) <= 8)
 }
 
 test "cane rats keep to the runs, two cells at a time, and just their bounds sound like them" (

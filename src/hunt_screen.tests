@@ -41,11 +41,12 @@ test "her aim starts on the nearest of the freshest rustles in reach, or else on
     player.press(" p")
     (here, memory) = (player.app.game.hunt.serval, player.app.memory)
     aim = player.app.aim else panic("she isn't aiming")
-    in_reach = memory.rustles.join([]).filter(cell => here.distance(cell) <= 4)
+    heard = memory.rustles.join([]).map(rustle => rustle.cell)
+    in_reach = heard.filter(cell => here.distance(cell) <= 4)
     expect if in_reach.is_empty() { aim == here } else { in_reach.has(aim) }
     for cell in in_reach {
-      expect (memory.rustle_age(aim) else 3, here.distance(aim))
-        <= (memory.rustle_age(cell) else 3, here.distance(cell))
+      expect (memory.echo_in(aim)?.age else 3, here.distance(aim))
+        <= (memory.echo_in(cell)?.age else 3, here.distance(cell))
       on_rustle += 1
     }
 

@@ -1,4 +1,5 @@
 import random
+import ./bot { rat_cells }
 import ./meadow { Meadow }
 
 // Walks eight cells west and four north, and waits there, calling `on_turn` after each turn.
@@ -16,11 +17,11 @@ fn lurk(seed: Int, turns: Int, on_turn: fn(edit Memory, Hunt)) -> (Memory, Meado
 }
 
 test "a rustle is remembered for three turns" {
-  var heard = List<List<Cell>>()
+  var heard = List<List<Rustle>>()
   _ = lurk(1, 60, (edit memory, hunt) => {
     heard.push(hunt.rustles())
     expect memory.rustles == heard.last_items(3).reversed()
-    expect hunt.rustles().all(cell => memory.rustle_age(cell) == 0)
+    expect hunt.rustles().all(rustle => memory.echo_in(rustle.cell)?.age == 0)
   })
 }
 
@@ -48,18 +49,24 @@ test "a mark can be set by hand and taken back" {
 }
 
 test "a cane rat's rustles are remembered for three turns, and forgotten at dusk" {
-  var rng = random.new(1), memory = Memory.new(), heard = List<List<Cell>>()
+  var rng = random.new(1), memory = Memory.new(), heard = List<List<Rustle>>()
   var hunt = Hunt.new(Meadow.new(edit rng), 10, true, edit rng)
-  while heard.count(cells => not cells.is_empty()) < 10 {
+  while heard.count(rustles => not rat_cells(rustles).is_empty()) < 10 {
     hunt.act(:wait)
     memory.observe(hunt, Set())
-    heard.push(hunt.rat_rustles())
-    expect memory.rat_rustles == heard.last_items(3).reversed()
-    expect hunt.rat_rustles().all(cell => memory.rat_rustle_age(cell) == 0)
+    heard.push(hunt.rustles())
+    expect memory.rustles == heard.last_items(3).reversed()
+    for cell in rat_cells(hunt.rustles()) {
+      expect memory.echo_in(cell) == Echo { age: 0, sounds_like: :cane_rat }
+    }
   }
 
   memory.wake(hunt, Set())
-  expect memory.rat_rustles.is_empty()
+  expect memory.rustles.is_empty()
+}
+
+fn rustles_of(species: Species, cells: [Cell]) -> List<Rustle> {
+  cells.map(cell => Rustle { cell, sounds_like: species })
 }
 
 test "a fading rustle is the freshest in its cell, and isn't a cane rat's even in a tie" {
@@ -67,11 +74,11 @@ test "a fading rustle is the freshest in its cell, and isn't a cane rat's even i
   [fresh, recent, oldest, tied, under_rat, over_rat] = cells else panic("there are six")
   memory = Memory {
     rustles: [
-      [fresh],
-      [fresh, recent, tied, tied, under_rat, over_rat],
-      [oldest, under_rat, over_rat],
+      rustles_of(:mouse, [fresh]),
+      rustles_of(:mouse, [fresh, recent, tied, over_rat])
+        + rustles_of(:cane_rat, [tied, under_rat]),
+      rustles_of(:mouse, [oldest, under_rat]) + rustles_of(:cane_rat, [over_rat]),
     ],
-    rat_rustles: [[], [tied, under_rat], [over_rat]],
   }
 
   expect Set.of(memory.fading_rustles()) == Set.of([recent, oldest, over_rat])

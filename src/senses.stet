@@ -5,43 +5,46 @@ pub const hearing_range = 8
 const standing_sight_range = 1
 const airborne_sight_range = 2
 
+// A gust's rustle sounds like a mouse's. She can always tell a cane rat's.
+pub data Rustle { cell: Cell, sounds_like: Species }
+
 pub fn Hunt.can_hear(self, cell: Cell) -> Bool { @serval.distance(cell) <= hearing_range }
 
-// Returns the cells where she hears a rustle this turn.
-pub fn Hunt.rustles(self) -> List<Cell> {
+// Returns the rustles that she hears this turn: the mice's, the cane rats' and then the gusts'.
+// That order breaks a tie for where her aim starts.
+pub fn Hunt.rustles(self) -> List<Rustle> {
   // No rustle lies.
-  claim every cell in result {
-    @wind.covers(cell) or any animal in @animals { animal.is_rustling and animal.cell() == cell }
+  claim every rustle in result {
+    @wind.covers(rustle.cell) or any animal in @animals {
+      animal.is_rustling and animal.cell() == rustle.cell and animal.species == rustle.sounds_like
+    }
   }
 
   // She hears nothing beyond 8 cells, and misses no animal or gust that rustles within them.
-  claim every cell in result { @serval.distance(cell) <= 8 }
+  claim every rustle in result { @serval.distance(rustle.cell) <= 8 }
   claim every animal in @animals {
-    if animal.is_rustling and @serval.distance(animal.cell()) <= 8 { result.has(animal.cell()) }
+    if animal.is_rustling and @serval.distance(animal.cell()) <= 8 {
+      result.has(Rustle { cell: animal.cell(), sounds_like: animal.species })
+    }
   }
 
   claim every cell in @wind.rustles() {
-    if @serval.distance(cell) <= 8 { result.has(cell) }
+    if @serval.distance(cell) <= 8 { result.has(Rustle { cell, sounds_like: :mouse }) }
   }
 
-  of_animals = @animals.filter(animal => animal.is_rustling).map(animal => animal.cell())
-  (of_animals + @wind.rustles()).filter(cell => @can_hear(cell))
-}
-
-// Returns those of this turn's rustles that are a cane rat's, which she can tell from the rest.
-pub fn Hunt.rat_rustles(self) -> List<Cell> {
-  // Neither a mouse nor a gust ever sounds like one.
+  // Neither a mouse nor a gust ever sounds like a cane rat.
   claim every cell: Cell {
-    result.has(cell)
+    result.has(Rustle { cell, sounds_like: :cane_rat })
       == (@serval.distance(cell) <= 8 and any animal in @animals {
         animal.species is :cane_rat and animal.is_rustling and animal.cell() == cell
       })
   }
 
-  @animals
-    .filter(animal => animal.species is :cane_rat and animal.is_rustling)
-    .map(rat => rat.cell())
-    .filter(cell => @can_hear(cell))
+  of_animals = @animals
+    .filter(animal => animal.is_rustling)
+    .map(animal => Rustle { cell: animal.cell(), sounds_like: animal.species })
+  of_gusts = @wind.rustles().map(cell => Rustle { cell, sounds_like: :mouse })
+  (of_animals + of_gusts).filter(rustle => @can_hear(rustle.cell))
 }
 
 // Returns the cells where she sees an animal. On the ground, that's only at her paws. From above

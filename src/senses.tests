@@ -3,7 +3,7 @@ test "with no mice she hears only gusts, and with no wind either she hears nothi
   var hunt = Hunt { runs: [], animals: [], wind: Wind.new(gust_percent, random.new(1)) }, count = 0
   for _ in 0..200 {
     hunt.act(:wait)
-    expect hunt.rustles().all(cell => hunt.wind.covers(cell))
+    expect hunt.rustles().all(rustle => hunt.wind.covers(rustle.cell))
     count += hunt.rustles().size
   }
 

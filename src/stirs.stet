@@ -36,10 +36,13 @@ pub fn Hunt.stirring_prey(self, before: Hunt, fading: [Cell]) -> Species? {
       animal.species is :cane_rat and animal.is_rustling and @serval.distance(animal.cell()) <= 6
     })
 
-  if @rat_rustles().any(cell => @is_near(cell)) { return :cane_rat }
+  if @rustles().any(rustle => rustle.sounds_like is :cane_rat and @is_near(rustle.cell)) {
+    return :cane_rat
+  }
+
   if before.rat_glimpses().any(cell => not @rat_glimpses().has(cell)) { return :cane_rat }
 
-  is_heard = @rustles().any(cell => @is_near(cell) and not @wind.covers(cell))
+  is_heard = @rustles().any(rustle => @is_near(rustle.cell) and not @wind.covers(rustle.cell))
   is_seen = Set.of(@glimpses()) != Set.of(before.glimpses())
 
   // A gust stays over its own rustles until they fade, so one that it leaves behind is a mouse's.
@@ -126,15 +129,15 @@ spec fn has_stirred_near(before: Hunt, after: Hunt, species: Species) -> Bool {
   }
 }
 
-// The wind can't fool her. Whatever she does for the next two turns, a rustle that's in still
-// grass on either of them, and didn't sound like a cane rat, was really a mouse's.
+// The wind can't fool her. Whatever she does for the next two turns, a rustle that sounded like
+// a mouse's, and is in still grass on either of them, really was one.
 pub fn uncovered_rustle_is_real(
   hunt: Hunt,
   cell: Cell,
   first: Action,
   second: Action,
 ) -> ProofOnly<Bool> fails nothing {
-  require hunt.rustles().has(cell) and not hunt.rat_rustles().has(cell)
+  require hunt.rustles().has(Rustle { cell, sounds_like: :mouse })
   claim result
 
   spec is_mouse = any animal in hunt.animals {

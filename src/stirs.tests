@@ -59,7 +59,7 @@ test "under a gust she can't tell a mouse from the wind, unless she sees it" {
   (away, is_gust_rustling) = (each(0..=6), each(false, true))
   (start, cell) = before_step(is_rustling: true)
   hunt = Hunt { ..start, serval: at(cell.x, 4 + away), wind: gust_over(cell, is_gust_rustling) }
-  expect hunt.after_waiting(1).rustles().has(cell)
+  expect hunt.after_waiting(1).rustles().has(Rustle { cell, sounds_like: :mouse })
   expect hunt.next_stir() == if away <= 1 { :mouse } else { none }
   expect Hunt { ..hunt, animals: [] }.next_stir() is none
 }

@@ -48,7 +48,7 @@ test "a gust that rustles all around her doesn't stop w" {
   var watcher = copy player.app
   for _ in 0..20 {
     watcher.wait()
-    near_rustles += watcher.game.hunt.rustles().count(cell => den.distance(cell) <= 6)
+    near_rustles += watcher.game.hunt.rustles().count(rustle => den.distance(rustle.cell) <= 6)
   }
 
   player.press("w")
@@ -62,8 +62,9 @@ fn rat_and_mouse(app: App) -> List<Cell>? {
   var next = copy app
   next.wait()
   hunt = next.game.hunt
-  [mouse, rat] = hunt.rustles() else return none
-  if hunt.rat_rustles() != [rat] or hunt.wind.covers(mouse) or hunt.wind.covers(rat) { return none }
+  if hunt.rustles().map(rustle => rustle.sounds_like) != [:mouse, :cane_rat] { return none }
+  [mouse, rat] = hunt.rustles().map(rustle => rustle.cell) else panic("there are two")
+  if hunt.wind.covers(mouse) or hunt.wind.covers(rat) { return none }
   if hunt.serval.distance(rat) == 6 and hunt.serval.distance(mouse) == 2 {
     [mouse, rat]
   } else {
@@ -219,7 +220,8 @@ fn Player.tap_until_prey(edit self) -> Text {
       if glyph is "++" | "--" and earlier.ends_with("/") { is_mouse = true }
 
       // She hears a second mouse join one that she sees, though its ** is behind the first.
-      is_joined = glyph is "o~" | "@~" | "O~" | "@O" and @app.game.hunt.rustles().has(cell)
+      is_joined = glyph is "o~" | "@~" | "O~" | "@O"
+        and @app.game.hunt.rustles().any(rustle => rustle.cell == cell)
       if is_joined { is_mouse = true }
     }
 

@@ -2,9 +2,9 @@
 import random
 import extra/tui { Style }
 import ./app { App }
-import ./bot { middle_of }
+import ./bot { middle_of, rat_cells }
 import ./grid { Cell, all_cells }
-import ./hunt { Hunt }
+import ./hunt { Hunt, Rustle }
 import ./meadow { den }
 import ./player { Keystroke, Player, key_toward }
 import ./walks
@@ -22,9 +22,7 @@ data Senses {
 type Witness {
   player: Player,
   // The rustles of each turn tonight.
-  heard: List<List<Cell>> = [],
-  // Those of them that were a cane rat's.
-  rats_heard: List<List<Cell>> = [],
+  heard: List<List<Rustle>> = [],
   grass: Map<Cell, Text> = Map(),
   colors: Map<Senses, (Style, Style)> = Map(),
   // The signs that have been on the screen, so that a test can tell what it has covered.
@@ -32,11 +30,8 @@ type Witness {
 }
 
 fn Witness.listen(edit self, hunt: Hunt) {
-  if hunt.turn < @heard.size { (@heard, @rats_heard) = ([], []) }
-  if hunt.turn > @heard.size {
-    @heard.push(hunt.rustles())
-    @rats_heard.push(hunt.rat_rustles())
-  }
+  if hunt.turn < @heard.size { @heard.clear() }
+  if hunt.turn > @heard.size { @heard.push(hunt.rustles()) }
 }
 
 fn Witness.press(edit self, key: Str) {
@@ -54,7 +49,7 @@ fn Witness.press(edit self, key: Str) {
   @listen(hunt)
   if app.help is not none or app.game.is_over() { return }
 
-  signs = expected_signs(app, @heard, @rats_heard)
+  signs = expected_signs(app, @heard)
   cell_colors = @player.colors(all_cells())
   for cell, glyph in @player.glyphs(all_cells()) {
     senses = Senses {
@@ -101,7 +96,7 @@ fn Witness.check_glyph(edit self, cell: Cell, senses: Senses, glyph: Str) {
 
 // Paints the signs from the least pressing to the most. The glyphs are spelled out, and not taken
 // from `Sign`, so that a slip there is caught.
-fn expected_signs(app: App, heard: [List<Cell>], rats_heard: [List<Cell>]) -> Map<Cell, Text> {
+fn expected_signs(app: App, heard: [List<Rustle>]) -> Map<Cell, Text> {
   hunt = app.game.hunt
   var signs = Map<Cell, Text>()
   if app.aim is some(aim) { signs[aim] = "[]" }
@@ -110,9 +105,9 @@ fn expected_signs(app: App, heard: [List<Cell>], rats_heard: [List<Cell>]) -> Ma
   for cell in app.memory.burrows { signs[cell] = "()" }
   for cell in app.game.sites(:seeds) { signs[cell] = "YY" }
   signs[den] = "^^"
-  for age, cells in reverse heard.last_items(3).reversed() {
-    for cell in cells { signs[cell] = ["**", "++", "--"][age] }
-    for cell in rats_heard[rats_heard.size - 1 - age] { signs[cell] = ["##", "==", "~~"][age] }
+  for age, rustles in reverse heard.last_items(3).reversed() {
+    for rustle in rustles { signs[rustle.cell] = ["**", "++", "--"][age] }
+    for cell in rat_cells(rustles) { signs[cell] = ["##", "==", "~~"][age] }
   }
 
   if hunt.landing is some(target) {
@@ -179,9 +174,12 @@ test "the field shows cane rats and their rustles, ahead of mice unless a mouse'
   witness.press_each(walks.to_middle_of_fig_tree)
   for _ in 0..80 {
     witness.press(" ")
-    (hunt, memory) = (witness.player.app.game.hunt, witness.player.app.memory)
-    ties += hunt.rat_rustles().count(cell => hunt.rustles().count(each => each == cell) > 1)
-    fresher_mice += hunt.rustles().count(cell => memory.rat_rustle_age(cell) is 1 | 2)
+    [now, last, oldest] = witness.player.app.memory.rustles else panic("she remembers three turns")
+    (rats_now, earlier_rats) = (rat_cells(now), rat_cells(last + oldest))
+    ties += rats_now.count(cell => now.count(rustle => rustle.cell == cell) > 1)
+    fresher_mice += now.count(
+      rustle => earlier_rats.has(rustle.cell) and not rats_now.has(rustle.cell)
+    )
   }
 
   expect ties > 0 and fresher_mice > 0
@@ -193,7 +191,8 @@ fn Witness.stalk(edit self, turns: Int) {
   var goal = middle_of(:fig_tree)
   for _ in 0..turns {
     hunt = @player.app.game.hunt
-    clues = hunt.glimpses() + hunt.rustles().filter(cell => not hunt.wind.covers(cell))
+    heard = hunt.rustles().map(rustle => rustle.cell)
+    clues = hunt.glimpses() + heard.filter(cell => not hunt.wind.covers(cell))
     goal = clues.min_by(cell => hunt.serval.steps_to(cell)) else goal
     is_quiet = hunt.serval == goal and clues.is_empty()
     @press(if is_quiet { " " } else { key_toward(hunt.serval, goal) })
