@@ -228,10 +228,11 @@ fn only_way_on(app: App, from: Cell, here: Cell) -> Cell? {
   way
 }
 
-// Returns the cells where she hears a mouse in still grass this turn, or sees one.
+// Returns the cells where she hears a mouse in still grass this turn, or sees one, but no cane rat.
 fn sensed_mice(app: App) -> List<Cell> {
   hunt = app.game.hunt
-  (mice_heard(app) + hunt.glimpses()).filter(cell => not hunt.rat_glimpses().has(cell))
+  cells = mice_heard(app) + hunt.glimpses().map(seen => seen.cell)
+  cells.filter(cell => hunt.seen_in(cell) is not some(:cane_rat))
 }
 
 // Returns the seed patches that a mouse is one of these `gaps` from, in steps. A mouse doesn't

@@ -44,9 +44,9 @@ test "a cane rat under her paws shows ahead of a mouse, even in a gust" {
   is_windy = each(false, true)
   player = listen_until(app => {
     hunt = app.game.hunt
-    hunt.rat_glimpses().has(hunt.serval)
+    hunt.seen_in(hunt.serval) == :cane_rat
       and hunt.wind.covers(hunt.serval) == is_windy
-      and (is_windy or hunt.glimpses().count(cell => cell == hunt.serval) > 1)
+      and (is_windy or hunt.glimpses().count(seen => seen.cell == hunt.serval) > 1)
   })
 
   expect player.glyph_at(player.app.game.hunt.serval) == if is_windy { "%/" } else { "@O" }
@@ -59,7 +59,8 @@ test "a cane rat that she misses by a whisker shows from the air, and beside her
 
   var trial = copy player.app
   trial.leap(fourth)
-  [second] = trial.game.hunt.rat_glimpses() else panic("she sees it from the air")
+  rats = trial.game.hunt.glimpses().filter(seen => seen.species is :cane_rat)
+  [second] = rats.map(rat => rat.cell) else panic("she sees it from the air")
   player.app.leap(Cell { x: (second.x + fourth.x) / 2, y: (second.y + fourth.y) / 2 })
   player.press("")
   expect player.glyph_at(second).starts_with("O")

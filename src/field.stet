@@ -48,6 +48,13 @@ pub fn Sign.beside_gust(self) -> Text {
   }
 }
 
+table animal_sign(species: Species, is_under_her: Bool) -> Sign {
+  :mouse    | false => :mouse
+  :mouse    | true  => :serval_over_mouse
+  :cane_rat | false => :rat
+  :cane_rat | true  => :serval_over_rat
+}
+
 table rustles_by_age(sounds_like: Species) -> [Sign; 3] {
   :mouse    => [:rustle, :recent_rustle, :old_rustle]
   :cane_rat => [:rat_rustle, :recent_rat_rustle, :old_rat_rustle]
@@ -55,11 +62,10 @@ table rustles_by_age(sounds_like: Species) -> [Sign; 3] {
 
 pub fn draw(edit frame: Frame, app: App) {
   seeds = app.game.sites(:seeds)
-  (glimpses, rats) = (app.game.hunt.glimpses(), app.game.hunt.rat_glimpses())
   for y in 0..grid.height {
     for x in 0..grid.width {
       cell = Cell { x, y }
-      draw_cell(edit frame, app, cell, sign_at(app, cell, seeds, glimpses, rats))
+      draw_cell(edit frame, app, cell, sign_at(app, cell, seeds))
     }
   }
 }
@@ -84,13 +90,13 @@ fn put_sign(edit frame: Frame, cell: Cell, sign: Sign) {
   frame.put(2 * cell.x, cell.y, sign.glyph, Style { ..sign.style(), background: night_sky })
 }
 
-// Returns the most pressing thing that she knows of in a cell, or none for plain grass. `rats` are
-// those of the `glimpses` that are of a cane rat.
-fn sign_at(app: App, cell: Cell, seeds: Set<Cell>, glimpses: [Cell], rats: [Cell]) -> Sign? {
+// Returns the most pressing thing that she knows of in a cell, or none for plain grass.
+fn sign_at(app: App, cell: Cell, seeds: Set<Cell>) -> Sign? {
   // Every animal that she sees is shown, from the ground or the air, and no other. A cane rat shows
   // ahead of a mouse.
-  claim (result is :rat | :serval_over_rat) == rats.has(cell)
-  claim (result is :mouse | :serval_over_mouse) == (glimpses.has(cell) and not rats.has(cell))
+  spec seen = app.game.hunt.seen_in(cell)
+  claim (result is :rat | :serval_over_rat) == (seen is some(:cane_rat))
+  claim (result is :mouse | :serval_over_mouse) == (seen is some(:mouse))
 
   // A rustle's sign tells its true age, which is how a player knows which way an animal is going.
   spec freshest = app.memory.echo_in(cell)
@@ -105,7 +111,7 @@ fn sign_at(app: App, cell: Cell, seeds: Set<Cell>, glimpses: [Cell], rats: [Cell
 
   // The fading rustles that can stop a wait for prey are just those that show as ++ or --.
   claim if app.game.hunt.landing is none {
-    is_hidden = cell == app.game.hunt.serval or glimpses.has(cell) or rats.has(cell)
+    is_hidden = cell == app.game.hunt.serval or seen is not none
     (result is :recent_rustle | :old_rustle)
       == (app.memory.fading_rustles().has(cell) and not is_hidden)
   }
@@ -113,19 +119,12 @@ fn sign_at(app: App, cell: Cell, seeds: Set<Cell>, glimpses: [Cell], rats: [Cell
   claim if result is :burrow { app.memory.burrows.has(cell) }
 
   hunt = app.game.hunt
+  is_under_her = hunt.landing is none and cell == hunt.serval
+  if hunt.seen_in(cell) is some(species) { return animal_sign(species, is_under_her) }
+  if is_under_her { return :serval }
   if hunt.landing is some(target) {
-    if rats.has(cell) { return :rat }
-    if glimpses.has(cell) { return :mouse }
     if cell == target { return :landing }
     if cell == halfway(hunt.serval, target) { return :leaping }
-  } else {
-    if cell == hunt.serval {
-      if rats.has(cell) { return :serval_over_rat }
-      return if glimpses.has(cell) { :serval_over_mouse } else { :serval }
-    }
-
-    if rats.has(cell) { return :rat }
-    if glimpses.has(cell) { return :mouse }
   }
 
   if app.memory.echo_in(cell) is some(echo) { return rustles_by_age(echo.sounds_like)[echo.age] }

@@ -78,7 +78,7 @@ test "a fresh rustle on the screen is a real one, and shows a gust if one is the
     heard = hunt.rustles().map(rustle => rustle.cell)
     for cell, glyph in player.glyphs(all_cells()) {
       expect glyph.ends_with("/") == hunt.wind.covers(cell)
-      is_fresh = heard.has(cell) and cell != hunt.serval and not hunt.glimpses().has(cell)
+      is_fresh = heard.has(cell) and cell != hunt.serval and hunt.seen_in(cell) is none
       expect glyph.starts_with("*") == is_fresh
       if is_fresh { seen += 1 }
     }

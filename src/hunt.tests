@@ -149,7 +149,7 @@ test "a leap at the seeds misses a mouse that's one cell before them, and alarms
   expect hunt.animals[0].is_in(patch)
   hunt.act(:wait)
   expect hunt.caught.mice == 0 and hunt.animals[0].cell().steps_to(patch) == 1
-  expect hunt.glimpses() == [hunt.animals[0].cell()]
+  expect hunt.glimpses() == [Glimpse { cell: hunt.animals[0].cell(), species: :mouse }]
   expect hunt.animals[0].heard == [Alarm { cell: patch, turn: hunt.turn }]
 }
 
@@ -377,7 +377,8 @@ test "a leap at the fourth cell ahead of a cane rat catches it, and no mouse hea
 
 test "a leap at the cell that a cane rat bounds over misses, and alarms and freezes both animals" {
   hunt = staged([(:cane_rat, at(2, 4)), (:mouse, at(3, 7))], at(6, 2)).after_pounce(at(5, 4))
-  expect hunt.caught == Haul {} and hunt.rat_glimpses() == [at(6, 4)]
+  expect hunt.caught == Haul {}
+    and hunt.glimpses() == [Glimpse { cell: at(6, 4), species: :cane_rat }]
   expect hunt.animals.all(animal => animal.heard == [Alarm { cell: at(5, 4), turn: 2 }])
   expect hunt.after_waiting(4).animals.map(animal => animal.cell()) == [at(6, 4), at(5, 7)]
   expect hunt.after_waiting(5).animals.map(animal => animal.cell()) == [at(8, 4), at(6, 7)]

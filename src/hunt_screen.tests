@@ -1,7 +1,7 @@
 import ./bot
 import ./foresight { Hunter, lookouts }
 import ./grid { Cell, all_cells }
-import ./hunt { Haul }
+import ./hunt { Glimpse, Haul }
 import ./player { Player, key_toward }
 import ./walks
 
@@ -162,7 +162,7 @@ test "a mouse that she sees on the seeds from the air is missed by a whisker" {
   loop {
     var trial = copy player.app
     trial.leap(patch)
-    if trial.game.hunt.glimpses() == [patch] { break }
+    if trial.game.hunt.glimpses() == [Glimpse { cell: patch, species: :mouse }] { break }
     player.app.wait()
   }
 

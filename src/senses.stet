@@ -8,6 +8,9 @@ const airborne_sight_range = 2
 // A gust's rustle sounds like a mouse's. She can always tell a cane rat's.
 pub data Rustle { cell: Cell, sounds_like: Species }
 
+// An animal that she sees.
+pub data Glimpse { cell: Cell, species: Species }
+
 pub fn Hunt.can_hear(self, cell: Cell) -> Bool { @serval.distance(cell) <= hearing_range }
 
 // Returns the rustles that she hears this turn: the mice's, the cane rats' and then the gusts'.
@@ -47,35 +50,43 @@ pub fn Hunt.rustles(self) -> List<Rustle> {
   (of_animals + of_gusts).filter(rustle => @can_hear(rustle.cell))
 }
 
-// Returns the cells where she sees an animal. On the ground, that's only at her paws. From above
-// the seed heads she sees a little more, around where she will land, but by then she's committed.
-pub fn Hunt.glimpses(self) -> List<Cell> {
-  claim every cell: Cell {
+// On the ground, she sees only what's at her paws. From above the seed heads she sees a little
+// more, around where she will land, but by then she's committed.
+fn Hunt.can_see(self, cell: Cell) -> Bool {
+  if @landing is some(target) {
+    target.distance(cell) <= airborne_sight_range
+  } else {
+    @serval.distance(cell) <= standing_sight_range
+  }
+}
+
+// Returns every animal that she sees, even where several share a cell.
+pub fn Hunt.glimpses(self) -> List<Glimpse> {
+  claim every cell: Cell, species: Species {
     is_in_sight = if @landing is some(target) {
       target.distance(cell) <= 2
     } else {
       @serval.distance(cell) <= 1
     }
 
-    result.has(cell) == (is_in_sight and any animal in @animals { animal.is_in(cell) })
+    result.has(Glimpse { cell, species })
+      == (is_in_sight
+        and any animal in @animals { animal.species == species and animal.is_in(cell) })
   }
 
-  in_open = @animals.filter(animal => not animal.is_underground).map(animal => animal.cell())
-  if @landing is some(target) {
-    in_open.filter(cell => target.distance(cell) <= airborne_sight_range)
-  } else {
-    in_open.filter(cell => @serval.distance(cell) <= standing_sight_range)
-  }
+  @animals
+    .filter(animal => not animal.is_underground and @can_see(animal.cell()))
+    .map(animal => Glimpse { cell: animal.cell(), species: animal.species })
 }
 
-// Returns those of her glimpses that are of a cane rat.
-pub fn Hunt.rat_glimpses(self) -> List<Cell> {
-  claim every cell: Cell {
-    result.has(cell)
-      == (@glimpses().has(cell)
-        and any animal in @animals { animal.species is :cane_rat and animal.is_in(cell) })
-  }
+// Returns the kind of animal that shows in this cell, where a cane rat hides a mouse.
+pub fn Hunt.seen_in(self, cell: Cell) -> Species? {
+  spec is_rat = @glimpses().has(Glimpse { cell, species: :cane_rat })
+  spec is_mouse = @glimpses().has(Glimpse { cell, species: :mouse })
+  claim (result is some(:cane_rat)) == is_rat
+  claim (result is some(:mouse)) == (is_mouse and not is_rat)
 
-  @glimpses()
-    .filter(cell => @animals.any(animal => animal.species is :cane_rat and animal.is_in(cell)))
+  if not @can_see(cell) { return none }
+  if @animals.any(animal => animal.species is :cane_rat and animal.is_in(cell)) { return :cane_rat }
+  if @animals.any(animal => animal.is_in(cell)) { :mouse } else { none }
 }

@@ -14,15 +14,18 @@ pub fn Hunt.stirring_prey(self, before: Hunt, fading: [Cell]) -> Species? {
   spec is_any_sensed = any animal in @animals {
     cell = animal.cell()
     is_heard = animal.is_rustling and (animal.species is :cane_rat or not @wind.covers(cell))
-    is_seen = animal.is_in(cell) and @serval.distance(cell) <= 1 and not before.glimpses().has(cell)
+    is_seen = animal.is_in(cell) and @serval.distance(cell) <= 1 and before.seen_in(cell) is none
     @serval.distance(cell) <= 6 and (is_heard or is_seen)
   }
 
-  spec is_any_gone = any cell in before.glimpses() { not @glimpses().has(cell) }
-  spec is_rat_gone = any cell in before.rat_glimpses() { not @rat_glimpses().has(cell) }
+  spec is_any_gone = any seen in before.glimpses() { @seen_in(seen.cell) is none }
+  spec is_rat_gone = any seen in before.glimpses() {
+    seen.species is :cane_rat and @seen_in(seen.cell) is not some(:cane_rat)
+  }
+
   spec is_any_uncovered = any cell in fading {
     1 <= @serval.distance(cell) <= 6
-      and not @glimpses().has(cell)
+      and @seen_in(cell) is none
       and before.wind.covers(cell)
       and not @wind.covers(cell)
   }
@@ -40,15 +43,18 @@ pub fn Hunt.stirring_prey(self, before: Hunt, fading: [Cell]) -> Species? {
     return :cane_rat
   }
 
-  if before.rat_glimpses().any(cell => not @rat_glimpses().has(cell)) { return :cane_rat }
+  if before.glimpses().any(seen => seen.species is :cane_rat and not @glimpses().has(seen)) {
+    return :cane_rat
+  }
 
   is_heard = @rustles().any(rustle => @is_near(rustle.cell) and not @wind.covers(rustle.cell))
-  is_seen = Set.of(@glimpses()) != Set.of(before.glimpses())
+  is_seen =
+    Set.of(@glimpses().map(seen => seen.cell)) != Set.of(before.glimpses().map(seen => seen.cell))
 
   // A gust stays over its own rustles until they fade, so one that it leaves behind is a mouse's.
   // She can't make it out if she or an animal is in that cell.
   is_uncovered = fading.any(cell => {
-    is_hidden = cell == @serval or @glimpses().has(cell) or @wind.covers(cell)
+    is_hidden = cell == @serval or @seen_in(cell) is not none or @wind.covers(cell)
     @is_near(cell) and before.wind.covers(cell) and not is_hidden
   })
 
@@ -79,11 +85,10 @@ pub fn stir_is_real(hunt: Hunt) -> ProofOnly<Bool> fails nothing {
     }
   }
 
-  seen = hunt.glimpses()
   prove every i, animal in next.animals {
     if animal.is_in(animal.cell())
         and hunt.serval.distance(animal.cell()) <= 1
-        and not seen.has(animal.cell()) {
+        and hunt.seen_in(animal.cell()) is none {
       animal.cell() != hunt.animals[i].cell()
     }
   }
@@ -99,14 +104,8 @@ proof fn lost_sightings_are_real(before: Hunt, after: Hunt) {
   require after.animals.size == before.animals.size
   require every i, animal in after.animals { can_follow(before.animals[i], animal) }
 
-  claim every cell in before.rat_glimpses() {
-    after.rat_glimpses().has(cell) or has_stirred_near(before, after, :cane_rat)
-  }
-
-  claim every cell in before.glimpses() {
-    after.glimpses().has(cell)
-      or before.rat_glimpses().has(cell)
-      or has_stirred_near(before, after, :mouse)
+  claim every seen in before.glimpses() {
+    after.glimpses().has(seen) or has_stirred_near(before, after, seen.species)
   }
 
   prove every i, earlier in before.animals {

@@ -79,7 +79,7 @@ test "an animal that's frozen beside her doesn't stir until it runs on" {
   var hunt = staged([(species, at(4, 4))], at(5, 6))
   hunt.act(:step(:north))
   for _ in 0..3 {
-    expect hunt.glimpses() == [at(4, 4)] and hunt.next_stir() is none
+    expect hunt.glimpses() == [Glimpse { cell: at(4, 4), species }] and hunt.next_stir() is none
     hunt.act(:wait)
   }
 

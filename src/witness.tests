@@ -1,6 +1,7 @@
 // A model of what she senses, which the whole field is checked against after each key.
 import random
 import extra/tui { Style }
+import ./animal { Species }
 import ./app { App }
 import ./bot { middle_of, rat_cells }
 import ./grid { Cell, all_cells }
@@ -118,12 +119,14 @@ fn expected_signs(app: App, heard: [List<Rustle>]) -> Map<Cell, Text> {
     signs[hunt.serval] = "@ "
   }
 
-  for cell in hunt.glimpses() {
-    signs[cell] = if hunt.landing is none and cell == hunt.serval { "@~" } else { "o~" }
-  }
-
-  for cell in hunt.rat_glimpses() {
-    signs[cell] = if hunt.landing is none and cell == hunt.serval { "@O" } else { "O~" }
+  for (species, glyph, under_her) in [(Species.mouse, "o~", "@~"), (:cane_rat, "O~", "@O")] {
+    for seen in hunt.glimpses().filter(each => each.species == species) {
+      signs[seen.cell] = if hunt.landing is none and seen.cell == hunt.serval {
+        under_her
+      } else {
+        glyph
+      }
+    }
   }
 
   signs
@@ -192,7 +195,8 @@ fn Witness.stalk(edit self, turns: Int) {
   for _ in 0..turns {
     hunt = @player.app.game.hunt
     heard = hunt.rustles().map(rustle => rustle.cell)
-    clues = hunt.glimpses() + heard.filter(cell => not hunt.wind.covers(cell))
+    clues =
+      hunt.glimpses().map(seen => seen.cell) + heard.filter(cell => not hunt.wind.covers(cell))
     goal = clues.min_by(cell => hunt.serval.steps_to(cell)) else goal
     is_quiet = hunt.serval == goal and clues.is_empty()
     @press(if is_quiet { " " } else { key_toward(hunt.serval, goal) })
@@ -213,7 +217,7 @@ test "a gust doesn't hide a mouse that's under her paws" {
   var witness = Witness { player: Player.new(0) }, seed: u32 = 0
   loop {
     hunt = witness.player.app.game.hunt
-    if hunt.glimpses().has(hunt.serval) and hunt.wind.covers(hunt.serval) { break }
+    if hunt.seen_in(hunt.serval) is not none and hunt.wind.covers(hunt.serval) { break }
     if hunt.turn == 100 {
       seed += 1
       witness.player = Player.new(seed)
