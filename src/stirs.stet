@@ -6,66 +6,105 @@ part of hunt
 const stirring_range = 6
 
 // Returns the prey that she can tell has stirred near her this turn, or the cane rat if both have.
-// `before` is the hunt a turn ago, and `fading` is from `Memory.fading_rustles`. This goes by her
-// senses alone, since naming a mouse that's silent, or whose rustle could be a gust's, would give
-// away what the grass hides.
+// `before` is the hunt a turn ago, and `fading` is from `Memory.fading_rustles`. NOTES.md lists the
+// four ways to stir, and each has a function below. Naming a mouse that's silent, or whose rustle
+// could be a gust's, would give away what the grass hides.
 pub fn Hunt.stirring_prey(self, before: Hunt, fading: [Cell]) -> Species? {
-  // She notices every stir within 6 cells that she can sense, and nothing else.
-  spec is_any_sensed = any animal in @animals {
-    cell = animal.cell()
-    is_heard = animal.is_rustling and (animal.species is :cane_rat or not @wind.covers(cell))
-    is_seen = animal.is_in(cell) and @serval.distance(cell) <= 1 and before.seen_in(cell) is none
-    @serval.distance(cell) <= 6 and (is_heard or is_seen)
-  }
-
-  spec is_any_gone = any seen in before.glimpses() { @seen_in(seen.cell) is none }
-  spec is_rat_gone = any seen in before.glimpses() {
-    seen.species is :cane_rat and @seen_in(seen.cell) is not some(:cane_rat)
-  }
-
-  spec is_any_uncovered = any cell in fading {
-    1 <= @serval.distance(cell) <= 6
-      and @seen_in(cell) is none
-      and before.wind.covers(cell)
-      and not @wind.covers(cell)
-  }
-
+  // She notices every stir that she can sense, and nothing else.
   claim if @landing is none {
-    (result is not none) == (is_any_sensed or is_any_gone or is_rat_gone or is_any_uncovered)
+    (result is not none)
+      == (rustles_near(self, :cane_rat)
+        or rustles_near(self, :mouse)
+        or comes_into_sight(before, self)
+        or goes_from_sight(before, self, :cane_rat)
+        or goes_from_sight(before, self, :mouse)
+        or gust_uncovers(before, self, fading))
   }
 
   claim (result is some(:cane_rat))
-    == (is_rat_gone or any animal in @animals {
-      animal.species is :cane_rat and animal.is_rustling and @serval.distance(animal.cell()) <= 6
-    })
+    == (rustles_near(self, :cane_rat) or goes_from_sight(before, self, :cane_rat))
 
-  if @rustles().any(rustle => rustle.sounds_like is :cane_rat and @is_near(rustle.cell)) {
-    return :cane_rat
-  }
+  if @hears(:cane_rat) or @has_lost_sight_of(:cane_rat, before) { return :cane_rat }
 
-  if before.glimpses().any(seen => seen.species is :cane_rat and not @glimpses().has(seen)) {
-    return :cane_rat
-  }
+  // Whatever has come into sight is a mouse, since she would have heard a cane rat's bound.
+  is_mouse = @hears(:mouse)
+    or @has_caught_sight(before)
+    or @has_lost_sight_of(:mouse, before)
+    or @has_rustle_uncovered(before, fading)
 
-  is_heard = @rustles().any(rustle => @is_near(rustle.cell) and not @wind.covers(rustle.cell))
-  is_seen =
-    Set.of(@glimpses().map(seen => seen.cell)) != Set.of(before.glimpses().map(seen => seen.cell))
+  if is_mouse { :mouse } else { none }
+}
 
-  // A gust stays over its own rustles until they fade, so one that it leaves behind is a mouse's.
-  // She can't make it out if she or an animal is in that cell.
-  is_uncovered = fading.any(cell => {
+// A gust sounds like a mouse, so under one she can be sure only of a cane rat.
+fn Hunt.hears(self, species: Species) -> Bool {
+  @rustles().any(rustle => {
+    is_certain = species is :cane_rat or not @wind.covers(rustle.cell)
+    rustle.sounds_like == species and @is_near(rustle.cell) and is_certain
+  })
+}
+
+fn Hunt.has_caught_sight(self, before: Hunt) -> Bool {
+  @glimpses().any(seen => before.seen_in(seen.cell) is none)
+}
+
+// She can't tell that an animal has gone if another of its kind is in that cell, or a cane rat is.
+fn Hunt.has_lost_sight_of(self, species: Species, before: Hunt) -> Bool {
+  before.glimpses().any(seen => {
+    now = @seen_in(seen.cell)
+    seen.species == species and now != species and now != :cane_rat
+  })
+}
+
+// A gust stays over its own rustles until they fade, so one that it leaves behind is a mouse's.
+// She can't make it out if she or an animal is in that cell.
+fn Hunt.has_rustle_uncovered(self, before: Hunt, fading: [Cell]) -> Bool {
+  fading.any(cell => {
     is_hidden = cell == @serval or @seen_in(cell) is not none or @wind.covers(cell)
     @is_near(cell) and before.wind.covers(cell) and not is_hidden
   })
-
-  if is_heard or is_seen or is_uncovered { :mouse } else { none }
 }
 
 fn Hunt.is_near(self, cell: Cell) -> Bool { @serval.distance(cell) <= stirring_range }
 
-// She never cries wolf. If what she hears or sees on a turn makes her name an animal, then one of
-// that kind has really just moved or gone down its burrow, and is within 6 cells.
-pub fn stir_is_real(hunt: Hunt) -> ProofOnly<Bool> fails nothing {
+// The same four ways, as the claims state them. They're kept apart from the code that they check.
+spec fn rustles_near(hunt: Hunt, species: Species) -> Bool {
+  any animal in hunt.animals {
+    animal.species == species
+      and animal.is_rustling
+      and hunt.serval.distance(animal.cell()) <= 6
+      and (species is :cane_rat or not hunt.wind.covers(animal.cell()))
+  }
+}
+
+spec fn comes_into_sight(before: Hunt, after: Hunt) -> Bool {
+  any animal in after.animals {
+    cell = animal.cell()
+    animal.is_in(cell) and after.serval.distance(cell) <= 1 and before.seen_in(cell) is none
+  }
+}
+
+spec fn goes_from_sight(before: Hunt, after: Hunt, species: Species) -> Bool {
+  any seen in before.glimpses() {
+    seen.species == species and match species {
+      :mouse => after.seen_in(seen.cell) is none
+      :cane_rat => after.seen_in(seen.cell) is not some(:cane_rat)
+    }
+  }
+}
+
+spec fn gust_uncovers(before: Hunt, after: Hunt, fading: [Cell]) -> Bool {
+  any cell in fading {
+    1 <= after.serval.distance(cell) <= 6
+      and after.seen_in(cell) is none
+      and before.wind.covers(cell)
+      and not after.wind.covers(cell)
+  }
+}
+
+// She never cries wolf. If she names an animal, then one of that kind has really just moved or gone
+// down its burrow, and is within 6 cells. The exception is a rustle that a gust uncovers, since
+// that mouse moved on an earlier turn, and `uncovered_rustle_is_real` is about those.
+pub fn stir_is_real(hunt: Hunt, fading: [Cell]) -> ProofOnly<Bool> fails nothing {
   require hunt.landing is none
   claim result
 
@@ -94,8 +133,9 @@ pub fn stir_is_real(hunt: Hunt) -> ProofOnly<Bool> fails nothing {
   }
 
   proof lost_sightings_are_real(hunt, next)
-  species = next.stirring_prey(hunt, []) else return proof_only(true)
-  proof_only(has_stirred_near(hunt, next, species))
+  species = next.stirring_prey(hunt, fading) else return proof_only(true)
+  spec is_uncovered = species is :mouse and gust_uncovers(hunt, next, fading)
+  proof_only(has_stirred_near(hunt, next, species) or is_uncovered)
 }
 
 // While she keeps still, she loses sight of an animal only if it has stirred, and it's still near.
