@@ -72,6 +72,8 @@ pub fn App.wait_for_prey(edit self) {
   var turns = 0, prey: Species? = none
   while prey is none and turns < max_wait_turns {
     invariant 0 <= turns <= 20 and @game.hunt.turn == start + turns
+
+    // She can always play another turn, and so far it has been just like tapping.
     invariant @game.outcome() is :hunting and @game.hunt.landing is none
     invariant if after_taps(old self, turns) returns tapped { identical(self, tapped) }
     invariant if turns == 0 {
@@ -80,6 +82,7 @@ pub fn App.wait_for_prey(edit self) {
       if stir_at_tap(old self, turns) returns stir { stir == prey }
     }
 
+    // She has waited past no stir.
     invariant every turn in 1..turns {
       if stir_at_tap(old self, turn) returns stir { stir is none }
     }

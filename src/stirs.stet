@@ -147,12 +147,6 @@ proof fn lost_sightings_are_real(before: Hunt, after: Hunt) {
   claim every seen in before.glimpses() {
     after.glimpses().has(seen) or has_stirred_near(before, after, seen.species)
   }
-
-  prove every i, earlier in before.animals {
-    if not earlier.is_underground and before.serval.distance(earlier.cell()) <= 1 {
-      after.animals[i].is_in(earlier.cell()) or has_stirred_near(before, after, earlier.species)
-    }
-  }
 }
 
 spec fn has_stirred(earlier: Animal, later: Animal) -> Bool {
@@ -183,12 +177,12 @@ pub fn uncovered_rustle_is_real(
     animal.species is :mouse and animal.is_rustling and animal.cell() == cell
   }
 
+  // If it was a gust's, that gust has two turns left over the cell, then one, and then none.
   prove is_mouse or hunt.wind.stays_over(cell, 2)
   var later = copy hunt
   later.act(first) catch _ { return proof_only(true) }
   prove is_mouse or later.wind.stays_over(cell, 1)
   if not later.wind.covers(cell) { return proof_only(is_mouse) }
   later.act(second) catch _ { return proof_only(true) }
-  prove is_mouse or later.wind.stays_over(cell, 0)
   proof_only(is_mouse or later.wind.covers(cell))
 }
