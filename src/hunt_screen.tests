@@ -12,6 +12,23 @@ test "she starts at the den, with three hungry kittens" {
   expect player.screen.contains("=o.o= Moja ○  =o.o= Mbili ○  =o.o= Tatu ○")
 }
 
+test "the first catch in README.md goes as it says" {
+  var player = Player.new(4)
+  player.press("www")
+  player.expect_notice("Waited 1 turn. A mouse!", 236)
+  expect player.screen.contains(`,,  "   ' ,"   ' @ ,  "`)
+  expect player.screen.contains(`" "░░--++**, ,  , , , '`)
+  player.press("p")
+  expect player.app.aim is some(aim) and player.glyph_at(aim) == "**"
+
+  player.press("llp")
+  player.session.advance(1s)
+  player.press("")
+  player.expect_notice("Got it! The kittens need 2 more.", 234)
+  player.press("llk")
+  player.expect_notice("The kittens tumble out and eat.", 231)
+}
+
 test "arrows and hjkl step, and space waits" {
   var player = Player.new(1)
   player.press(each("hhhkklj ", "\x1b[D\x1b[D\x1b[D\x1b[A\x1b[A\x1b[C\x1b[B."))
